@@ -1,0 +1,91 @@
+// The manifest says which parcels are lost, which places held them, and what each depot can spare.
+import json { Json }
+
+pub type DepotId = index of Manifest.depots
+pub type PlaceId = index of Manifest.places
+pub type ParcelId = index of Manifest.parcels
+
+pub type Name = Text where not it.is_blank(), "can't be blank"
+pub type Minutes = Int where it >= 0, "can't be negative"
+pub type Positive = Int where it >= 1, "must be at least 1"
+
+pub table Kind | usual_minutes: Positive {
+  bag          | 5
+  cage         | 10
+  truck        | 20
+}
+
+pub data Depot {
+  name: Name,
+  offered_minutes: Minutes,
+  crews: Positive = 1,  // how many searches it can run at once
+}
+
+pub data Place { name: Name, kind: Kind, depot: DepotId, search_minutes: Positive }
+
+// `held_by` names each place at most once.
+pub data Parcel { name: Name, held_by: List<PlaceId> }
+
+pub data Manifest { depots: List<Depot>, places: List<Place>, parcels: List<Parcel> }
+
+pub type Problem =
+  | listed_twice(list: Text, name: Text)
+  | unknown_depot(place: Text, depot: Text)
+  | unknown_place(parcel: Text, place: Text)
+
+Problem is Shown {
+  fn text(self) -> Text {
+    match self {
+      :listed_twice(list, name) => "{name} is listed twice in {list}"
+      :unknown_depot(place, depot) => "{place} is at {depot}, which isn't in depots"
+      :unknown_place(parcel, place) => "{parcel} was held by {place}, which isn't in places"
+    }
+  }
+}
+
+// The manifest as it's written, where entries refer to each other by name.
+data Written { depots: List<Depot>, places: List<WrittenPlace>, parcels: List<WrittenParcel> }
+data WrittenPlace { name: Name, kind: Kind, depot: Text, search_minutes: Positive? }
+data WrittenParcel { name: Name, held_by: List<Text> }
+
+Written is Json
+
+pub fn parse(text: Str) -> Manifest {
+  written = json.decode_strict<Written>(text)
+  depot_rows = rows_by_name("depots", written.depots.map(depot => depot.name))
+  place_rows = rows_by_name("places", written.places.map(place => place.name))
+  _ = rows_by_name("parcels", written.parcels.map(parcel => parcel.name))
+
+  var manifest = Manifest { depots: written.depots, places: [], parcels: [] }
+  for place in written.places {
+    row = depot_rows.get(place.depot) else fail Problem.unknown_depot(place.name, place.depot)
+    manifest.places.push(Place {
+      name: place.name,
+      kind: place.kind,
+      depot: DepotId.at(manifest.depots, row),
+      search_minutes: place.search_minutes else place.kind.usual_minutes,
+    })
+  }
+
+  for parcel in written.parcels {
+    var held_by = List<PlaceId>()
+    for name in parcel.held_by {
+      row = place_rows.get(name) else fail Problem.unknown_place(parcel.name, name)
+      held_by.push_unique(PlaceId.at(manifest.places, row))
+    }
+
+    manifest.parcels.push(Parcel { name: parcel.name, held_by })
+  }
+
+  manifest
+}
+
+fn rows_by_name(list: Str, names: [Name]) -> Map<Text, Int> {
+  var rows = Map<Text, Int>()
+  for row, name in names {
+    if rows.has(name) { fail Problem.listed_twice(list, name) }
+    rows[name] = row
+  }
+
+  rows
+}
