@@ -1,4 +1,5 @@
 // Manifests that several modules' tests share.
+import json
 import ./manifest { Manifest, ParcelId, PlaceId }
 
 // A, B and C shared a cage. A and B also shared a bag, and C rode on a truck with D.
@@ -36,3 +37,45 @@ pub fn parcel(name: Str) -> ParcelId {
   row = lost.parcels.find_where(each => each.name == name) else panic("no such parcel")
   ParcelId.at(lost.parcels, row)
 }
+
+// ## Generated manifests
+
+// There are few depots and places, so that parcels often share them.
+pub type DepotRow = Int where 0 <= it < 2
+pub type PlaceRow = Int where 0 <= it < 5
+pub type ParcelRow = Int where 0 <= it < 6
+
+type Offer = Int where 0 <= it <= 40
+type Crews = Int where 1 <= it <= 3
+type SearchMinutes = Int where 1 <= it <= 15
+
+pub data Sketch {
+  depots: [(Offer, Crews); 2],
+  places: [(DepotRow, SearchMinutes); 5],
+  parcels: [List<PlaceRow>; 6],
+}
+
+pub fn Sketch.json(self) -> Text {
+  var depots = List<Text>(), places = List<Text>(), parcels = List<Text>()
+  for row, (offer, crews) in @depots {
+    depots.push("\{\"name\":\"depot{row}\",\"offered_minutes\":{offer},\"crews\":{crews}}")
+  }
+
+  for row, (depot, minutes) in @places {
+    rest = "\"kind\":\"bag\",\"depot\":\"depot{depot}\",\"search_minutes\":{minutes}"
+    places.push("\{\"name\":\"place{row}\",{rest}}")
+  }
+
+  for row, held_by in @parcels {
+    names = held_by.map(each => "\"place{each}\"").join(",")
+    parcels.push("\{\"name\":\"parcel{row}\",\"held_by\":[{names}]}")
+  }
+
+  json.object()
+    .raw_list("depots", depots)
+    .raw_list("places", places)
+    .raw_list("parcels", parcels)
+    .finish()
+}
+
+pub fn Sketch.manifest(self) -> Manifest { manifest.parse(@json()) }

@@ -1,0 +1,49 @@
+// Scores each place by how many of the missing parcels it's expected to hold.
+//
+// A place is suspected in proportion to the losses that it could explain. Each missing parcel is
+// then shared out among the places that held it, in proportion to their suspicion.
+import ./manifest { Manifest, ParcelId, PlaceId }
+
+// A place that is known to have swallowed one parcel is as suspect as one that held this many.
+const find_weight = 8.0
+
+// The chance that a finished search overlooks a parcel that is there.
+const miss_chance = 0.25
+
+// The suspicion of everywhere else, since a parcel may be in none of the places that held it.
+const elsewhere = 1.0
+
+// All that the depots' answers have taught. Scores depend on this and the manifest alone.
+pub data Evidence {
+  found_at: Map<ParcelId, PlaceId> = Map(),
+  times_searched: Map<PlaceId, Int> = Map(),
+}
+
+pub fn Evidence.is_missing(self, parcel: ParcelId) -> Bool { not @found_at.has(parcel) }
+
+pub fn score_places(lost: Manifest, evidence: Evidence) -> SideTable<PlaceId, F64> {
+  suspicion = suspicions(lost, evidence)
+  var scores = SideTable<PlaceId, F64>.filled(lost.places, 0.0)
+  for id: ParcelId, parcel in lost.parcels {
+    if not evidence.is_missing(id) { continue }
+    total = elsewhere + parcel.held_by.sum(place => suspicion[place])
+    for place in parcel.held_by { scores[place] += suspicion[place] / total }
+  }
+
+  scores
+}
+
+fn suspicions(lost: Manifest, evidence: Evidence) -> SideTable<PlaceId, F64> {
+  var suspicion = SideTable<PlaceId, F64>.filled(lost.places, 0.0)
+  for id: ParcelId, parcel in lost.parcels {
+    if evidence.found_at.get(id) is some(place) {
+      suspicion[place] += find_weight
+    } else {
+      for place in parcel.held_by { suspicion[place] += 1.0 }
+    }
+  }
+
+  for place, times in evidence.times_searched { suspicion[place] *= miss_chance.pow(F64(times)) }
+
+  suspicion
+}
