@@ -21,6 +21,20 @@ pub data Evidence {
 
 pub fn Evidence.is_missing(self, parcel: ParcelId) -> Bool { not @found_at.has(parcel) }
 
+// Records a finished search, and returns those of its finds that were still missing.
+pub fn Evidence.add_search(edit self, place: PlaceId, found: [ParcelId]) -> List<ParcelId> {
+  @times_searched.increment(place)
+  var new_finds = List<ParcelId>()
+  for parcel in found {
+    if @is_missing(parcel) {
+      @found_at[parcel] = place
+      new_finds.push(parcel)
+    }
+  }
+
+  new_finds
+}
+
 pub fn score_places(lost: Manifest, evidence: Evidence) -> SideTable<PlaceId, F64> {
   suspicion = suspicions(lost, evidence)
   var scores = SideTable<PlaceId, F64>.filled(lost.places, 0.0)

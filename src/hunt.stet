@@ -1,0 +1,128 @@
+// The state of a hunt: the searches that were requested, and what their answers have taught.
+import ./manifest { DepotId, Manifest, ParcelId, PlaceId, Positive }
+import ./scores { Evidence }
+
+pub type SearchId = index of Hunt.searches
+
+pub type Status =
+  | running
+  | overdue  // no longer holds up a crew, but its answer would still count
+  | searched(found: List<ParcelId>)
+  | declined
+  | called_off  // no missing parcel needed it any more
+  | unanswered
+
+pub fn Status.is_open(self) -> Bool { self is :running | :overdue }
+
+pub data Search { place: PlaceId, depot: DepotId, minutes: Positive, status: Status }
+
+// How the wait for a search ended.
+pub type Outcome = searched(found: List<ParcelId>) | declined | no_answer
+
+pub type Hunt {
+  pub readonly lost: Manifest,
+  pub readonly evidence: Evidence,
+  pub readonly searches: List<Search>,
+}
+  // No depot is asked for more than it offered, whatever became of the searches.
+  claim every row, depot in @lost.depots {
+    @searches.sum(search => if Int(search.depot) == row { search.minutes } else { 0 })
+      <= depot.offered_minutes
+  }
+
+pub fn Hunt.new(take lost: Manifest) -> Hunt { Hunt { lost, evidence: Evidence {}, searches: [] } }
+
+pub fn Hunt.minutes_left(self, depot: DepotId) -> Int {
+  requested = @searches.sum(search => if search.depot == depot { search.minutes } else { 0 })
+  @lost.depots[depot].offered_minutes - requested
+}
+
+spec fn is_needed(place: PlaceId, lost: Manifest, evidence: Evidence) -> Bool {
+  any id: ParcelId, parcel in lost.parcels {
+    parcel.held_by.has(place) and not evidence.found_at.has(id)
+  }
+}
+
+// Returns the missing parcels that the place held.
+pub fn Hunt.sought_at(self, place: PlaceId) -> List<ParcelId> {
+  claim result.is_empty() == not is_needed(place, @lost, @evidence)
+
+  var sought = List<ParcelId>()
+  for id: ParcelId, parcel in @lost.parcels {
+    if parcel.held_by.has(place) and @evidence.is_missing(id) { sought.push(id) }
+  }
+
+  sought
+}
+
+// Adds a search of the place, and spends its minutes for good. Returns none if the depot has too
+// few left.
+pub fn Hunt.request(edit self, place: PlaceId) -> SearchId? {
+  claim identical(@evidence, old @evidence) and @lost == old @lost
+  claim if result is none { @searches == old @searches }
+  claim (result is none)
+    == (@lost.places[place].search_minutes > (old self).minutes_left(@lost.places[place].depot))
+
+  depot = @lost.places[place].depot
+  minutes = @lost.places[place].search_minutes
+  if minutes > @minutes_left(depot) { return none }
+  @searches.push(Search { place, depot, minutes, status: :running })
+  SearchId.at(@searches, @searches.size - 1)
+}
+
+pub fn Hunt.mark_overdue(edit self, id: SearchId) {
+  claim identical(@evidence, old @evidence) and @lost == old @lost
+
+  if @searches[id].status is :running { @searches[id].status = :overdue }
+}
+
+// Records how a search ended. A depot may finish one just as it's called off, and that counts too.
+pub fn Hunt.settle(edit self, id: SearchId, outcome: Outcome) {
+  // Only a finished search changes what the scores are worked out from.
+  claim @lost == old @lost
+  claim if outcome is not :searched(_) { identical(@evidence, old @evidence) }
+
+  // A parcel stays where it was first found, and is found only if this answer lists it.
+  claim every parcel, place in old @evidence.found_at { @evidence.found_at.get(parcel) == place }
+  claim every parcel, place in @evidence.found_at {
+    (old @evidence).found_at.has(parcel)
+      or (outcome is :searched(found) and found.has(parcel) and place == @searches[id].place)
+  }
+
+  // Of the other open searches, an answer calls off exactly those that no missing parcel needs.
+  claim @searches.size == old @searches.size
+  claim every row, was in old @searches {
+    if row != Int(id) {
+      is_pointless = outcome is :searched(_)
+        and was.status.is_open()
+        and not is_needed(was.place, @lost, @evidence)
+      @searches[row].status == if is_pointless { Status.called_off } else { was.status }
+    }
+  }
+
+  is_open = @searches[id].status.is_open()
+  match outcome {
+    :searched(found) => {
+      new_finds = @evidence.add_search(@searches[id].place, found)
+      @searches[id].status = :searched(new_finds)
+      @call_off_unneeded()
+    }
+    :declined => if is_open { @searches[id].status = :declined }
+    :no_answer => if is_open { @searches[id].status = :unanswered }
+  }
+}
+
+fn Hunt.call_off_unneeded(edit self) {
+  claim identical(@evidence, old @evidence) and @lost == old @lost
+  claim @searches.size == old @searches.size
+  claim every row, was in old @searches {
+    is_pointless = was.status.is_open() and not is_needed(was.place, @lost, @evidence)
+    @searches[row] == if is_pointless { Search { ..was, status: :called_off } } else { was }
+  }
+
+  for row in 0..@searches.size {
+    if @searches[row].status.is_open() and @sought_at(@searches[row].place).is_empty() {
+      @searches[row].status = :called_off
+    }
+  }
+}

@@ -1,0 +1,63 @@
+import ./samples { parcel, place, small }
+
+fn Hunt.begin(edit self, name: Str) -> SearchId { @request(place(name)) else panic("it fits") }
+
+fn Hunt.status(self, id: SearchId) -> Status { @searches[id].status }
+
+fn finding(names: [Str]) -> Outcome { :searched(names.map(name => parcel(name))) }
+
+test "a depot's last minute can be requested, and no more" {
+  var hunt = Hunt.new(small())
+  _ = hunt.begin("cage-1")
+  _ = hunt.begin("cage-1")
+  expect hunt.request(place("bag-2")) is none
+  expect hunt.request(place("bag-1")) is not none  // This one is at another depot.
+}
+
+test "minutes don't come back, however a search ends" {
+  var hunt = Hunt.new(small())
+  truck = hunt.begin("truck-1")
+  hunt.settle(truck, each(finding([]), Outcome.declined, Outcome.no_answer))
+  expect hunt.request(place("truck-1")) is none
+}
+
+test "silence and refusals leave every score as it was" {
+  var hunt = Hunt.new(small())
+  before = scores.score_places(hunt.lost, hunt.evidence)
+  cage = hunt.begin("cage-1")
+  hunt.mark_overdue(cage)
+  hunt.settle(cage, each(Outcome.declined, Outcome.no_answer))
+  expect scores.score_places(hunt.lost, hunt.evidence).items == before.items
+}
+
+test "a find calls off only the searches that nothing missing needs" {
+  var hunt = Hunt.new(small())
+  cage = hunt.begin("cage-1")
+  bag = hunt.begin("bag-1")
+  truck = hunt.begin("truck-1")
+  hunt.mark_overdue(bag)
+  hunt.settle(cage, finding(["A", "B", "C"]))
+  expect hunt.status(bag) == :called_off
+  expect hunt.status(truck) == :running  // D is still missing.
+}
+
+test "an answer that crosses its cancellation still counts, and the first find stands" {
+  var hunt = Hunt.new(small())
+  cage = hunt.begin("cage-1")
+  bag = hunt.begin("bag-1")
+  hunt.settle(cage, finding(["A", "B"]))
+  hunt.settle(bag, finding(["A", "D", "D"]))  // D was never scanned into this bag.
+  expect hunt.status(bag) == :searched([parcel("D")])
+  expect hunt.evidence.found_at.get(parcel("A")) == place("cage-1")
+  expect hunt.evidence.found_at.get(parcel("D")) == place("bag-1")
+}
+
+test "a search that was called off isn't blamed on its depot" {
+  var hunt = Hunt.new(small())
+  cage = hunt.begin("cage-1")
+  bag = hunt.begin("bag-1")
+  hunt.settle(cage, finding(["A", "B"]))
+  hunt.mark_overdue(bag)
+  hunt.settle(bag, each(Outcome.declined, Outcome.no_answer))
+  expect hunt.status(bag) == :called_off
+}
