@@ -1,0 +1,82 @@
+// The carrier's search service, which passes each search to its depot. README.md has the protocol.
+import json { Json }
+import tasks
+import web
+import ./manifest { Kind }
+
+// How long to keep trying to cancel a search, and how long to pause between tries.
+const cancel_time_limit = 1m
+const cancel_pause = 1s
+
+pub data Service { api: web.Client, poll: Duration }
+
+pub data Order { depot: Text, place: Text, kind: Kind, minutes: Int, parcels: List<Text> }
+pub Order is Json
+
+// `found` has no default, so that a garbled answer can't pass for an empty search.
+pub data Finds { found: List<Text> }
+
+pub type Answer = searching | done(Finds) | declined | canceled
+pub Answer is Json { tag = :member("status") }
+
+// Requests a search, and waits until its depot has finished or dropped it. Returns none if the
+// service rejects a call or the task is canceled, in which case the search may still be running.
+pub fn Service.search(self, id: Str, order: Order) -> Answer? {
+  body = json.encode(order)
+  var is_accepted = false, has_warned = false
+  loop {
+    // Every try has the same id, so the depot sees one search however many of them arrive.
+    call = if is_accepted {
+      web.Request {}
+    } else {
+      web.Request { method: "PUT", body: :json(body) }
+    }
+
+    result = @api.send("/searches/{id}", call)
+    if answer_in(result) is some(answer) {
+      if answer is not :searching { return answer }
+      is_accepted = true
+    } else if tasks.is_canceled() {
+      return none
+    } else if is_rejection(result) {
+      Log.line("{order.depot}: giving up on {order.place}: {trouble(result)}")
+      return none
+    } else if not has_warned {
+      Log.line("{order.depot}: still trying for {order.place}: {trouble(result)}")
+      has_warned = true
+    }
+
+    if tasks.sleep(@poll) is not :woke { return none }
+  }
+}
+
+// Cancels a search. The answer is `:done` if the depot had already finished it, and none if the
+// service never confirmed that it has stopped.
+pub fn Service.cancel(self, id: Str) -> Answer? {
+  tasks.limit_waits(cancel_time_limit, () => {
+    loop {
+      result = @api.send("/searches/{id}", web.Request { method: "DELETE" })
+      if answer_in(result) is some(answer) and answer is not :searching { return answer }
+      if result.status() is some(204 | 404) { return Answer.canceled }
+      if is_rejection(result) or tasks.sleep(cancel_pause) is not :woke { return none }
+    }
+  })
+}
+
+fn answer_in(result: web.SendResult) -> Answer? {
+  :response(response) = result else return none
+  if response.ok() { json.try_decode<Answer>(try response.body.utf8()) } else { none }
+}
+
+// Says whether the service refused a call in a way that trying again wouldn't help.
+fn is_rejection(result: web.SendResult) -> Bool {
+  result.status() is some(status) and 400 <= status < 500 and status != 408 and status != 429
+}
+
+fn trouble(result: web.SendResult) -> LogLine {
+  match result {
+    :response(response) if response.ok() => "the answer can't be read"
+    :response(response) => "the service responded with status {response.status}"
+    else => "{result}"
+  }
+}

@@ -1,0 +1,57 @@
+const searching = `{"status":"searching"}`
+const found_a = `{"status":"done","found":["A"]}`
+
+fn service() -> Service {
+  Service { api: web.Client { site: web.site("https://carrier.example") }, poll: 5s }
+}
+
+// Returns the answer to a search that gets these replies, and the method of each call it made.
+fn search_with(replies: [web.SendResult]) -> (Answer?, List<Text>) {
+  var http = web.FakeHttp { replies: copy replies }
+  order = Order { depot: "York", place: "bag-1", kind: :bag, minutes: 5, parcels: ["A", "B"] }
+  answer = with Http = edit http { service().search("s1", order) }
+  expect http.sent.all(call => call.url == "https://carrier.example/searches/s1")
+  (answer, http.sent.map(call => call.method))
+}
+
+fn cancel_with(replies: [web.SendResult]) -> Answer? {
+  with Http = web.FakeHttp { replies: copy replies } { service().cancel("s1") }
+}
+
+test "a search is requested until it's accepted, and then polled until it's done" {
+  (answer, methods) = search_with([
+    :timed_out,
+    web.reply(429),
+    web.reply(202, searching),
+    web.reply(500),
+    web.reply(200, found_a),
+  ])
+  expect answer == :done(Finds { found: ["A"] })
+  expect methods == ["PUT", "PUT", "PUT", "GET", "GET"]
+}
+
+test "a garbled or failed reply isn't taken for an empty search" {
+  garbled = each(
+    web.reply(200, `{"status":"done"}`),
+    web.reply(200, `{"status":"done","found":null}`),
+    web.reply(200, `{"status":"done","found":[`),
+    web.reply(200, "<html>"),
+    web.reply(204),
+    web.reply(500, `{"status":"done","found":[]}`),
+  )
+  expect search_with([garbled, web.reply(200, found_a)]).0 == :done(Finds { found: ["A"] })
+}
+
+test "a depot may decline, and a rejected call isn't repeated" {
+  expect search_with([web.reply(200, `{"status":"declined"}`)]).0 == :declined
+  (answer, methods) = search_with([web.reply(403)])
+  expect answer is none and methods == ["PUT"]
+}
+
+test "a cancellation is repeated until it's confirmed, and brings back a finished search" {
+  expect cancel_with([web.reply(503), web.reply(each(204, 404))]) == :canceled
+  expect cancel_with([web.reply(200, searching), web.reply(200, found_a)])
+    == :done(Finds { found: ["A"] })
+  expect cancel_with([web.reply(403)]) is none
+  expect cancel_with(List.filled(100, web.reply(503))) is none
+}
