@@ -28,6 +28,10 @@ pub data Parcel { name: Name, held_by: List<PlaceId> }
 
 pub data Manifest { depots: List<Depot>, places: List<Place>, parcels: List<Parcel> }
 
+pub fn Manifest.parcel_names(self, ids: [ParcelId]) -> List<Text> {
+  ids.map(id => @parcels[id].name)
+}
+
 pub type Problem =
   | listed_twice(list: Text, name: Text)
   | unknown_depot(place: Text, depot: Text)

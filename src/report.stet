@@ -1,0 +1,117 @@
+// The report at the end of a hunt.
+import unicode { Align }
+import ./hunt { Hunt, Status }
+import ./manifest { DepotId, Manifest, ParcelId, PlaceId }
+import ./scores
+
+type Row = List<Text>
+
+pub fn render(hunt: Hunt, max_leads: Size) -> Text {
+  total = hunt.lost.parcels.size.with_noun("parcel", "parcels")
+  sections: List<Text> = [
+    "Found {hunt.evidence.found_at.size} of {total}.\n",
+    section("Parcels found", ["parcel", "place", "depot"], [], finds(hunt)),
+    section(
+      "Places checked",
+      ["place", "depot", "minutes", "result"],
+      [:left, :left, :right],
+      searches(hunt, status => status is :searched(_)),
+    ),
+    section(
+      "Searches that weren't finished",
+      ["place", "depot", "minutes", "reason"],
+      [:left, :left, :right],
+      searches(hunt, status => status is not :searched(_)),
+    ),
+    section(
+      "Best remaining leads",
+      ["place", "depot", "score", "last search", "could hold"],
+      [:left, :left, :right],
+      leads(hunt, max_leads),
+    ),
+    section("Still missing", ["parcel", "held by"], [], still_missing(hunt)),
+    section(
+      "Depot minutes",
+      ["depot", "offered", "requested", "left"],
+      [:left, :right, :right, :right],
+      depot_minutes(hunt),
+    ),
+  ]
+  sections.join("\n")
+}
+
+pub fn describe(status: Status, lost: Manifest) -> Text {
+  match status {
+    :searched(found) if found.is_empty() => "found nothing"
+    :searched(found) => "found {lost.parcel_names(found).join(", ")}"
+    :declined => "declined"
+    :called_off => "no longer needed"
+    :running | :overdue | :unanswered => "no answer"
+  }
+}
+
+fn section(title: Str, headings: Row, alignments: [Align], rows: List<Row>) -> Text {
+  if rows.is_empty() { return "{title}: none\n" }
+  lines = unicode.format_table([headings] + rows, alignments).lines().map(line => "  {line}\n")
+  "{title}\n{lines.join("")}"
+}
+
+fn place_and_depot(lost: Manifest, id: PlaceId) -> Row {
+  place = lost.places[id]
+  [place.name, lost.depots[place.depot].name]
+}
+
+fn finds(hunt: Hunt) -> List<Row> {
+  var rows = List<Row>()
+  for id: ParcelId, parcel in hunt.lost.parcels {
+    place = hunt.evidence.found_at.get(id) else continue
+    rows.push([parcel.name] + place_and_depot(hunt.lost, place))
+  }
+
+  rows
+}
+
+fn searches(hunt: Hunt, is_wanted: fn(Status) -> Bool) -> List<Row> {
+  hunt.searches.filter(search => is_wanted(search.status)).map(search => {
+    place_and_depot(hunt.lost, search.place)
+      + ["{search.minutes}", describe(search.status, hunt.lost)]
+  })
+}
+
+fn leads(hunt: Hunt, max_leads: Size) -> List<Row> {
+  var ranked = List<(PlaceId, F64)>()
+  score = scores.score_places(hunt.lost, hunt.evidence)
+  for id: PlaceId, _ in hunt.lost.places {
+    if score[id] > 0.0 { ranked.push((id, score[id])) }
+  }
+
+  ranked.sort_by(((_, value)) => -value)
+  ranked.first_items(max_leads).map(((id, value)) => {
+    latest = hunt.searches.last_where(search => search.place == id)
+    place_and_depot(hunt.lost, id) + [
+      value.to_fixed(2),
+      if latest is some(search) { describe(search.status, hunt.lost) } else { "never requested" },
+      hunt.lost.parcel_names(hunt.sought_at(id)).join(", "),
+    ]
+  })
+}
+
+fn still_missing(hunt: Hunt) -> List<Row> {
+  var rows = List<Row>()
+  for id: ParcelId, parcel in hunt.lost.parcels {
+    if not hunt.evidence.is_missing(id) { continue }
+    rows.push([parcel.name, parcel.held_by.map(place => hunt.lost.places[place].name).join(", ")])
+  }
+
+  rows
+}
+
+fn depot_minutes(hunt: Hunt) -> List<Row> {
+  var rows = List<Row>()
+  for id: DepotId, depot in hunt.lost.depots {
+    left = hunt.minutes_left(id)
+    rows.push([depot.name, "{depot.offered_minutes}", "{depot.offered_minutes - left}", "{left}"])
+  }
+
+  rows
+}
