@@ -1,28 +1,58 @@
-// parcel-hunt MANIFEST
+// parcel-hunt MANIFEST --service URL --deadline TIME
 import cli
+import client
 import io
+import settings
 import system
-import ./manifest { Manifest }
+import web
+import ./dispatch
+import ./manifest
+import ./report
+import ./service { Service }
 
-// Directs depot searches for lost parcels.
+// Directs depot searches for lost parcels, and reports the finds and the best remaining leads.
 data Options {
-  manifest: cli.File,  // the lost parcels, the places that held them, and the depots' offers
+  manifest: cli.File,    // the lost parcels, the places that held them, and the depots' offers
+  service: cli.Setting,  // the address of the carrier's search service
+  deadline: Deadline,    // how long the hunt may last, such as 90m
+  poll: Pause = 5s,      // how often to ask about each search
+  leads: Size = 10,      // the most leads to list
 }
 
-Options is cli.Cli { manifest as "MANIFEST" }
+type Deadline = Duration where it >= 0s, "can't be negative"
+type Pause = Duration where it > 0s, "must be more than 0s"
 
+Options is cli.Cli { manifest as "MANIFEST", service as "--service URL" }
+
+const exit_all_found: u8 = 0
+const exit_some_missing: u8 = 1
 const exit_bad_input: u8 = 2
+const exit_report_lost: u8 = 3
 
 fn complain(exit_code: u8, message: Str) -> u8 {
   io.report(exit_code, "parcel-hunt: {system.unquoted_line(message)}")
 }
 
+fn site_named_by(setting: cli.Setting) -> web.Site? {
+  web.site(try settings.parse_url(setting.setting())) catch _ { none }
+}
+
 fn main() -> u8 {
   options = cli.read<Options>("parcel-hunt") catch e { return cli.report(e) }
+  site = site_named_by(options.service)
+    else return complain(exit_bad_input, "--service must be an http or https address")
   lost = manifest.parse(io.read_text(options.manifest.path())) catch e {
     return complain(exit_bad_input, "{e}")
   }
 
-  Console.print("{lost.parcels.size} parcels are missing.")
-  0
+  // The pool is quiet because each search reports its own trouble, once.
+  hunt = with Http = client.new_pool(quiet: true) {
+    dispatch.run(lost, Service { api: web.Client { site }, poll: options.poll }, options.deadline)
+  }
+
+  io.write_stdout(report.render(hunt, options.leads)) catch e {
+    return complain(exit_report_lost, "the report was lost: {e}")
+  }
+
+  if hunt.evidence.found_at.size == lost.parcels.size { exit_all_found } else { exit_some_missing }
 }

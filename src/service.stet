@@ -39,10 +39,10 @@ pub fn Service.search(self, id: Str, order: Order) -> Answer? {
     } else if tasks.is_canceled() {
       return none
     } else if is_rejection(result) {
-      Log.line("{order.depot}: giving up on {order.place}: {trouble(result)}")
+      Log.line("{order.depot}: {order.place}: giving up: {trouble(result)}")
       return none
     } else if not has_warned {
-      Log.line("{order.depot}: still trying for {order.place}: {trouble(result)}")
+      Log.line("{order.depot}: {order.place}: still trying: {trouble(result)}")
       has_warned = true
     }
 

@@ -1,0 +1,132 @@
+// Runs a hunt, with one task for each search that's under way.
+import system
+import tasks
+import uuid
+import ./hunt { Hunt, Outcome, SearchId }
+import ./manifest { Manifest, ParcelId }
+import ./planner
+import ./report
+import ./service { Answer, Order, Service }
+
+// A search is overdue once it has taken this many times its minutes.
+const patience = 2
+
+const changed = tasks.Notify.new()
+
+shared port Desk = DeskState { next_step, is_called_off, mark_overdue, settle, snapshot }
+
+// `under_way` counts the jobs that haven't been settled, including those being canceled.
+type DeskState { hunt: Hunt, under_way: Int = 0 }
+
+data Job { id: SearchId, order: Order }
+type Step = start(Job) | finish
+
+// Returns none if there's nothing to do until some search ends or becomes overdue.
+fn DeskState.next_step(edit self, time_left: Duration) -> Step? {
+  place = planner.next_place(@hunt, time_left) else {
+    return if @under_way == 0 { :finish } else { none }
+  }
+
+  id = @hunt.request(place) else panic("the planner only chooses searches that fit the offer")
+  @under_way += 1
+  :start(Job { id, order: order_for(@hunt, id) })
+}
+
+fn order_for(hunt: Hunt, id: SearchId) -> Order {
+  search = hunt.searches[id]
+  place = hunt.lost.places[search.place]
+  Order {
+    depot: hunt.lost.depots[search.depot].name,
+    place: place.name,
+    kind: place.kind,
+    minutes: search.minutes,
+    parcels: hunt.lost.parcel_names(hunt.sought_at(search.place)),
+  }
+}
+
+fn DeskState.is_called_off(self, id: SearchId) -> Bool { @hunt.searches[id].status is :called_off }
+
+fn DeskState.mark_overdue(edit self, id: SearchId) {
+  @hunt.mark_overdue(id)
+  changed.wake_all()
+}
+
+// Returns how the search ended, in words.
+fn DeskState.settle(edit self, id: SearchId, outcome: Outcome) -> Text {
+  @hunt.settle(id, outcome)
+  @under_way -= 1
+  changed.wake_all()
+  report.describe(@hunt.searches[id].status, @hunt.lost)
+}
+
+fn DeskState.snapshot(self) -> Hunt { @hunt }
+
+// Searches until the deadline, or until nothing more can be tried. Searches that are still running
+// then are canceled, which can take five seconds more.
+pub fn run(lost: Manifest, service: Service, deadline: Duration) -> Hunt {
+  run_id = uuid.v4(Random.bytes(16))
+  with Desk = DeskState { hunt: Hunt.new(lost) } {
+    _ = tasks.within(deadline, () => {
+      tasks.workers(max_tasks: tasks.unlimited, next_job, job => {
+        carry_out(job, "{run_id}-{Int(job.id)}", lost, service)
+      })
+    })
+
+    Desk.snapshot()
+  }
+}
+
+fn next_job() -> tasks.Next<Job> {
+  step = changed.wait_for_item(() => Desk.next_step(tasks.deadline_left()))
+  if step is :ok(:start(job)) { :ok(job) } else { :done }
+}
+
+fn carry_out(job: Job, public_id: Str, lost: Manifest, service: Service) {
+  order = job.order
+  tell(order, "searching {order.minutes} min for {order.parcels.join(", ")}")
+  answer = tasks.cancel_when(() => service.search(public_id, order), () => watch(job))
+
+  outcome: Outcome = match answer {
+    some(:done(finds)) => :searched(recognize(finds.found, order, lost))
+    some(_) => :declined
+    none => match as_cleanup(() => service.cancel(public_id)) {
+      some(:done(finds)) => :searched(recognize(finds.found, order, lost))
+      some(_) => :no_answer
+      none => {
+        tell(order, "the cancellation wasn't confirmed, so the depot may still be searching")
+        :no_answer
+      }
+    }
+  }
+
+  tell(order, Desk.settle(job.id, outcome))
+}
+
+// Returns once the search is called off. Until then a late one is kept open, since it's still
+// needed.
+fn watch(job: Job) {
+  time_allowed = 1m * job.order.minutes * patience
+  if changed.wait_until(time_allowed, () => Desk.is_called_off(job.id)) { return }
+  if tasks.is_canceled() { return }
+
+  tell(job.order, "overdue")
+  Desk.mark_overdue(job.id)
+  _ = changed.wait_until(() => Desk.is_called_off(job.id))
+}
+
+fn recognize(names: [Text], order: Order, lost: Manifest) -> List<ParcelId> {
+  var parcels = List<ParcelId>()
+  for name in names {
+    if lost.parcels.find_where(parcel => parcel.name == name) is some(row) {
+      parcels.push(ParcelId.at(lost.parcels, row))
+    } else {
+      tell(order, "{name} turned up, but isn't in the manifest")
+    }
+  }
+
+  parcels
+}
+
+fn tell(order: Order, news: Str) {
+  Log.line(system.unquoted_line("{order.depot}: {order.place}: {news}"))
+}
