@@ -3,10 +3,12 @@ import cli
 import client
 import io
 import settings
+import sockets
 import system
+import tasks
 import web
 import ./dispatch
-import ./manifest
+import ./manifest { Manifest }
 import ./report
 import ./service { Service }
 
@@ -29,6 +31,9 @@ const exit_some_missing: u8 = 1
 const exit_bad_input: u8 = 2
 const exit_report_lost: u8 = 3
 
+// After a signal, this leaves five seconds to cancel the searches and as long again to report.
+const signal_grace = 10s
+
 fn complain(exit_code: u8, message: Str) -> u8 {
   io.report(exit_code, "parcel-hunt: {system.unquoted_line(message)}")
 }
@@ -45,12 +50,22 @@ fn main() -> u8 {
     return complain(exit_bad_input, "{e}")
   }
 
-  // The pool is quiet because each search reports its own trouble, once.
-  hunt = with Http = client.new_pool(quiet: true) {
-    dispatch.run(lost, Service { api: web.Client { site }, poll: options.poll }, options.deadline)
-  }
+  // A signal brings the deadline forward, so the searches are still canceled and reported.
+  depots = Service { api: web.Client { site }, poll: options.poll }
+  (exit_code, received) = sockets.until_signal([:int, :term, :hup], signal_grace, () => {
+    hunt_and_report(lost, depots, options)
+  })
 
-  io.write_stdout(report.render(hunt, options.leads)) catch e {
+  if received is some(signal) { Signals.exit_with_signal(signal) }
+  exit_code
+}
+
+fn hunt_and_report(lost: Manifest, depots: Service, options: Options) -> u8 {
+  // The pool is quiet because each search reports its own trouble, once.
+  hunt = with Http = client.new_pool(quiet: true) { dispatch.run(lost, depots, options.deadline) }
+
+  // Canceling may have used up the time that as_cleanup would allow after a signal.
+  tasks.uncanceled(forever, () => io.write_stdout(report.render(hunt, options.leads))) catch e {
     return complain(exit_report_lost, "the report was lost: {e}")
   }
 

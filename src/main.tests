@@ -1,7 +1,9 @@
 // These tests run the real main against fake depots, on a simulated network and clock.
 import json
+import unix
 import server/scenarios {
-  CommandResult, FakeResponse, PeerRequest, Peers, peer_address, run_command, set_peer, write_file,
+  CommandResult, FakeResponse, PeerRequest, Peers, peer_address, run_command, set_peer,
+  start_command, wait, write_file,
 }
 import ./samples { small_json }
 
@@ -88,9 +90,11 @@ fn with_depots(scene: fn()) {
   scenarios.run(main, autostart: false, files: [("lost.json", small_json)], scene)
 }
 
-fn hunt_for(deadline: Str) -> CommandResult {
-  run_command("lost.json --service {peer_address("depots")} --deadline {deadline} --poll 20s")
+fn arguments(deadline: Str) -> Text {
+  "lost.json --service {peer_address("depots")} --deadline {deadline} --poll 20s"
 }
+
+fn hunt_for(deadline: Str) -> CommandResult { run_command(arguments(deadline)) }
 
 // Says whether the report has this line, whatever the widths of its columns.
 fn has_row(run: CommandResult, row: Str) -> Bool {
@@ -163,6 +167,36 @@ test "a broken service changes no score, and doesn't delay the report" {
     expect has_row(run, "Places checked: none")
     expect has_row(run, "cage-1 Leeds 1.50 no answer A, B, C")
     expect run.stderr.contains("Leeds: cage-1: the cancellation wasn't confirmed")
+  })
+}
+
+test "a signal cancels the searches, and still brings the report" {
+  with_depots(() => {
+    Peers.hide("bag-1", ["A", "B"])
+    process = start_command(arguments("2h"))
+    wait(7m)
+    process.signal(each(unix.SignalKind.int, :term, :hup))
+    expect process.wait_for_exit(1s) is some(code) and code > 128
+    expect process.stdout().starts_with("Found 2 of 4 parcels.\n")
+    expect Peers.timeline() == ["00 bag-1", "00 cage-1, canceled 7", "00 truck-1, canceled 7"]
+  })
+}
+
+test "after a signal, the report doesn't wait for a service that hangs" {
+  with_depots(() => {
+    set_peer("depots", :stall)
+    process = start_command(arguments("2h"))
+    wait(1m)
+    process.signal(:int)
+    expect process.wait_for_exit(6s) == 130 and process.stdout().contains("Depot minutes")
+  })
+}
+
+test "a report that nobody reads is an error" {
+  with_depots(() => {
+    process = start_command(arguments("1h"))
+    process.close_output()
+    expect process.wait_for_exit(2h) == 3
   })
 }
 
