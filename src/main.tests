@@ -5,32 +5,35 @@ import server/scenarios {
   CommandResult, FakeResponse, PeerRequest, Peers, peer_address, run_command, set_peer,
   start_command, wait, write_file,
 }
-import ./samples { small_json }
+import ./samples { PlaceRow, Sketch, small_json }
 
 with scenarios
 
 // ## The fake depots
 
-data FakeSearch { order: service.Order, began: Moment, ends: Moment, canceled: Moment? = none }
+data FakeSearch {
+  order: service.Order,
+  began: MonotonicTime,
+  ends: MonotonicTime,
+  canceled: MonotonicTime? = none,
+}
 
 shared type Depots {
   hidden: Map<Text, Text> = Map(),     // where each parcel really is
   takes: Map<Text, Duration> = Map(),  // the places that don't take the minutes requested
   declines: Set<Text> = Set(),
   searches: Map<Text, FakeSearch> = Map(),
-  canceled_early: Set<Text> = Set(),  // ids whose cancellation overtook their request
+  told_found: Map<Text, MonotonicTime> = Map(),  // when each find was first put in an answer
+  canceled_early: Set<Text> = Set(),             // ids whose cancellation overtook their request
 }
 
 Depots is Peers {
   fn respond(edit self, request: PeerRequest) -> FakeResponse {
+    now = Clock.monotonic()  // A simulation may move the date.
     [method, "searches", id] = request.route else panic("that isn't in the protocol")
     if @canceled_early.has(id) { return FakeResponse { body: `{"status":"canceled"}` } }
     if method == "PUT" {
-      @accept(
-        id,
-        json.decode<service.Order>(request.body) catch _ { panic("bad order") },
-        request.at,
-      )
+      @accept(id, json.decode<service.Order>(request.body) catch _ { panic("bad order") }, now)
     }
 
     edit search = @searches.get(id) else {
@@ -38,15 +41,20 @@ Depots is Peers {
       return FakeResponse { status: 404 }
     }
 
-    if method == "DELETE" and search.canceled is none and request.at < search.ends {
-      search.canceled = request.at
+    if method == "DELETE" and search.canceled is none and now < search.ends {
+      search.canceled = now
     }
 
-    FakeResponse { body: json.encode(@answer(search, request.at)) }
+    answer = @answer(search, now)
+    if answer is :done(finds) {
+      for parcel in finds.found { _ = @told_found.get_or_insert(parcel, now) }
+    }
+
+    FakeResponse { body: json.encode(answer) }
   }
 }
 
-fn Depots.accept(edit self, id: Str, order: service.Order, now: Moment) {
+fn Depots.accept(edit self, id: Str, order: service.Order, now: MonotonicTime) {
   if @searches.get(id) is some(earlier) {
     expect earlier.order == order
     return
@@ -56,7 +64,7 @@ fn Depots.accept(edit self, id: Str, order: service.Order, now: Moment) {
   @searches[id] = FakeSearch { order, began: now, ends: now + duration }
 }
 
-fn Depots.answer(self, search: FakeSearch, now: Moment) -> service.Answer {
+fn Depots.answer(self, search: FakeSearch, now: MonotonicTime) -> service.Answer {
   place = search.order.place
   if @declines.has(place) { return :declined }
   if search.canceled is not none { return :canceled }
@@ -107,23 +115,23 @@ test "searches run side by side, and the hunt ends when the last parcel is found
   with_depots(() => {
     Peers.hide("cage-1", ["A", "B", "C"])
     Peers.hide("bag-2", ["D"])
-    started = Clock.now()
+    started = Clock.monotonic()
     run = hunt_for("2h")
     expect run.exit_code == 0 and run.stdout.starts_with("Found 4 of 4 parcels.\n")
     expect has_row(run, "D bag-2 Leeds") and has_row(run, "truck-1 York 20 no longer needed")
 
     // The truck's search outlives C's find, because D needs it.
     expect Peers.timeline() == ["00 bag-1", "00 cage-1", "00 truck-1, canceled 18", "10 bag-2"]
-    expect Clock.now() - started < 20m
+    expect Clock.monotonic() - started < 20m
   })
 }
 
 test "at the deadline, unanswered searches are canceled and their places stay the best leads" {
   with_depots(() => {
     for place in ["cage-1", "bag-1", "truck-1"] { Peers.takes[place] = 24h }
-    started = Clock.now()
+    started = Clock.monotonic()
     run = hunt_for("25m")
-    expect run.exit_code == 1 and 25m <= Clock.now() - started < 25m + 6s
+    expect run.exit_code == 1 and 25m <= Clock.monotonic() - started < 25m + 6s
     expect has_row(run, "cage-1 Leeds 1.50 no answer A, B, C")
     expect Peers.timeline()
       == ["00 bag-1, canceled 25", "00 cage-1, canceled 25", "00 truck-1, canceled 25"]
@@ -161,9 +169,9 @@ test "a declined search and a stranger's parcel are reported" {
 test "a broken service changes no score, and doesn't delay the report" {
   with_depots(() => {
     set_peer("depots", each(scenarios.PeerResponse.down, :stall, :drop, :status(500), :status(403)))
-    started = Clock.now()
+    started = Clock.monotonic()
     run = hunt_for("30m")
-    expect run.exit_code == 1 and Clock.now() - started < 30m + 6s
+    expect run.exit_code == 1 and Clock.monotonic() - started < 30m + 6s
     expect has_row(run, "Places checked: none")
     expect has_row(run, "cage-1 Leeds 1.50 no answer A, B, C")
     expect run.stderr.contains("Leeds: cage-1: the cancellation wasn't confirmed")
@@ -218,5 +226,112 @@ test "a wrong option or manifest is refused" {
     write_file("lost.json", small_json.replace(`"name": "B"`, `"name": "A"`))
     expect hunt_for("1h")
       == CommandResult { exit_code: 2, stderr: "parcel-hunt: A is listed twice in parcels\n" }
+  })
+}
+
+// ## The rules, as the depots see them
+
+// Runs a hunt, and checks what has to hold whatever goes wrong.
+fn check_rules(lost: Manifest, minutes: Int, hunt: fn(Str) -> CommandResult) {
+  deadline = Clock.monotonic() + 1m * minutes
+  run = hunt("{minutes}m")
+  if run.stderr.starts_with(`parcel-hunt: "lost.json": `) {  // A simulation can break the disk.
+    expect run.exit_code == 2 and run.stdout == "" and Peers.searches.is_empty()
+    return
+  }
+
+  // It can also send SIGTERM, which rightly cancels every search, or SIGKILL, after which a program
+  // can neither cancel nor report.
+  was_terminated = run.exit_code == 128 + 15
+  was_killed = run.exit_code == 128 + 9
+  if run == CommandResult { exit_code: 128 + 15 } {  // The signal came before the hunt began.
+    expect Peers.searches.is_empty()
+    return
+  }
+
+  check_offers_are_kept(lost)
+  if not was_terminated { check_needed_searches_go_on(lost, deadline) }
+  if was_killed { return }
+  check_no_search_is_forgotten(run)
+  check_finds_are_real(lost, run)
+
+  was_report_lost = run.stderr.contains("the report was lost")
+  expect was_report_lost or run.stdout.contains("Depot minutes")
+  if was_terminated { return }
+  is_complete = has_row(run, "Still missing: none")
+  expect run.exit_code == if was_report_lost { 3 } else if is_complete { 0 } else { 1 }
+}
+
+fn check_offers_are_kept(lost: Manifest) {
+  orders = Peers.searches.values().map(search => search.order)
+  for depot in lost.depots {
+    requested = orders.filter(order => order.depot == depot.name).sum(order => order.minutes)
+    expect requested <= depot.offered_minutes
+  }
+}
+
+fn check_needed_searches_go_on(lost: Manifest, deadline: MonotonicTime) {
+  for search in Peers.searches.values() {
+    canceled = search.canceled else continue
+    if canceled >= deadline { continue }
+    for parcel in lost.parcels {
+      if parcel.held_by.any(id => lost.places[id].name == search.order.place) {
+        expect Peers.told_found.get(parcel.name) is some(told) and told <= canceled
+      }
+    }
+  }
+}
+
+fn check_no_search_is_forgotten(run: CommandResult) {
+  for search in Peers.searches.values() {
+    if search.canceled is none and search.ends > Clock.monotonic() {
+      expect run.stderr.contains("{search.order.place}: the cancellation wasn't confirmed")
+    }
+  }
+}
+
+fn check_finds_are_real(lost: Manifest, run: CommandResult) {
+  for parcel in lost.parcels {
+    for place in lost.places {
+      if has_row(run, "{parcel.name} {place.name} {lost.depots[place.depot].name}") {
+        expect Peers.told_found.has(parcel.name) and Peers.hidden.get(parcel.name) == place.name
+      }
+    }
+  }
+}
+
+type Percent = Int where 0 <= it <= 60
+type HuntMinutes = Int where 5 <= it <= 45
+
+test "the rules hold for any manifest, with silent places and a flaky service" (
+  sketch: Sketch,
+  hiding_places: [PlaceRow?; 6],
+  silent: List<PlaceRow>,
+  flakiness: Percent,
+  minutes: HuntMinutes,
+) {
+  set_time_limit(120s)
+  with_depots(() => {
+    write_file("lost.json", sketch.json())
+    for parcel, place in hiding_places {
+      if place is some(row) { Peers.hide("place{row}", ["parcel{parcel}"]) }
+    }
+
+    for row in silent.first_items(2) { Peers.takes["place{row}"] = 24h }
+    if flakiness > 0 { set_peer("depots", :flaky(flakiness), optional: true) }
+
+    started = Clock.monotonic()
+    check_rules(sketch.manifest(), minutes, deadline => hunt_for(deadline))
+    expect Clock.monotonic() - started < 1m * minutes + 6s
+  })
+}
+
+test "the rules hold whichever call fails, and whenever the program is stopped" {
+  set_time_limit(120s)
+  with_depots(() => {
+    Peers.hide("cage-1", ["A", "B", "C"])
+    Peers.takes["cage-1"] = 1m
+    Peers.takes["bag-2"] = 1m
+    check_rules(samples.small(), 21, deadline => simulate(() => hunt_for(deadline)))
   })
 }
