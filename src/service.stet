@@ -68,8 +68,9 @@ fn answer_in(result: web.SendResult) -> Answer? {
   if response.ok() { json.try_decode<Answer>(try response.body.utf8()) } else { none }
 }
 
-// Says whether the service refused a call in a way that trying again wouldn't help.
+// Says whether a call failed in a way that trying again wouldn't help.
 fn is_rejection(result: web.SendResult) -> Bool {
+  if result is :invalid(_) { return true }
   result.status() is some(status) and 400 <= status < 500 and status != 408 and status != 429
 }
 

@@ -44,7 +44,7 @@ test "a garbled or failed reply isn't taken for an empty search" {
 
 test "a depot may decline, and a rejected call isn't repeated" {
   expect search_with([web.reply(200, `{"status":"declined"}`)]).0 == :declined
-  (answer, methods) = search_with([web.reply(403)])
+  (answer, methods) = search_with([each(web.reply(403), web.SendResult.invalid("bad address"))])
   expect answer is none and methods == ["PUT"]
 }
 
