@@ -32,8 +32,8 @@ test "the report has the finds, the searches, the leads and the minutes" {
 
     Best remaining leads
       place    depot  score  last search  could hold
-      truck-1  York    0.89  no answer    C, D
-      cage-1   Leeds   0.59  found B, A   C
+      truck-1  York    1.00  no answer    C, D
+      cage-1   Leeds   0.43  found B, A   C
 
     Still missing
       parcel  held by

@@ -4,7 +4,8 @@
 // then shared out among the places that held it, in proportion to their suspicion.
 import ./manifest { Manifest, ParcelId, PlaceId }
 
-// A place that is known to have swallowed one parcel is as suspect as one that held this many.
+// A place where parcels were found is as suspect as if it had held this many more missing ones. It
+// counts once, since parcels that went astray together are one mishap.
 const find_weight = 8.0
 
 // The chance that a finished search overlooks a parcel that is there.
@@ -50,13 +51,11 @@ pub fn score_places(lost: Manifest, evidence: Evidence) -> SideTable<PlaceId, F6
 fn suspicions(lost: Manifest, evidence: Evidence) -> SideTable<PlaceId, F64> {
   var suspicion = SideTable<PlaceId, F64>.filled(lost.places, 0.0)
   for id: ParcelId, parcel in lost.parcels {
-    if evidence.found_at.get(id) is some(place) {
-      suspicion[place] += find_weight
-    } else {
-      for place in parcel.held_by { suspicion[place] += 1.0 }
-    }
+    if not evidence.is_missing(id) { continue }
+    for place in parcel.held_by { suspicion[place] += 1.0 }
   }
 
+  for place in Set.of(evidence.found_at.values()) { suspicion[place] += find_weight }
   for place, times in evidence.times_searched { suspicion[place] *= miss_chance.pow(F64(times)) }
 
   suspicion

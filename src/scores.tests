@@ -32,6 +32,12 @@ test "a find elsewhere makes the places that the parcel came through less suspec
   expect score("bag-2", searched("cage-1", ["C"])) > score("bag-2", Evidence {})
 }
 
+test "a place that gave up several parcels stops being the best lead once it comes up empty" {
+  var evidence = searched("cage-1", ["A", "B"])
+  _ = evidence.add_search(place("cage-1"), [])
+  expect score("cage-1", evidence) < score("bag-2", evidence)
+}
+
 test "a place whose parcels are all found scores nothing" {
   expect score("bag-1", searched("bag-1", ["A", "B"])) == 0.0
 }
