@@ -1,5 +1,4 @@
 // Runs a hunt, with one task for each search that's under way.
-import system
 import tasks
 import uuid
 import ./hunt { Hunt, Outcome, SearchId }
@@ -62,7 +61,7 @@ fn DeskState.settle(edit self, id: SearchId, outcome: Outcome) -> Text {
 fn DeskState.snapshot(self) -> Hunt { @hunt }
 
 // Searches until the deadline, or until nothing more can be tried. Searches that are still running
-// then are canceled, which can take five seconds more.
+// then are canceled, which can take a few seconds more.
 pub fn run(lost: Manifest, service: Service, deadline: Duration) -> Hunt {
   run_id = uuid.v4(Random.bytes(16))
   with Desk = DeskState { hunt: Hunt.new(lost) } {
@@ -83,23 +82,23 @@ fn next_job() -> tasks.Next<Job> {
 
 fn carry_out(job: Job, public_id: Str, lost: Manifest, service: Service) {
   order = job.order
-  tell(order, "searching {order.minutes} min for {order.parcels.join(", ")}")
+  order.log("searching {order.minutes} min for {order.parcels.join(", ")}")
   answer = tasks.cancel_when(() => service.search(public_id, order), () => watch(job))
 
   outcome: Outcome = match answer {
     some(:done(finds)) => :searched(recognize(finds.found, order, lost))
     some(_) => :declined
-    none => match as_cleanup(() => service.cancel(public_id)) {
+    none => match service.cancel(public_id) {
       some(:done(finds)) => :searched(recognize(finds.found, order, lost))
       some(_) => :no_answer
       none => {
-        tell(order, "the cancellation wasn't confirmed, so the depot may still be searching")
+        order.log("the cancellation wasn't confirmed, so the depot may still be searching")
         :no_answer
       }
     }
   }
 
-  tell(order, Desk.settle(job.id, outcome))
+  order.log(Desk.settle(job.id, outcome))
 }
 
 // Returns once the search is called off. Until then a late one is kept open, since it's still
@@ -109,7 +108,7 @@ fn watch(job: Job) {
   if changed.wait_until(time_allowed, () => Desk.is_called_off(job.id)) { return }
   if tasks.is_canceled() { return }
 
-  tell(job.order, "overdue")
+  job.order.log("overdue")
   Desk.mark_overdue(job.id)
   _ = changed.wait_until(() => Desk.is_called_off(job.id))
 }
@@ -120,13 +119,9 @@ fn recognize(names: [Text], order: Order, lost: Manifest) -> List<ParcelId> {
     if lost.parcels.find_where(parcel => parcel.name == name) is some(row) {
       parcels.push(ParcelId.at(lost.parcels, row))
     } else {
-      tell(order, "{name} turned up, but isn't in the manifest")
+      order.log("{name} turned up, but isn't in the manifest")
     }
   }
 
   parcels
-}
-
-fn tell(order: Order, news: Str) {
-  Log.line(system.unquoted_line("{order.depot}: {order.place}: {news}"))
 }

@@ -31,7 +31,7 @@ const exit_some_missing: u8 = 1
 const exit_bad_input: u8 = 2
 const exit_report_lost: u8 = 3
 
-// After a signal, this leaves five seconds to cancel the searches and as long again to report.
+// After a signal, this leaves time to cancel the searches and then to report.
 const signal_grace = 10s
 
 fn complain(exit_code: u8, message: Str) -> u8 {
@@ -64,7 +64,7 @@ fn hunt_and_report(lost: Manifest, depots: Service, options: Options) -> u8 {
   // The pool is quiet because each search reports its own trouble, once.
   hunt = with Http = client.new_pool(quiet: true) { dispatch.run(lost, depots, options.deadline) }
 
-  // Canceling may have used up the time that as_cleanup would allow after a signal.
+  // After a signal this task is canceled, and the report is still wanted.
   tasks.uncanceled(forever, () => io.write_stdout(report.render(hunt, options.leads))) catch e {
     return complain(exit_report_lost, "the report was lost: {e}")
   }

@@ -175,6 +175,7 @@ test "a broken service changes no score, and doesn't delay the report" {
     expect has_row(run, "Places checked: none")
     expect has_row(run, "cage-1 Leeds 1.50 no answer A, B, C")
     expect run.stderr.contains("Leeds: cage-1: the cancellation wasn't confirmed")
+    expect run.stderr.lines().all(line => line.starts_with("Leeds: ") or line.starts_with("York: "))
   })
 }
 

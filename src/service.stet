@@ -1,17 +1,24 @@
 // The carrier's search service, which passes each search to its depot. README.md has the protocol.
 import json { Json }
+import system
 import tasks
 import web
 import ./manifest { Kind }
 
-// How long to keep trying to cancel a search, and how long to pause between tries.
+// How long to keep trying to cancel a search, during a hunt and after it. The second has to be less
+// than the five seconds that a cleanup is allowed.
 const cancel_time_limit = 1m
+const last_cancel_time_limit = 4s
+
 const cancel_pause = 1s
 
 pub data Service { api: web.Client, poll: Duration }
 
 pub data Order { depot: Text, place: Text, kind: Kind, minutes: Int, parcels: List<Text> }
 pub Order is Json
+
+// Reports progress on standard error.
+pub fn Order.log(self, news: Str) { Log.line(system.unquoted_line("{@depot}: {@place}: {news}")) }
 
 // `found` has no default, so that a garbled answer can't pass for an empty search.
 pub data Finds { found: List<Text> }
@@ -39,10 +46,10 @@ pub fn Service.search(self, id: Str, order: Order) -> Answer? {
     } else if tasks.is_canceled() {
       return none
     } else if is_rejection(result) {
-      Log.line("{order.depot}: {order.place}: giving up: {trouble(result)}")
+      order.log("giving up: {trouble(result)}")
       return none
     } else if not has_warned {
-      Log.line("{order.depot}: {order.place}: still trying: {trouble(result)}")
+      order.log("still trying: {trouble(result)}")
       has_warned = true
     }
 
@@ -50,10 +57,16 @@ pub fn Service.search(self, id: Str, order: Order) -> Answer? {
   }
 }
 
-// Cancels a search. The answer is `:done` if the depot had already finished it, and none if the
-// service never confirmed that it has stopped.
+// Cancels a search, even if the task is past its deadline. The answer is `:done` if the depot had
+// already finished it, and none if the service never confirmed that it has stopped.
 pub fn Service.cancel(self, id: Str) -> Answer? {
-  tasks.limit_waits(cancel_time_limit, () => {
+  answer = @cancel_within(cancel_time_limit, id)
+  if answer is not none or not tasks.is_canceled() { return answer }
+  as_cleanup(() => @cancel_within(last_cancel_time_limit, id))
+}
+
+fn Service.cancel_within(self, time_limit: Duration, id: Str) -> Answer? {
+  tasks.limit_waits(time_limit, () => {
     loop {
       result = @api.send("/searches/{id}", web.Request { method: "DELETE" })
       if answer_in(result) is some(answer) and answer is not :searching { return answer }
@@ -74,7 +87,7 @@ fn is_rejection(result: web.SendResult) -> Bool {
   result.status() is some(status) and 400 <= status < 500 and status != 408 and status != 429
 }
 
-fn trouble(result: web.SendResult) -> LogLine {
+fn trouble(result: web.SendResult) -> Text {
   match result {
     :response(response) if response.ok() => "the answer can't be read"
     :response(response) => "the service responded with status {response.status}"
