@@ -8,6 +8,8 @@
   spec limits the minutes that are *requested*, and a silent depot may have spent them.
 - **Does an offer cover one run, or several?** Here it covers one, and nothing is saved between
   runs. Before a second run, take the first one's minutes and finds out of the manifest.
+- **How likely is each place?** The spec gives no figures. The weights in README.md are a judgment,
+  and weren't fitted to real losses.
 
 ## Rules that must always hold
 
@@ -16,5 +18,23 @@
 3. Finding a parcel never cancels a search that another missing parcel needs, and does cancel those
    that none needs.
 4. A parcel is listed as found only if a depot said so, and then it stays found.
-5. The report comes at the deadline, however slow or broken the depots are.
-6. No depot is left searching without being told that the hunt is over.
+5. The report comes within five seconds of the deadline, however slow or broken the depots are.
+6. When the hunt ends, every open search is canceled, or else the user is told that its depot may
+   still be searching.
+
+## Other rules
+
+- A search isn't requested if its minutes wouldn't fit before the deadline.
+- A place is searched again only if its last search found a missing parcel. One that was declined or
+  never answered isn't requested again, and stays among the leads.
+- A search that has taken twice its minutes is overdue. Its crew gets other work, but the search
+  stays open until the deadline, and a late answer counts.
+- A search that finishes just before it's canceled counts.
+- Searching a truck or a cage says nothing about the bags that were in it.
+- A parcel that turns up in a place that never held it is found all the same. If two places report
+  it, the first stands. A parcel that isn't in the manifest is only logged.
+- A cancellation is tried for a minute, or for four seconds after the deadline or a signal.
+- SIGINT, SIGTERM and SIGHUP end the hunt as the deadline does, and then the program ends by that
+  signal.
+- Between equal places, the earlier in the manifest comes first.
+- A manifest with an unknown field, a repeated name or a name that refers to nothing is refused.
