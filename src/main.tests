@@ -22,6 +22,8 @@ shared type Depots {
   hidden: Map<Text, Text> = Map(),     // where each parcel really is
   takes: Map<Text, Duration> = Map(),  // the places that don't take the minutes requested
   declines: Set<Text> = Set(),
+  abandons: Set<Text> = Set(),              // the places whose searches the depot cancels unasked
+  hides_end_from_polls: Set<Text> = Set(),  // the places whose result only a cancellation brings
   searches: Map<Text, FakeSearch> = Map(),
   told_found: Map<Text, MonotonicTime> = Map(),  // when each find was first put in an answer
   canceled_early: Set<Text> = Set(),             // ids whose cancellation overtook their request
@@ -45,7 +47,8 @@ Depots is Peers {
       search.canceled = now
     }
 
-    answer = @answer(search, now)
+    is_stale = method != "DELETE" and @hides_end_from_polls.has(search.order.place)
+    answer: service.Answer = if is_stale { :searching } else { @answer(search, now) }
     if answer is :done(finds) {
       for parcel in finds.found { _ = @told_found.get_or_insert(parcel, now) }
     }
@@ -69,11 +72,16 @@ fn Depots.answer(self, search: FakeSearch, now: MonotonicTime) -> service.Answer
   if @declines.has(place) { return :declined }
   if search.canceled is not none { return :canceled }
   if now < search.ends { return :searching }
+  if @abandons.has(place) { return :canceled }
   :done(service.Finds { found: @hidden.keys().filter(parcel => @hidden.get(parcel) == place) })
 }
 
 fn Depots.hide(edit self, place: Str, parcels: [Str]) {
   for parcel in parcels { @hidden[parcel] = place }
+}
+
+fn Depots.orders_for(self, place: Str) -> List<service.Order> {
+  @searches.values().map(search => search.order).filter(order => order.place == place)
 }
 
 // Lists each search with the minute in which it began, and the one in which it was canceled.
@@ -148,11 +156,96 @@ test "an overdue search frees its crew, and its late answer counts" {
   })
 }
 
+test "a search becomes overdue at twice its minutes" {
+  with_depots(() => {
+    Peers.takes["cage-1"] = 24h
+    process = start_command(arguments("1h"))
+    wait(20m - 2s)
+    expect not process.stderr().contains("overdue") and Peers.orders_for("bag-2").is_empty()
+    wait(4s)
+    expect process.stderr().contains("cage-1: overdue") and Peers.orders_for("bag-2").size == 1
+    expect process.wait_for_exit(1h) == 1
+  })
+}
+
+test "an overdue search is canceled as soon as no missing parcel needs it" {
+  with_depots(() => {
+    // Both are overdue by minute 40. After the find, D still needs the truck's search.
+    for place in ["bag-1", "truck-1"] { Peers.takes[place] = 24h }
+    Peers.takes["cage-1"] = 45m
+    Peers.hide("cage-1", ["A", "B", "C"])
+    run = hunt_for("1h")
+    expect run.stderr.contains("bag-1: overdue") and run.stderr.contains("truck-1: overdue")
+    expect Peers.timeline().first_items(3)
+      == ["00 bag-1, canceled 45", "00 cage-1", "00 truck-1, canceled 60"]
+    expect has_row(run, "bag-1 York 5 no longer needed")
+  })
+}
+
+test "an order lists all the parcels that its place held and that are still missing" {
+  with_depots(() => {
+    Peers.takes["cage-1"] = 1m
+    Peers.hide("cage-1", ["B"])
+    _ = hunt_for("1h")
+    cage = service.Order {
+      depot: "Leeds",
+      place: "cage-1",
+      kind: :cage,
+      minutes: 10,
+      parcels: ["A", "B", "C"],
+    }
+
+    expect Peers.orders_for("cage-1") == [cage, service.Order { ..cage, parcels: ["A", "C"] }]
+    expect Peers.orders_for("truck-1").map(order => order.parcels) == [["C", "D"]]
+  })
+}
+
+test "a second hunt's searches aren't taken for repeats of the first one's" {
+  with_depots(() => {
+    expect hunt_for("1h").exit_code == 1 and Peers.searches.size == 4
+    expect hunt_for("1h").exit_code == 1 and Peers.searches.size == 8
+  })
+}
+
 test "a search that ends between the last poll and the deadline counts" {
   with_depots(() => {
     Peers.takes["cage-1"] = 12m + 5s
     Peers.hide("cage-1", ["A"])
     expect has_row(hunt_for("735s"), "A cage-1 Leeds")
+  })
+}
+
+test "a search that ends empty just before the deadline counts too" {
+  with_depots(() => {
+    Peers.takes["cage-1"] = 12m + 5s
+    run = hunt_for("735s")
+    expect has_row(run, "cage-1 Leeds 10 found nothing")
+    expect has_row(run, "cage-1 Leeds 0.87 found nothing A, B, C")
+  })
+}
+
+test "a search that ends just before it's called off counts, with or without a find" {
+  with_depots(() => {
+    // The cage's answer calls off the bag's search, whose end no poll has seen.
+    Peers.takes["cage-1"] = 1m
+    Peers.takes["bag-1"] = 30s
+    Peers.hide("cage-1", ["A", "B"])
+    has_find = each(false, true)
+    if has_find { Peers.hide("bag-1", ["D"]) }
+    Peers.hides_end_from_polls.add("bag-1")
+    run = hunt_for("1h")
+    expect has_row(run, "bag-1 York 5 found {if has_find { "D" } else { "nothing" }}")
+  })
+}
+
+test "a search that its depot declines or cancels doesn't make its place less likely" {
+  with_depots(() => {
+    for place in ["bag-1", "truck-1", "bag-2"] { Peers.takes[place] = 24h }
+    if each(false, true) { Peers.declines.add("cage-1") } else { Peers.abandons.add("cage-1") }
+    run = hunt_for("1h")
+    expect has_row(run, "Places checked: none") and has_row(run, "cage-1 Leeds 10 declined")
+    expect has_row(run, "cage-1 Leeds 1.50 declined A, B, C")
+    expect Peers.orders_for("cage-1").size == 1
   })
 }
 
