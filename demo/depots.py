@@ -76,8 +76,8 @@ def serve(depots):
     return f"http://127.0.0.1:{server.server_port}"
 
 
-def hunt_command(program, manifest, depots, deadline="2h"):
-    return [program, manifest, "--service", serve(depots), "--deadline", deadline, "--poll", "100ms"]
+def hunt_command(program, manifest, depots, deadline="2h", poll="100ms"):
+    return [program, manifest, "--service", serve(depots), "--deadline", deadline, "--poll", poll]
 
 
 if __name__ == "__main__":

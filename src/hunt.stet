@@ -120,9 +120,24 @@ fn Hunt.call_off_unneeded(edit self) {
     @searches[row] == if is_pointless { Search { ..was, status: :called_off } } else { was }
   }
 
+  // Every open search may be settled at the deadline, so this reads the parcels only once.
+  needed = needed_places(@lost, @evidence)
   for row in 0..@searches.size {
-    if @searches[row].status.is_open() and @sought_at(@searches[row].place).is_empty() {
+    if @searches[row].status.is_open() and not needed[@searches[row].place] {
       @searches[row].status = :called_off
     }
   }
+}
+
+fn needed_places(lost: Manifest, evidence: Evidence) -> SideTable<PlaceId, Bool> {
+  claim result.items.size == lost.places.size
+  claim every place: PlaceId, _ in lost.places { result[place] == is_needed(place, lost, evidence) }
+
+  var needed = SideTable<PlaceId, Bool>.filled(lost.places, false)
+  for id: ParcelId, parcel in lost.parcels {
+    if not evidence.is_missing(id) { continue }
+    for place in parcel.held_by { needed[place] = true }
+  }
+
+  needed
 }

@@ -46,11 +46,13 @@ def test_sixty_parcels():
     assert check_hunt(DEMO / "lost.json", Depots(hidden, seconds_per_minute=0.02)) >= 30
 
 
-def test_a_hundred_times_as_many():
+def write_large_manifest(depot_count):
+    """Writes 6,000 parcels and depots of three crews. Returns the path and where the parcels are."""
     draw = random.Random(1)
-    depots = [{"name": f"d{i}", "offered_minutes": 120, "crews": 3} for i in range(40)]
+    depots = [{"name": f"d{i}", "offered_minutes": 120, "crews": 3} for i in range(depot_count)]
+    kinds = ["bag", "cage", "truck"]
     places = [
-        {"name": f"x{i}", "kind": draw.choice(["bag", "cage", "truck"]), "depot": f"d{i % 40}"}
+        {"name": f"x{i}", "kind": draw.choice(kinds), "depot": f"d{i % depot_count}"}
         for i in range(3000)
     ]
     parcels, hidden = [], {}
@@ -61,29 +63,68 @@ def test_a_hundred_times_as_many():
 
     path = pathlib.Path("large.json")
     path.write_text(json.dumps({"depots": depots, "places": places, "parcels": parcels}))
+    return path, hidden
+
+
+def test_a_hundred_times_as_many():
+    path, hidden = write_large_manifest(depot_count=40)
     assert check_hunt(path, Depots(hidden, seconds_per_minute=0.02)) > 0
 
 
-def test_ctrl_c():
-    depots = Depots({}, seconds_per_minute=60)
-    command = hunt_command(PROGRAM, DEMO / "lost.json", depots)
-    process = subprocess.Popen(command, stdout=subprocess.PIPE, stderr=subprocess.PIPE, text=True)
+def interrupt(path, depots, crews):
+    """Presses Ctrl-C once every crew is searching, and returns the report, which has to be prompt.
+
+    That ends a hunt as its deadline does, and a real deadline would take over a minute.
+    """
+    command = hunt_command(PROGRAM, path, depots, poll="1h")
+    with open("log", "w") as log:
+        process = subprocess.Popen(command, stdout=subprocess.PIPE, stderr=log, text=True)
+
     try:
         give_up = time.monotonic() + 30
-        while len(depots.orders) < 6:  # The demo's depots have six crews.
+        while len(depots.orders) < crews:
             assert time.monotonic() < give_up
             time.sleep(0.05)
 
+        pressed = time.monotonic()
         process.send_signal(signal.SIGINT)
         report, _ = process.communicate(timeout=30)
+        took = time.monotonic() - pressed
     finally:
         process.kill()
 
     assert process.returncode == -signal.SIGINT
+    assert took < 5, f"the report took {took:.1f} s"
+    return report
+
+
+def test_ctrl_c():
+    depots = Depots({}, seconds_per_minute=60)
+    report = interrupt(DEMO / "lost.json", depots, crews=6)
     assert depots.canceled == set(depots.orders)
     assert len(rows(report, "Searches that weren't finished")) == 6
+
+
+class LastMomentDepots(Depots):
+    """Every search turns out to have just finished when it's canceled, with the same finds."""
+
+    def __init__(self, found):
+        super().__init__({}, seconds_per_minute=60)
+        self.found = found
+
+    def respond(self, method, search, body):
+        if method == "DELETE":
+            return 200, {"status": "done", "found": self.found}
+        return super().respond(method, search, body)
+
+
+def test_six_hundred_answers_at_the_last_moment():
+    path, _ = write_large_manifest(depot_count=200)
+    report = interrupt(path, LastMomentDepots([]), crews=600)
+    assert len(rows(report, "Places checked")) == 600
 
 
 test_sixty_parcels()
 test_a_hundred_times_as_many()
 test_ctrl_c()
+test_six_hundred_answers_at_the_last_moment()
