@@ -32,7 +32,8 @@
 - A search that finishes just before it's canceled counts.
 - Searching a truck or a cage says nothing about the bags that were in it.
 - A parcel that turns up in a place that never held it is found all the same. If two places report
-  it, the first stands. A parcel that isn't in the manifest is only logged.
+  it, the first stands. A parcel that isn't in the manifest is only logged: by name for the first
+  100 in an answer, and after that as a count.
 - A cancellation is tried for a minute, or for four seconds after the deadline or a signal.
 - SIGINT, SIGTERM and SIGHUP end the hunt as the deadline does, and then the program ends by that
   signal.

@@ -10,6 +10,9 @@ import ./service { Answer, Order, Service }
 // A search is overdue once it has taken this many times its minutes.
 const patience = 2
 
+// The log blocks every task, so one broken answer mustn't be able to fill it.
+const max_strangers_logged = 100
+
 const changed = tasks.Notify.new()
 
 shared port Desk = DeskState { next_step, is_called_off, mark_overdue, settle, snapshot }
@@ -114,13 +117,14 @@ fn watch(job: Job) {
 }
 
 fn recognize(names: [Text], order: Order, lost: Manifest) -> List<ParcelId> {
-  var parcels = List<ParcelId>()
-  for name in names {
-    if lost.parcels.find_where(parcel => parcel.name == name) is some(row) {
-      parcels.push(ParcelId.at(lost.parcels, row))
-    } else {
-      order.log("{name} turned up, but isn't in the manifest")
-    }
+  (parcels, strangers) = lost.identify(names)
+  for name in strangers.first_items(max_strangers_logged) {
+    order.log("{name} turned up, but isn't in the manifest")
+  }
+
+  unnamed = strangers.size - max_strangers_logged
+  if unnamed > 0 {
+    order.log("{unnamed} more turned up that aren't in the manifest")
   }
 
   parcels

@@ -259,6 +259,19 @@ test "a declined search and a stranger's parcel are reported" {
   })
 }
 
+test "the first hundred strangers in an answer are named, and the rest are counted" {
+  with_depots(() => {
+    strangers = each(100, 101)
+    for number in 0..strangers { Peers.hide("bag-1", ["Z{number}"]) }
+    Peers.hide("bag-1", ["A"])
+    run = hunt_for("9m")
+    expect has_row(run, "A bag-1 York")
+    expect run.stderr.count("turned up, but isn't in the manifest") == 100
+    expect run.stderr.contains("more turned up") == (strangers > 100)
+    expect run.stderr.contains("bag-1: 1 more turned up") == (strangers == 101)
+  })
+}
+
 test "a broken service changes no score, and doesn't delay the report" {
   with_depots(() => {
     set_peer("depots", each(scenarios.PeerResponse.down, :stall, :drop, :status(500), :status(403)))

@@ -32,6 +32,13 @@ pub fn Manifest.parcel_names(self, ids: [ParcelId]) -> List<Text> {
   ids.map(id => @parcels[id].name)
 }
 
+// Returns the parcels that have these names, and the names that no parcel has.
+pub fn Manifest.identify(self, names: [Text]) -> (List<ParcelId>, List<Text>) {
+  var ids = Map<Str, ParcelId>()
+  for id: ParcelId, parcel in @parcels { ids[parcel.name] = id }
+  (names.filter_map(name => ids.get(name)), names.filter(name => not ids.has(name)))
+}
+
 pub type Problem =
   | listed_twice(list: Text, name: Text)
   | unknown_depot(place: Text, depot: Text)

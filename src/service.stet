@@ -12,6 +12,10 @@ const last_cancel_time_limit = 4s
 
 const cancel_pause = 1s
 
+// This has room for tens of thousands of finds in one place. Decoding an answer can't be
+// interrupted, so larger ones could hold up the report.
+const max_answer_bytes = 1 << 20
+
 pub data Service { api: web.Client, poll: Duration }
 
 pub data Order { depot: Text, place: Text, kind: Kind, minutes: Int, parcels: List<Text> }
@@ -34,9 +38,9 @@ pub fn Service.search(self, id: Str, order: Order) -> Answer? {
   loop {
     // Every try has the same id, so the depot sees one search however many of them arrive.
     call = if is_accepted {
-      web.Request {}
+      web.Request { max_body: max_answer_bytes }
     } else {
-      web.Request { method: "PUT", body: :json(body) }
+      web.Request { method: "PUT", body: :json(body), max_body: max_answer_bytes }
     }
 
     result = @api.send("/searches/{id}", call)
@@ -68,7 +72,8 @@ pub fn Service.cancel(self, id: Str) -> Answer? {
 fn Service.cancel_within(self, time_limit: Duration, id: Str) -> Answer? {
   tasks.limit_waits(time_limit, () => {
     loop {
-      result = @api.send("/searches/{id}", web.Request { method: "DELETE" })
+      call = web.Request { method: "DELETE", max_body: max_answer_bytes }
+      result = @api.send("/searches/{id}", call)
       if answer_in(result) is some(answer) and answer is not :searching { return answer }
       if result.status() is some(204 | 404) { return Answer.canceled }
       if is_rejection(result) or tasks.sleep(cancel_pause) is not :woke { return none }

@@ -124,7 +124,23 @@ def test_six_hundred_answers_at_the_last_moment():
     assert len(rows(report, "Places checked")) == 600
 
 
+def test_every_answer_lists_every_parcel():
+    path, _ = write_large_manifest(depot_count=40)
+    report = interrupt(path, LastMomentDepots([f"p{i}" for i in range(6000)]), crews=120)
+    assert len(rows(report, "Parcels found")) == 6000
+
+
+def test_floods_of_strangers():
+    # Each name takes five bytes, so the first answer just fits the limit and the second doesn't.
+    for names, places_checked in [(200_000, 6), (1_000_000, 0)]:
+        report = interrupt(DEMO / "lost.json", LastMomentDepots(["z"] * names), crews=6)
+        assert len(rows(report, "Places checked")) == places_checked
+        assert os.path.getsize("log") < 100_000
+
+
 test_sixty_parcels()
 test_a_hundred_times_as_many()
 test_ctrl_c()
 test_six_hundred_answers_at_the_last_moment()
+test_every_answer_lists_every_parcel()
+test_floods_of_strangers()
