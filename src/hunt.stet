@@ -30,9 +30,36 @@ pub type Hunt {
       <= depot.offered_minutes
   }
 
-pub fn Hunt.new(take lost: Manifest) -> Hunt { Hunt { lost, evidence: Evidence {}, searches: [] } }
+  // Each search is charged to its place's own depot, at that place's minutes.
+  claim every search in @searches {
+    @lost.places.get(Int(search.place)) is some(place)
+      and search.depot == place.depot
+      and search.minutes == place.search_minutes
+  }
+
+  // The offers never change, and a search's record is never dropped or changed, but for its status.
+  claim every method {
+    @lost == old @lost
+      and @searches.size >= old @searches.size
+      and every row, was in old @searches {
+        @searches[row] == Search { ..was, status: @searches[row].status }
+      }
+  }
+
+pub fn Hunt.new(take lost: Manifest) -> Hunt {
+  claim result.lost == old lost and result.searches.is_empty()
+  claim result.evidence.found_at.is_empty() and result.evidence.times_searched.is_empty()
+
+  Hunt { lost, evidence: Evidence {}, searches: [] }
+}
+
+spec fn minutes_requested(searches: [Search], depot: DepotId) -> Int {
+  searches.sum(search => if search.depot == depot { search.minutes } else { 0 })
+}
 
 pub fn Hunt.minutes_left(self, depot: DepotId) -> Int {
+  claim result == @lost.depots[depot].offered_minutes - minutes_requested(@searches, depot)
+
   requested = @searches.sum(search => if search.depot == depot { search.minutes } else { 0 })
   @lost.depots[depot].offered_minutes - requested
 }
@@ -46,6 +73,9 @@ spec fn is_needed(place: PlaceId, lost: Manifest, evidence: Evidence) -> Bool {
 // Returns the missing parcels that the place held.
 pub fn Hunt.sought_at(self, place: PlaceId) -> List<ParcelId> {
   claim result.is_empty() == not is_needed(place, @lost, @evidence)
+  claim every id: ParcelId, parcel in @lost.parcels {
+    result.has(id) == (parcel.held_by.has(place) and not @evidence.found_at.has(id))
+  }
 
   var sought = List<ParcelId>()
   for id: ParcelId, parcel in @lost.parcels {
@@ -60,8 +90,15 @@ pub fn Hunt.sought_at(self, place: PlaceId) -> List<ParcelId> {
 pub fn Hunt.request(edit self, place: PlaceId) -> SearchId? {
   claim identical(@evidence, old @evidence) and @lost == old @lost
   claim if result is none { @searches == old @searches }
+
+  spec wanted = (old @lost).places[place]
   claim (result is none)
-    == (@lost.places[place].search_minutes > (old self).minutes_left(@lost.places[place].depot))
+    == (minutes_requested(old @searches, wanted.depot) + wanted.search_minutes
+      > @lost.depots[wanted.depot].offered_minutes)
+  claim if result is some(id) {
+    added = Search { place, depot: wanted.depot, minutes: wanted.search_minutes, status: :running }
+    @searches == old @searches + [added] and Int(id) == old @searches.size
+  }
 
   depot = @lost.places[place].depot
   minutes = @lost.places[place].search_minutes
@@ -72,6 +109,11 @@ pub fn Hunt.request(edit self, place: PlaceId) -> SearchId? {
 
 pub fn Hunt.mark_overdue(edit self, id: SearchId) {
   claim identical(@evidence, old @evidence) and @lost == old @lost
+  claim @searches.size == old @searches.size
+  claim every row, was in old @searches {
+    is_late = row == Int(id) and was.status is :running
+    @searches[row].status == if is_late { Status.overdue } else { was.status }
+  }
 
   if @searches[id].status is :running { @searches[id].status = :overdue }
 }
