@@ -46,6 +46,20 @@ pub type Hunt {
       }
   }
 
+  // No search that a missing parcel needs is ever called off.
+  claim every search in @searches {
+    if search.status is :called_off { not is_needed(search.place, @lost, @evidence) }
+  }
+
+  // A place is marked down once for each finished search of it, and for nothing else.
+  claim every place: PlaceId {
+    (@evidence.times_searched.get(place) else 0)
+      == @searches.count(search => search.place == place and search.status is :searched(_))
+  }
+
+  // Only the end of a search can change what the scores are worked out from.
+  claim every method except [settle] { identical(@evidence, old @evidence) }
+
 pub fn Hunt.new(take lost: Manifest) -> Hunt {
   claim result.lost == old lost and result.searches.is_empty()
   claim result.evidence.found_at.is_empty() and result.evidence.times_searched.is_empty()
@@ -88,7 +102,6 @@ pub fn Hunt.sought_at(self, place: PlaceId) -> List<ParcelId> {
 // Adds a search of the place, and spends its minutes for good. Returns none if the depot has too
 // few left.
 pub fn Hunt.request(edit self, place: PlaceId) -> SearchId? {
-  claim identical(@evidence, old @evidence) and @lost == old @lost
   claim if result is none { @searches == old @searches }
 
   spec wanted = (old @lost).places[place]
@@ -108,7 +121,6 @@ pub fn Hunt.request(edit self, place: PlaceId) -> SearchId? {
 }
 
 pub fn Hunt.mark_overdue(edit self, id: SearchId) {
-  claim identical(@evidence, old @evidence) and @lost == old @lost
   claim @searches.size == old @searches.size
   claim every row, was in old @searches {
     is_late = row == Int(id) and was.status is :running
@@ -118,13 +130,33 @@ pub fn Hunt.mark_overdue(edit self, id: SearchId) {
   if @searches[id].status is :running { @searches[id].status = :overdue }
 }
 
+spec fn ended(was: Status, how: Status) -> Status {
+  if was is :running | :overdue { how } else { was }
+}
+
 // Records how a search ended. A depot may finish one just as it's called off, and that counts too.
 pub fn Hunt.settle(edit self, id: SearchId, outcome: Outcome) {
+  require @searches[id].status is not :searched(_)
+
   // Only a finished search changes what the scores are worked out from.
-  claim @lost == old @lost
   claim if outcome is not :searched(_) { identical(@evidence, old @evidence) }
 
-  // A parcel stays where it was first found, and is found only if this answer lists it.
+  // The search is over, and its record says how. One that was called off isn't blamed on its depot.
+  claim match outcome {
+    :searched(found) => {
+      @searches[id].status is :searched(new_finds) and every parcel: ParcelId {
+        new_finds.has(parcel) == (found.has(parcel) and not (old @evidence).found_at.has(parcel))
+      }
+    }
+    :declined => @searches[id].status == ended((old self).searches[id].status, :declined)
+    :no_answer => @searches[id].status == ended((old self).searches[id].status, :unanswered)
+  }
+
+  // A parcel stays where it was first found, and is newly found just if this answer lists it.
+  claim if outcome is :searched(found) {
+    every parcel in found { @evidence.found_at.has(parcel) }
+  }
+
   claim every parcel, place in old @evidence.found_at { @evidence.found_at.get(parcel) == place }
   claim every parcel, place in @evidence.found_at {
     (old @evidence).found_at.has(parcel)
@@ -136,7 +168,7 @@ pub fn Hunt.settle(edit self, id: SearchId, outcome: Outcome) {
   claim every row, was in old @searches {
     if row != Int(id) {
       is_pointless = outcome is :searched(_)
-        and was.status.is_open()
+        and was.status is :running | :overdue
         and not is_needed(was.place, @lost, @evidence)
       @searches[row].status == if is_pointless { Status.called_off } else { was.status }
     }
@@ -155,7 +187,6 @@ pub fn Hunt.settle(edit self, id: SearchId, outcome: Outcome) {
 }
 
 fn Hunt.call_off_unneeded(edit self) {
-  claim identical(@evidence, old @evidence) and @lost == old @lost
   claim @searches.size == old @searches.size
   claim every row, was in old @searches {
     is_pointless = was.status.is_open() and not is_needed(was.place, @lost, @evidence)

@@ -24,9 +24,19 @@ pub fn Evidence.is_missing(self, parcel: ParcelId) -> Bool { not @found_at.has(p
 
 // Records a finished search, and returns those of its finds that were still missing.
 pub fn Evidence.add_search(edit self, place: PlaceId, found: [ParcelId]) -> List<ParcelId> {
+  claim every parcel: ParcelId {
+    result.has(parcel) == (found.has(parcel) and not (old @found_at).has(parcel))
+  }
+
   @times_searched.increment(place)
   var new_finds = List<ParcelId>()
-  for parcel in found {
+  for done, parcel in found {
+    invariant every each: ParcelId {
+      was_found = (old @found_at).has(each)
+      @found_at.has(each) == (was_found or found[..done].has(each))
+        and new_finds.has(each) == (found[..done].has(each) and not was_found)
+    }
+
     if @is_missing(parcel) {
       @found_at[parcel] = place
       new_finds.push(parcel)
