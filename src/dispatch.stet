@@ -25,6 +25,15 @@ type Step = start(Job) | finish
 
 // Returns none if there's nothing to do until some search ends or becomes overdue.
 fn DeskState.next_step(edit self, time_left: Duration) -> Step? {
+  // A job stands for one new record, and asks for just what that record is charged with.
+  claim if result is some(:start(job)) {
+    Int(job.id) == old @hunt.searches.size
+      and @hunt.searches.size == old @hunt.searches.size + 1
+      and is_order_for(job.order, @hunt, job.id)
+  } else {
+    @hunt.searches == old @hunt.searches
+  }
+
   place = planner.next_place(@hunt, time_left) else {
     return if @under_way == 0 { :finish } else { none }
   }
@@ -34,7 +43,16 @@ fn DeskState.next_step(edit self, time_left: Duration) -> Step? {
   :start(Job { id, order: order_for(@hunt, id) })
 }
 
+spec fn is_order_for(order: Order, hunt: Hunt, id: SearchId) -> Bool {
+  search = hunt.searches[id]
+  order.depot == hunt.lost.depots[search.depot].name
+    and order.place == hunt.lost.places[search.place].name
+    and order.minutes == search.minutes
+}
+
 fn order_for(hunt: Hunt, id: SearchId) -> Order {
+  claim is_order_for(result, hunt, id)
+
   search = hunt.searches[id]
   place = hunt.lost.places[search.place]
   Order {
@@ -84,6 +102,23 @@ fn next_job() -> tasks.Next<Job> {
 }
 
 fn carry_out(job: Job, public_id: Str, lost: Manifest, service: Service) {
+  // The job's order is placed once, and canceled only if the wait for it ends with no answer.
+  claim Service.search.calls.size == 1
+  claim before Service.search(_, id, order) { id == public_id and order == job.order }
+  claim before Service.cancel(_, id) { id == public_id and Service.search returned none }
+
+  // It's recorded as searched just if its depot said that it's done.
+  claim Desk.settle.calls.size == 1
+  claim before Desk.settle(id, outcome) {
+    is_done = Service.search returned some(:done(_)) or Service.cancel returned some(:done(_))
+    id == job.id and (outcome is :searched(_)) == is_done
+  }
+
+  // By then the search is known to be over, or the user has been warned.
+  claim before Desk.settle(_, _) {
+    Service.search returned some(_) or Service.cancel returned some(_) or warn_unconfirmed called
+  }
+
   order = job.order
   order.log("searching {order.minutes} min for {order.parcels.join(", ")}")
   answer = tasks.cancel_when(() => service.search(public_id, order), () => watch(job))
@@ -95,13 +130,17 @@ fn carry_out(job: Job, public_id: Str, lost: Manifest, service: Service) {
       some(:done(finds)) => :searched(recognize(finds.found, order, lost))
       some(_) => :no_answer
       none => {
-        order.log("the cancellation wasn't confirmed, so the depot may still be searching")
+        warn_unconfirmed(order)
         :no_answer
       }
     }
   }
 
   order.log(Desk.settle(job.id, outcome))
+}
+
+fn warn_unconfirmed(order: Order) {
+  order.log("the cancellation wasn't confirmed, so the depot may still be searching")
 }
 
 // Returns once the search is called off. Until then a late one is kept open, since it's still

@@ -34,6 +34,11 @@ const exit_report_lost: u8 = 3
 // After a signal, this leaves time to cancel the searches and then to report.
 const signal_grace = 10s
 
+// Every call to the service is made for a job, so the claims of `carry_out` cover them all.
+claim never uses network except [Service.search, Service.cancel]
+claim never uses Service.search except [dispatch.carry_out]
+claim never uses Service.cancel except [dispatch.carry_out]
+
 fn complain(exit_code: u8, message: Str) -> u8 {
   io.report(exit_code, "parcel-hunt: {system.unquoted_line(message)}")
 }

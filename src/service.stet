@@ -33,6 +33,14 @@ pub Answer is Json { tag = :member("status") }
 // Requests a search, and waits until its depot has finished or dropped it. Returns none if the
 // service rejects a call or the task is canceled, in which case the search may still be running.
 pub fn Service.search(self, id: Str, order: Order) -> Answer? {
+  // It only requests this order and asks about it.
+  claim before web.Client.send(_, _, call) {
+    call.method == "GET"
+      or (call.method == "PUT" and call.body is :json(sent) and sent == json.encode(order))
+  }
+
+  claim if result is some(answer) { answer is not :searching and was_received(answer) }
+
   body = json.encode(order)
   var is_accepted = false, has_warned = false
   loop {
@@ -64,6 +72,10 @@ pub fn Service.search(self, id: Str, order: Order) -> Answer? {
 // Cancels a search, even if the task is past its deadline. The answer is `:done` if the depot had
 // already finished it, and none if the service never confirmed that it has stopped.
 pub fn Service.cancel(self, id: Str) -> Answer? {
+  claim before web.Client.send(_, _, call) { call.method == "DELETE" }
+  claim web.Client.send called
+  claim if result is some(answer) { confirms_stop(answer) }
+
   answer = @cancel_within(cancel_time_limit, id)
   if answer is not none or not tasks.is_canceled() { return answer }
   as_cleanup(() => @cancel_within(last_cancel_time_limit, id))
@@ -79,6 +91,22 @@ fn Service.cancel_within(self, time_limit: Duration, id: Str) -> Answer? {
       if is_rejection(result) or tasks.sleep(cancel_pause) is not :woke { return none }
     }
   })
+}
+
+// The service gave this answer, with a status that means success.
+spec fn was_received(answer: Answer) -> Bool {
+  any web.Client.send(_, _, _) returned reply {
+    reply is :response(response)
+      and 200 <= response.status < 300
+      and response.body.utf8() is some(body)
+      and json.try_decode<Answer>(body) == answer
+  }
+}
+
+// The service said that the search is over, or that it has no such search.
+spec fn confirms_stop(answer: Answer) -> Bool {
+  is_gone = any web.Client.send(_, _, _) returned reply { reply.status() is some(204 | 404) }
+  (answer is not :searching and was_received(answer)) or (answer is :canceled and is_gone)
 }
 
 fn answer_in(result: web.SendResult) -> Answer? {
