@@ -114,6 +114,18 @@ fn carry_out(job: Job, public_id: Str, lost: Manifest, service: Service) {
     id == job.id and (outcome is :searched(_)) == is_done
   }
 
+  // Its finds are the ones that the answer names.
+  claim before Desk.settle(_, outcome) {
+    if outcome is :searched(found) {
+      (any Service.search(_, _, _) returned some(:done(finds)) {
+        lost.has_these_names(found, finds.found)
+      })
+        or (any Service.cancel(_, _) returned some(:done(finds)) {
+          lost.has_these_names(found, finds.found)
+        })
+    }
+  }
+
   // By then the search is known to be over, or the user has been warned.
   claim before Desk.settle(_, _) {
     Service.search returned some(_) or Service.cancel returned some(_) or warn_unconfirmed called
@@ -156,6 +168,8 @@ fn watch(job: Job) {
 }
 
 fn recognize(names: [Text], order: Order, lost: Manifest) -> List<ParcelId> {
+  claim lost.has_these_names(result, names)
+
   (parcels, strangers) = lost.identify(names)
   for name in strangers.first_items(max_strangers_logged) {
     order.log("{name} turned up, but isn't in the manifest")

@@ -32,11 +32,41 @@ pub fn Manifest.parcel_names(self, ids: [ParcelId]) -> List<Text> {
   ids.map(id => @parcels[id].name)
 }
 
+// Each id is a parcel that's named, and each name that's in the manifest has an id.
+pub spec fn Manifest.has_these_names(self, ids: [ParcelId], names: [Text]) -> Bool {
+  only_named = every id in ids {
+    @parcels.get(Int(id)) is some(parcel) and names.has(parcel.name)
+  }
+
+  only_named and every parcel in @parcels {
+    if names.has(parcel.name) {
+      any id in ids { @parcels.get(Int(id))?.name == parcel.name }
+    }
+  }
+}
+
 // Returns the parcels that have these names, and the names that no parcel has.
 pub fn Manifest.identify(self, names: [Text]) -> (List<ParcelId>, List<Text>) {
+  claim @has_these_names(result.0, names)
+
+  ids = @ids_by_name()
+  var known = List<ParcelId>(), strangers = List<Text>()
+  for done, name in names {
+    invariant @has_these_names(known, names[..done])
+
+    if ids.get(name) is some(id) { known.push(id) } else { strangers.push(name) }
+  }
+
+  (known, strangers)
+}
+
+fn Manifest.ids_by_name(self) -> Map<Str, ParcelId> {
+  claim every name, id in result { @parcels.get(Int(id))?.name == name }
+  claim every parcel in @parcels { result.has(parcel.name) }
+
   var ids = Map<Str, ParcelId>()
   for id: ParcelId, parcel in @parcels { ids[parcel.name] = id }
-  (names.filter_map(name => ids.get(name)), names.filter(name => not ids.has(name)))
+  ids
 }
 
 pub type Problem =
