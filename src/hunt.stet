@@ -67,7 +67,7 @@ pub fn Hunt.new(take lost: Manifest) -> Hunt {
   Hunt { lost, evidence: Evidence {}, searches: [] }
 }
 
-spec fn minutes_requested(searches: [Search], depot: DepotId) -> Int {
+pub spec fn minutes_requested(searches: [Search], depot: DepotId) -> Int {
   searches.sum(search => if search.depot == depot { search.minutes } else { 0 })
 }
 

@@ -1,5 +1,5 @@
 // Chooses the place to search next.
-import ./hunt { Hunt, Status }
+import ./hunt { Hunt, Status, minutes_requested }
 import ./manifest { DepotId, PlaceId }
 import ./scores
 
@@ -7,6 +7,14 @@ data Candidate { place: PlaceId, score: F64, minutes: Int }
 
 // Returns a place whose search should start now, or none if no free crew has anything to do.
 pub fn next_place(hunt: Hunt, time_left: Duration) -> PlaceId? {
+  // The search fits in its depot's offer, so it won't be refused, and before the deadline.
+  claim if result is some(chosen) {
+    place = hunt.lost.places[chosen]
+    minutes_requested(hunt.searches, place.depot) + place.search_minutes
+        <= hunt.lost.depots[place.depot].offered_minutes
+      and 1m * place.search_minutes <= time_left
+  }
+
   var busy_crews = SideTable<DepotId, Int>.filled(hunt.lost.depots, 0)
   var is_available = SideTable<PlaceId, Bool>.filled(hunt.lost.places, true)
   for search in hunt.searches {
@@ -17,6 +25,15 @@ pub fn next_place(hunt: Hunt, time_left: Duration) -> PlaceId? {
   score = scores.score_places(hunt.lost, hunt.evidence)
   var candidates = SideTable<DepotId, List<Candidate>>.filled(hunt.lost.depots, [])
   for id: PlaceId, place in hunt.lost.places {
+    invariant every row, listed in candidates.items {
+      every each in listed {
+        hunt.lost.places.get(Int(each.place)) is some(its)
+          and Int(its.depot) == row
+          and its.search_minutes == each.minutes
+          and 1m * each.minutes <= time_left
+      }
+    }
+
     minutes = place.search_minutes
     if is_available[id] and score[id] > 0.0 and 1m * minutes <= time_left {
       candidates[place.depot].push(Candidate { place: id, score: score[id], minutes })
@@ -39,6 +56,11 @@ fn invites_another_search(latest: Status) -> Bool {
 // Prefers the most parcels per minute. But a short search can leave too few minutes for a long one
 // that's worth more than all that would then fit, and in that case the long one goes first.
 fn best_first_search(candidates: [Candidate], minutes_left: Int) -> PlaceId? {
+  claim (result is none) == every each in candidates { each.minutes > minutes_left }
+  claim if result is some(chosen) {
+    any each in candidates { each.place == chosen and each.minutes <= minutes_left }
+  }
+
   by_yield = candidates
     .filter(each => each.minutes <= minutes_left)
     .sorted_by(each => -each.score / F64(each.minutes))

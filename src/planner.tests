@@ -1,6 +1,6 @@
 import ./hunt { SearchId }
-import ./manifest
-import ./samples { parcel, place, small, small_json }
+import ./manifest { ParcelId }
+import ./samples { ParcelRow, Sketch, parcel, place, small, small_json }
 
 // Requests all that the planner wants now, and returns the places' names.
 fn request_all(edit hunt: Hunt, time_left: Duration = 1h) -> List<Text> {
@@ -71,4 +71,68 @@ test "a quick search goes first, unless it would crowd out a better one" {
 test "an enormous search is left alone" {
   var hunt = small_with(": 8", ": {Int.max_value()}")
   expect request_all(edit hunt) == ["cage-1", "bag-1", "truck-1"]
+}
+
+// ## Any hunt
+
+type Event = runs_late | finds(List<ParcelRow>) | is_declined | goes_unanswered
+type MinutesLeft = Int where 0 <= it <= 20
+
+// Says whether NOTES.md and README.md let a search of the place start now.
+fn may_start(hunt: Hunt, id: PlaceId, minutes_left: Int) -> Bool {
+  wanted = hunt.lost.places[id]
+  depot = hunt.lost.depots[wanted.depot]
+  at_depot = hunt.searches.filter(search => hunt.lost.places[search.place].depot == wanted.depot)
+  is_due = match hunt.searches.last_where(search => search.place == id)?.status {
+    none => true
+    some(:searched(found)) => found.size > 0
+    some(_) => false
+  }
+
+  is_due
+    and hunt.sought_at(id).size > 0
+    and wanted.search_minutes <= minutes_left
+    and at_depot.count(search => search.status is :running) < depot.crews
+    and at_depot.sum(search => search.minutes) + wanted.search_minutes <= depot.offered_minutes
+}
+
+fn start_all_that_may(edit hunt: Hunt, minutes_left: Int) {
+  while next_place(hunt, 1m * minutes_left) is some(chosen) {
+    expect may_start(hunt, chosen, minutes_left)
+    expect hunt.request(chosen) is not none
+  }
+
+  for id: PlaceId, _ in hunt.lost.places { expect not may_start(hunt, id, minutes_left) }
+}
+
+test "only allowed searches start, and no crew is idle while it could start one" (
+  sketch: Sketch,
+  events: List<(u8, Event, MinutesLeft)>,
+) {
+  var hunt = Hunt.new(sketch.manifest())
+  start_all_that_may(edit hunt, 20)
+  for (pick, event, minutes_left) in events {
+    var open = List<SearchId>()
+    for id: SearchId, search in hunt.searches {
+      if search.status.is_open() { open.push(id) }
+    }
+
+    if not open.is_empty() {
+      id = open[Int(pick) % open.size]
+      match event {
+        :runs_late => hunt.mark_overdue(id)
+        :finds(rows) =>
+          hunt.settle(id, :searched(rows.map(row => ParcelId.at(hunt.lost.parcels, row))))
+        :is_declined => hunt.settle(id, :declined)
+        :goes_unanswered => hunt.settle(id, :no_answer)
+      }
+    }
+
+    start_all_that_may(edit hunt, minutes_left)
+
+    // No minutes are being spent on a place that could explain nothing.
+    for search in hunt.searches {
+      if search.status.is_open() { expect hunt.sought_at(search.place).size > 0 }
+    }
+  }
 }
