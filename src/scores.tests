@@ -1,3 +1,4 @@
+import ./plain_scores { Facts }
 import ./samples { ParcelRow, PlaceRow, Sketch, parcel, place, small }
 
 fn score(name: Str, evidence: Evidence) -> F64 { score_places(small(), evidence)[place(name)] }
@@ -64,5 +65,26 @@ test "an empty search lowers its own place and no other" (
 
     // The places never claim more parcels than are missing.
     expect after.items.sum() <= F64(lost.parcels.size - evidence.found_at.size)
+  }
+}
+
+test "the scores are the ones that README.md describes" (
+  sketch: Sketch,
+  answers: List<(PlaceRow, List<ParcelRow>)>,
+) {
+  lost = sketch.manifest()
+  var evidence = Evidence {}, facts = Facts { lost, found_at: Map(), searched: [] }
+  for (row, found) in answers {
+    parcels = found.map(each => ParcelId.at(lost.parcels, each))
+    _ = evidence.add_search(PlaceId.at(lost.places, row), parcels)
+    facts.searched.push("place{row}")
+    for each in found {
+      _ = facts.found_at.get_or_insert("parcel{each}", "place{row}")
+    }
+  }
+
+  for row, actual in score_places(lost, evidence).items {
+    expected = facts.score("place{row}")
+    expect (actual - expected).abs() <= expected * 1e-12  // Only the rounding may differ.
   }
 }
