@@ -5,6 +5,7 @@ import server/scenarios {
   CommandResult, FakeResponse, PeerRequest, Peers, peer_address, run_command, set_peer,
   start_command, wait, write_file,
 }
+import ./plain_scores { Facts }
 import ./samples { PlaceRow, Sketch, small_json }
 
 with scenarios
@@ -26,7 +27,8 @@ shared type Depots {
   hides_end_from_polls: Set<Text> = Set(),  // the places whose result only a cancellation brings
   searches: Map<Text, FakeSearch> = Map(),
   told_found: Map<Text, MonotonicTime> = Map(),  // when each find was first put in an answer
-  canceled_early: Set<Text> = Set(),             // ids whose cancellation overtook their request
+  told_done: Map<Text, Text> = Map(),  // the place of each search that an answer said was done
+  canceled_early: Set<Text> = Set(),  // ids whose cancellation overtook their request
 }
 
 Depots is Peers {
@@ -47,9 +49,11 @@ Depots is Peers {
       search.canceled = now
     }
 
-    is_stale = method != "DELETE" and @hides_end_from_polls.has(search.order.place)
+    place = search.order.place
+    is_stale = method != "DELETE" and @hides_end_from_polls.has(place)
     answer: service.Answer = if is_stale { :searching } else { @answer(search, now) }
     if answer is :done(finds) {
+      @told_done[id] = place
       for parcel in finds.found { _ = @told_found.get_or_insert(parcel, now) }
     }
 
@@ -63,7 +67,8 @@ fn Depots.accept(edit self, id: Str, order: service.Order, now: MonotonicTime) {
     return
   }
 
-  duration = @takes.get(order.place) else (1m * order.minutes)
+  usual = if @declines.has(order.place) { 0s } else { 1m * order.minutes }
+  duration = @takes.get(order.place) else usual
   @searches[id] = FakeSearch { order, began: now, ends: now + duration }
 }
 
@@ -115,6 +120,14 @@ fn hunt_for(deadline: Str) -> CommandResult { run_command(arguments(deadline)) }
 // Says whether the report has this line, whatever the widths of its columns.
 fn has_row(run: CommandResult, row: Str) -> Bool {
   run.stdout.lines().any(line => line.words().list().join(" ") == row)
+}
+
+// Returns the words of each row in one of the report's tables.
+fn rows_under(run: CommandResult, title: Str) -> List<List<Text>> {
+  table = run.stdout.split_text("\n\n").first_where(part => part.starts_with(title))
+    else panic("the report has no such section")
+  lines = table.lines()
+  lines[min(2, lines.size)..].map(line => line.words().map(word => "{word}"))
 }
 
 // ## Tests
@@ -357,10 +370,15 @@ fn check_rules(lost: Manifest, minutes: Int, hunt: fn(Str) -> CommandResult) {
   }
 
   check_offers_are_kept(lost)
+  check_orders_match_the_manifest(lost)
   if not was_terminated { check_needed_searches_go_on(lost, deadline) }
   if was_killed { return }
   check_no_search_is_forgotten(run)
   check_finds_are_real(lost, run)
+  if run.stdout.contains("Depot minutes") {
+    check_places_were_checked(run)
+    check_leads_follow_from_answers(lost, run)
+  }
 
   was_report_lost = run.stderr.contains("the report was lost")
   expect was_report_lost or run.stdout.contains("Depot minutes")
@@ -375,6 +393,28 @@ fn check_offers_are_kept(lost: Manifest) {
     requested = orders.filter(order => order.depot == depot.name).sum(order => order.minutes)
     expect requested <= depot.offered_minutes
   }
+}
+
+// An order may still list a parcel that was found, since that answer may not have arrived yet.
+fn check_orders_match_the_manifest(lost: Manifest) {
+  for search in Peers.searches.values() {
+    order = search.order
+    place = lost.places.first_where(each => each.name == order.place) else panic("no such place")
+    expect order.depot == lost.depots[place.depot].name
+    expect order.kind == place.kind and order.minutes == place.search_minutes
+
+    held = parcels_held_by(order.place, lost)
+    expect order.parcels.size > 0 and order.parcels == held.filter(name => order.parcels.has(name))
+    for name in held.filter(name => not order.parcels.has(name)) {
+      expect Peers.told_found.get(name) is some(told) and told <= search.began
+    }
+  }
+}
+
+fn parcels_held_by(place: Str, lost: Manifest) -> List<Text> {
+  lost.parcels
+    .filter(parcel => parcel.held_by.any(id => lost.places[id].name == place))
+    .map(parcel => parcel.name)
 }
 
 fn check_needed_searches_go_on(lost: Manifest, deadline: MonotonicTime) {
@@ -407,6 +447,60 @@ fn check_finds_are_real(lost: Manifest, run: CommandResult) {
   }
 }
 
+fn places_checked(run: CommandResult) -> List<Text> {
+  rows_under(run, "Places checked").map(row => row[0])
+}
+
+fn check_places_were_checked(run: CommandResult) {
+  checked = places_checked(run)
+  told_done = Peers.told_done.values()
+  for place in checked {
+    expect checked.count(each => each == place) <= told_done.count(each => each == place)
+  }
+}
+
+// The leads depend on the finds and the finished searches, and so on no search that wasn't
+// answered.
+fn check_leads_follow_from_answers(lost: Manifest, run: CommandResult) {
+  found_at = Map.of(rows_under(run, "Parcels found"), row => (row[0], row[1]))
+  facts = Facts { lost, found_at, searched: places_checked(run) }
+  leads = rows_under(run, "Best remaining leads")
+  suspects = lost.places.map(place => place.name).filter(name => facts.score(name) > 0.0)
+  expect leads.map(row => row[0]).sorted() == suspects.sorted()
+
+  for rank, row in leads {
+    score = facts.score(row[0])
+    expect row[2].to_float() is some(shown) and (shown - score).abs() < 0.005 + 1e-9
+    if rank > 0 { expect score <= facts.score(leads[rank - 1][0]) + 1e-9 }
+  }
+}
+
+// ## What also has to hold if no call is lost or late
+
+fn check_every_answer_counts(lost: Manifest, run: CommandResult) {
+  expect places_checked(run).sorted() == Peers.told_done.values().sorted()
+  expect rows_under(run, "Parcels found").map(row => row[0]).sorted()
+    == Peers.told_found.keys().sorted()
+
+  for depot in lost.depots {
+    orders = Peers.searches.values().filter(search => search.order.depot == depot.name)
+    requested = orders.sum(search => search.order.minutes)
+    offered = depot.offered_minutes
+    expect has_row(run, "{depot.name} {offered} {requested} {offered - requested}")
+  }
+}
+
+fn check_unneeded_searches_stop(lost: Manifest) {
+  for search in Peers.searches.values() {
+    held = parcels_held_by(search.order.place, lost)
+    if not held.all(name => Peers.told_found.has(name)) { continue }
+    last_find = held.filter_map(name => Peers.told_found.get(name)).max() else panic("it held some")
+    expect (search.canceled else search.ends) < last_find + 2s
+  }
+}
+
+// ## Generated hunts
+
 type Percent = Int where 0 <= it <= 60
 type HuntMinutes = Int where 5 <= it <= 45
 
@@ -430,6 +524,44 @@ test "the rules hold for any manifest, with silent places and a flaky service" (
     started = Clock.monotonic()
     check_rules(sketch.manifest(), minutes, deadline => hunt_for(deadline))
     expect Clock.monotonic() - started < 1m * minutes + 6s
+  })
+}
+
+type Conduct = on_time | quick | late | silent | declines | abandons
+
+test "every answer counts and no search goes on in vain, however the depots behave" (
+  sketch: Sketch,
+  hiding_places: [PlaceRow?; 6],
+  conduct: [Conduct; 5],
+  minutes: HuntMinutes,
+) {
+  set_time_limit(120s)
+  with_depots(() => {
+    write_file("lost.json", sketch.json())
+    for parcel, place in hiding_places {
+      if place is some(row) { Peers.hide("place{row}", ["parcel{parcel}"]) }
+    }
+
+    for row, (_, search_minutes) in sketch.places {
+      place = "place{row}"
+      match conduct[row] {
+        :on_time => {}
+        :quick => Peers.takes[place] = 10s
+        :late => Peers.takes[place] = 3m * search_minutes
+        :silent => Peers.takes[place] = 24h
+        :declines => Peers.declines.add(place)
+        :abandons => Peers.abandons.add(place)
+      }
+    }
+
+    lost = sketch.manifest()
+    check_rules(lost, minutes, deadline => {
+      run = hunt_for(deadline)
+      check_every_answer_counts(lost, run)
+      run
+    })
+
+    check_unneeded_searches_stop(lost)
   })
 }
 
