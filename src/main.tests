@@ -152,10 +152,31 @@ test "at the deadline, unanswered searches are canceled and their places stay th
     for place in ["cage-1", "bag-1", "truck-1"] { Peers.takes[place] = 24h }
     started = Clock.monotonic()
     run = hunt_for("25m")
-    expect run.exit_code == 1 and 25m <= Clock.monotonic() - started < 25m + 6s
+    expect run.exit_code == 1 and 25m <= Clock.monotonic() - started < 25m + 5s
     expect has_row(run, "cage-1 Leeds 1.50 no answer A, B, C")
     expect Peers.timeline()
       == ["00 bag-1, canceled 25", "00 cage-1, canceled 25", "00 truck-1, canceled 25"]
+  })
+}
+
+test "at the deadline, a slow service has time to confirm its cancellations" {
+  with_depots(() => {
+    for place in ["cage-1", "bag-1", "truck-1"] { Peers.takes[place] = 24h }
+    set_peer("depots", :slow(3500ms))
+    run = hunt_for("25m")
+    expect Peers.searches.values().count(search => search.canceled is not none) == 3
+    expect not run.stderr.contains("wasn't confirmed")
+  })
+}
+
+test "the last crew at work goes on to any search that still fits before the deadline" {
+  with_depots(() => {
+    // York is done at once. The cage's answer is seen at minute 11, and bag-2 takes 8 more.
+    for place in ["bag-1", "truck-1"] { Peers.takes[place] = 0s }
+    Peers.takes["cage-1"] = 10m + 50s
+    (deadline, searches) = each(("1130s", 0), ("1150s", 1))
+    _ = hunt_for(deadline)
+    expect Peers.orders_for("bag-2").size == searches
   })
 }
 
@@ -171,7 +192,8 @@ test "an overdue search frees its crew, and its late answer counts" {
 
 test "a search becomes overdue at twice its minutes" {
   with_depots(() => {
-    Peers.takes["cage-1"] = 24h
+    // The truck is silent too, so that nothing else happens at minute 20.
+    for place in ["cage-1", "truck-1"] { Peers.takes[place] = 24h }
     process = start_command(arguments("1h"))
     wait(20m - 2s)
     expect not process.stderr().contains("overdue") and Peers.orders_for("bag-2").is_empty()
@@ -290,10 +312,13 @@ test "a broken service changes no score, and doesn't delay the report" {
     set_peer("depots", each(scenarios.PeerResponse.down, :stall, :drop, :status(500), :status(403)))
     started = Clock.monotonic()
     run = hunt_for("30m")
-    expect run.exit_code == 1 and Clock.monotonic() - started < 30m + 6s
+    expect run.exit_code == 1 and Clock.monotonic() - started < 30m + 5s
     expect has_row(run, "Places checked: none")
     expect has_row(run, "cage-1 Leeds 1.50 no answer A, B, C")
-    expect run.stderr.contains("Leeds: cage-1: the cancellation wasn't confirmed")
+    for search in ["Leeds: cage-1", "York: bag-1", "York: truck-1", "Leeds: bag-2"] {
+      expect run.stderr.contains("{search}: the cancellation wasn't confirmed")
+    }
+
     expect run.stderr.lines().all(line => line.starts_with("Leeds: ") or line.starts_with("York: "))
   })
 }
@@ -303,8 +328,9 @@ test "a signal cancels the searches, and still brings the report" {
     Peers.hide("bag-1", ["A", "B"])
     process = start_command(arguments("2h"))
     wait(7m)
-    process.signal(each(unix.SignalKind.int, :term, :hup))
-    expect process.wait_for_exit(1s) is some(code) and code > 128
+    (signal, number) = each((unix.SignalKind.int, 2), (:term, 15), (:hup, 1))
+    process.signal(signal)
+    expect process.wait_for_exit(1s) == 128 + number
     expect process.stdout().starts_with("Found 2 of 4 parcels.\n")
     expect Peers.timeline() == ["00 bag-1", "00 cage-1, canceled 7", "00 truck-1, canceled 7"]
   })
@@ -316,7 +342,7 @@ test "after a signal, the report doesn't wait for a service that hangs" {
     process = start_command(arguments("2h"))
     wait(1m)
     process.signal(:int)
-    expect process.wait_for_exit(6s) == 130 and process.stdout().contains("Depot minutes")
+    expect process.wait_for_exit(5s) == 130 and process.stdout().contains("Depot minutes")
   })
 }
 
@@ -523,7 +549,7 @@ test "the rules hold for any manifest, with silent places and a flaky service" (
 
     started = Clock.monotonic()
     check_rules(sketch.manifest(), minutes, deadline => hunt_for(deadline))
-    expect Clock.monotonic() - started < 1m * minutes + 6s
+    expect Clock.monotonic() - started < 1m * minutes + 5s
   })
 }
 

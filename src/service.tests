@@ -1,3 +1,5 @@
+import sim
+
 const searching = `{"status":"searching"}`
 const found_a = `{"status":"done","found":["A"]}`
 
@@ -21,7 +23,7 @@ fn cancel_with(replies: [web.SendResult]) -> Answer? {
 test "a search is requested until it's accepted, and then polled until it's done" {
   (answer, methods) = search_with([
     :timed_out,
-    web.reply(429),
+    web.reply(each(408, 429)),
     web.reply(202, searching),
     web.reply(500),
     web.reply(200, found_a),
@@ -44,7 +46,8 @@ test "a garbled or failed reply isn't taken for an empty search" {
 
 test "a depot may decline, and a rejected call isn't repeated" {
   expect search_with([web.reply(200, `{"status":"declined"}`)]).0 == :declined
-  (answer, methods) = search_with([each(web.reply(403), web.SendResult.invalid("bad address"))])
+  (answer, methods) =
+    search_with([each(web.reply(400), web.reply(403), web.SendResult.invalid("bad address"))])
   expect answer is none and methods == ["PUT"]
 }
 
@@ -54,4 +57,12 @@ test "a cancellation is repeated until it's confirmed, and brings back a finishe
     == :done(Finds { found: ["A"] })
   expect cancel_with([web.reply(403)]) is none
   expect cancel_with(List.filled(100, web.reply(503))) is none
+}
+
+test "a cancellation is tried every second for a minute" {
+  sim.set_max_delay(0ms)
+  started = Clock.monotonic()
+  expect cancel_with(List.filled(100, web.reply(503))) is none
+  expect Clock.monotonic() - started == 1m
+  expect cancel_with(List.filled(59, web.reply(503)) + [web.reply(204)]) == :canceled
 }
