@@ -302,6 +302,7 @@ test "the first hundred strangers in an answer are named, and the rest are count
     run = hunt_for("9m")
     expect has_row(run, "A bag-1 York")
     expect run.stderr.count("turned up, but isn't in the manifest") == 100
+    expect run.stderr.contains("Z0 turned up") and not run.stderr.contains("Z100 turned up")
     expect run.stderr.contains("more turned up") == (strangers > 100)
     expect run.stderr.contains("bag-1: 1 more turned up") == (strangers == 101)
   })
@@ -362,10 +363,48 @@ test "with no time, it lists the leads and calls nobody" {
   })
 }
 
+test "it asks about a search every five seconds, or as often as it's told" {
+  with_depots(() => {
+    (option, seconds) = each(("", 5), ("--poll 1m", 60))
+    Peers.takes["bag-1"] = 1s
+    Peers.hide("bag-1", ["A"])
+    process = start_command("lost.json --service {peer_address("depots")} --deadline 9m {option}")
+    wait(1s * (seconds - 1))
+    expect not process.stderr().contains("found A")
+    wait(2s)
+    expect process.stderr().contains("found A")
+    expect process.wait_for_exit(10m) == 1
+  })
+}
+
+test "it lists ten leads, and between equal places the earlier comes first" {
+  with_depots(() => {
+    names = List.filled_by(11, row => "bag-{10 - row}")
+    places = names.map(
+      name => json.object().text("name", name).text("kind", "bag").text("depot", "York").finish()
+    )
+    write_file(
+      "lost.json",
+      """
+        \{
+          "depots": [\{"name": "York", "offered_minutes": 5}],
+          "places": [{places.join(",")}],
+          "parcels": [\{"name": "A", "held_by": {json.encode(names.reversed())}}]
+        }
+        """,
+    )
+    Peers.declines.add("bag-10")
+    run = hunt_for("1h")
+    expect Peers.timeline() == ["00 bag-10"]
+    expect rows_under(run, "Best remaining leads").map(row => row[0]) == names.first_items(10)
+  })
+}
+
 test "a wrong option or manifest is refused" {
   with_depots(() => {
     expect run_command("lost.json --service ftp://x --deadline 1h").exit_code == 2
     expect run_command("lost.json --service http://x --deadline 1h --poll 0s").exit_code == 2
+    expect run_command("lost.json --service http://x --deadline=-1s").exit_code == 2
     expect run_command("x --service http://x --deadline 1h")
       == CommandResult { exit_code: 2, stderr: "parcel-hunt: \"x\": no such file or folder\n" }
 

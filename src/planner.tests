@@ -66,6 +66,10 @@ test "a quick search goes first, unless it would crowd out a better one" {
   expect best_first_search([rich, quick], 20) == rich.place
   expect best_first_search([rich, quick], 19) == quick.place
   expect best_first_search([rich, quick], 0) is none
+
+  // The long one isn't worth more than two quick ones.
+  other = Candidate { ..quick, place: place("bag-2") }
+  expect best_first_search([Candidate { ..rich, score: 2.0 }, quick, other], 20) == quick.place
 }
 
 test "an enormous search is left alone" {

@@ -48,6 +48,16 @@ test "the report has the finds, the searches, the leads and the minutes" {
     """
 }
 
+test "a lead shows how its latest search ended" {
+  var hunt = Hunt.new(small())
+  for outcome in [Outcome.searched([parcel("A")]), :no_answer] {
+    hunt.settle(hunt.request(place("cage-1")) else panic("it fits"), outcome)
+  }
+
+  expect leads(hunt, 10).first_where(row => row[0] == "cage-1") is some(lead)
+    and lead[3] == "no answer"
+}
+
 test "an empty manifest has an empty report" {
   hunt = Hunt.new(manifest.parse(`{"depots":[],"places":[],"parcels":[]}`))
   expect render(hunt, 10).starts_with("Found 0 of 0 parcels.\n\nParcels found: none\n")

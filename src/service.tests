@@ -12,6 +12,8 @@ fn search_with(replies: [web.SendResult]) -> (Answer?, List<Text>) {
   var http = web.FakeHttp { replies: copy replies }
   order = Order { depot: "York", place: "bag-1", kind: :bag, minutes: 5, parcels: ["A", "B"] }
   answer = with Http = edit http { service().search("s1", order) }
+  expect http.sent[0].body.utf8()
+    == `{"depot":"York","place":"bag-1","kind":"bag","minutes":5,"parcels":["A","B"]}`
   expect http.sent.all(call => call.url == "https://carrier.example/searches/s1")
   (answer, http.sent.map(call => call.method))
 }
@@ -42,6 +44,17 @@ test "a garbled or failed reply isn't taken for an empty search" {
     web.reply(500, `{"status":"done","found":[]}`),
   )
   expect search_with([garbled, web.reply(200, found_a)]).0 == :done(Finds { found: ["A"] })
+}
+
+test "an answer of over 1 MiB is no answer, to any call" {
+  empty = `{"status":"done","found":[]}`
+  (size, is_read) = each((1 << 20, true), ((1 << 20) + 1, false))
+  long = web.reply(200, empty.pad_end(size))
+  short = web.reply(200, found_a)
+  expected: Answer = :done(Finds { found: if is_read { [] } else { ["A"] } })
+  expect search_with([long, short]).0 == expected
+  expect search_with([web.reply(202, searching), long, short]).0 == expected
+  expect cancel_with([long, short]) == expected
 }
 
 test "a depot may decline, and a rejected call isn't repeated" {
