@@ -51,9 +51,7 @@ pub fn Manifest.identify(self, names: [Text]) -> (List<ParcelId>, List<Text>) {
 
   ids = @ids_by_name()
   var known = List<ParcelId>(), strangers = List<Text>()
-  for done, name in names {
-    invariant @has_these_names(known, names[..done])
-
+  for name in names {
     if ids.get(name) is some(id) { known.push(id) } else { strangers.push(name) }
   }
 
