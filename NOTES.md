@@ -24,12 +24,14 @@
 
 ## Other rules
 
-- A search isn't requested if its minutes wouldn't fit before the deadline.
+- A search isn't requested if its minutes wouldn't fit before the deadline. But a request that gets
+  no reply is repeated even once they no longer fit.
 - A place is searched again only if its last search found a missing parcel. One that was declined or
   never answered isn't requested again, and stays among the leads.
 - A search that has taken twice its minutes is overdue. Its crew gets other work, but the search
   stays open until the deadline, and a late answer counts.
-- A search that finishes just before it's canceled counts.
+- A search that finishes just before it's canceled counts, even if it found nothing.
+- A search that its depot cancels unasked is listed as declined.
 - Searching a truck or a cage says nothing about the bags that were in it.
 - A parcel that turns up in a place that never held it is found all the same. If two places report
   it, the first stands. A parcel that isn't in the manifest is only logged: by name for the first
