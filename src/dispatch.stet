@@ -73,6 +73,9 @@ fn DeskState.mark_overdue(edit self, id: SearchId) {
 
 // Returns how the search ended, in words.
 fn DeskState.settle(edit self, id: SearchId, outcome: Outcome) -> Text {
+  claim Hunt.settle.calls.size == 1
+  claim before Hunt.settle(_, settled, how) { settled == id and how == outcome }
+
   @hunt.settle(id, outcome)
   @under_way -= 1
   changed.wake_all()

@@ -8,6 +8,7 @@ import system
 import tasks
 import web
 import ./dispatch
+import ./hunt { Hunt }
 import ./manifest { Manifest }
 import ./report
 import ./service { Service }
@@ -38,6 +39,10 @@ const signal_grace = 10s
 claim never uses network except [Service.search, Service.cancel]
 claim never uses Service.search except [dispatch.carry_out]
 claim never uses Service.cancel except [dispatch.carry_out]
+
+// They also cover every search's end that's recorded.
+claim never uses dispatch.Desk.settle except [dispatch.carry_out]
+claim never uses Hunt.settle except [dispatch.DeskState.settle]
 
 fn complain(exit_code: u8, message: Str) -> u8 {
   io.report(exit_code, "parcel-hunt: {system.unquoted_line(message)}")

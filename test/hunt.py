@@ -47,7 +47,7 @@ def test_sixty_parcels():
 
 
 def write_large_manifest(depot_count):
-    """Writes 6,000 parcels and depots of three crews. Returns the path and where the parcels are."""
+    """Writes 6,000 parcels and depots of three crews. Returns the path and the hiding places."""
     draw = random.Random(1)
     depots = [{"name": f"d{i}", "offered_minutes": 120, "crews": 3} for i in range(depot_count)]
     kinds = ["bag", "cage", "truck"]
