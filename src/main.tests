@@ -17,6 +17,7 @@ data FakeSearch {
   began: MonotonicTime,
   ends: MonotonicTime,
   canceled: MonotonicTime? = none,
+  cancel_tries: Int = 0,
 }
 
 shared type Depots {
@@ -25,6 +26,7 @@ shared type Depots {
   declines: Set<Text> = Set(),
   abandons: Set<Text> = Set(),              // the places whose searches the depot cancels unasked
   hides_end_from_polls: Set<Text> = Set(),  // the places whose result only a cancellation brings
+  fails_first_cancel: Bool = false,         // each search's first DELETE gets a 503
   searches: Map<Text, FakeSearch> = Map(),
   told_found: Map<Text, MonotonicTime> = Map(),  // when each find was first put in an answer
   told_done: Map<Text, Text> = Map(),  // the place of each search that an answer said was done
@@ -45,8 +47,10 @@ Depots is Peers {
       return FakeResponse { status: 404 }
     }
 
-    if method == "DELETE" and search.canceled is none and now < search.ends {
-      search.canceled = now
+    if method == "DELETE" {
+      search.cancel_tries += 1
+      if @fails_first_cancel and search.cancel_tries == 1 { return FakeResponse { status: 503 } }
+      if search.canceled is none and now < search.ends { search.canceled = now }
     }
 
     place = search.order.place
@@ -83,6 +87,11 @@ fn Depots.answer(self, search: FakeSearch, now: MonotonicTime) -> service.Answer
 
 fn Depots.hide(edit self, place: Str, parcels: [Str]) {
   for parcel in parcels { @hidden[parcel] = place }
+}
+
+fn Depots.first_search_of(self, place: Str) -> FakeSearch {
+  @searches.values().first_where(search => search.order.place == place)
+    else panic("it was never requested")
 }
 
 fn Depots.orders_for(self, place: Str) -> List<service.Order> {
@@ -214,6 +223,17 @@ test "an overdue search is canceled as soon as no missing parcel needs it" {
     expect Peers.timeline().first_items(3)
       == ["00 bag-1, canceled 45", "00 cage-1", "00 truck-1, canceled 60"]
     expect has_row(run, "bag-1 York 5 no longer needed")
+  })
+}
+
+test "a crew gets no other work until its called-off search has stopped" {
+  with_depots(() => {
+    // Leeds has one crew, and the bag's answer calls off its search of the cage.
+    Peers.hide("bag-1", ["A", "B", "C"])
+    Peers.fails_first_cancel = true
+    _ = hunt_for("1h")
+    expect Peers.first_search_of("cage-1").canceled is some(stopped)
+      and stopped <= Peers.first_search_of("bag-2").began < stopped + 1s
   })
 }
 
