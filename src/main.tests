@@ -584,6 +584,21 @@ fn check_unneeded_searches_stop(lost: Manifest) {
   }
 }
 
+// A depot is only asked for a search when it has a crew to spare, not counting overdue searches.
+fn check_crews_are_free(lost: Manifest) {
+  for depot in lost.depots {
+    searches = Peers.searches.values().filter(search => search.order.depot == depot.name)
+    for search in searches {
+      at_work = searches.count(other => {
+        overdue = other.began + 2m * other.order.minutes - 1s  // The request took a moment.
+        other.began <= search.began < min(other.canceled else other.ends, overdue)
+      })
+
+      expect at_work <= depot.crews
+    }
+  }
+}
+
 // ## Generated hunts
 
 type Percent = Int where 0 <= it <= 60
@@ -618,10 +633,12 @@ test "every answer counts and no search goes on in vain, however the depots beha
   sketch: Sketch,
   hiding_places: [PlaceRow?; 6],
   conduct: [Conduct; 5],
+  fails_first_cancel: Bool,
   minutes: HuntMinutes,
 ) {
   set_time_limit(120s)
   with_depots(() => {
+    Peers.fails_first_cancel = fails_first_cancel
     write_file("lost.json", sketch.json())
     for parcel, place in hiding_places {
       if place is some(row) { Peers.hide("place{row}", ["parcel{parcel}"]) }
@@ -647,6 +664,7 @@ test "every answer counts and no search goes on in vain, however the depots beha
     })
 
     check_unneeded_searches_stop(lost)
+    check_crews_are_free(lost)
   })
 }
 
