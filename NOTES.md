@@ -30,6 +30,7 @@
   never answered isn't requested again, and stays among the leads.
 - A search that has taken twice its minutes is overdue. Its crew gets other work, but the search
   stays open until the deadline, and a late answer counts.
+- The crew of a called-off search gets other work once the cancellation is confirmed or given up.
 - A search that finishes just before it's canceled counts, even if it found nothing.
 - A search that its depot cancels unasked is listed as declined.
 - Searching a truck or a cage says nothing about the bags that were in it.

@@ -64,7 +64,7 @@ fn order_for(hunt: Hunt, id: SearchId) -> Order {
   }
 }
 
-fn DeskState.is_called_off(self, id: SearchId) -> Bool { @hunt.searches[id].status is :called_off }
+fn DeskState.is_called_off(self, id: SearchId) -> Bool { @hunt.searches[id].status.is_called_off() }
 
 fn DeskState.mark_overdue(edit self, id: SearchId) {
   @hunt.mark_overdue(id)

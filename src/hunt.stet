@@ -9,10 +9,22 @@ pub type Status =
   | overdue  // no longer holds up a crew, but its answer would still count
   | searched(found: List<ParcelId>)
   | declined
+  | stopping    // called off, but its crew is busy until the cancellation has gone through
   | called_off  // no missing parcel needed it any more
   | unanswered
 
 pub fn Status.is_open(self) -> Bool { self is :running | :overdue }
+
+pub fn Status.holds_crew(self) -> Bool { self is :running | :stopping }
+
+pub fn Status.is_called_off(self) -> Bool { self is :stopping | :called_off }
+
+// What becomes of a search that no missing parcel needs.
+table when_unneeded(status: Status) -> Status {
+  :running => :stopping
+  :overdue => :called_off
+  else     => status
+}
 
 pub data Search { place: PlaceId, depot: DepotId, minutes: Positive, status: Status }
 
@@ -48,7 +60,7 @@ pub type Hunt {
 
   // No search that a missing parcel needs is ever called off.
   claim every search in @searches {
-    if search.status is :called_off { not is_needed(search.place, @lost, @evidence) }
+    if search.status is :stopping | :called_off { not is_needed(search.place, @lost, @evidence) }
   }
 
   // A place is marked down once for each finished search of it, and for nothing else.
@@ -131,7 +143,11 @@ pub fn Hunt.mark_overdue(edit self, id: SearchId) {
 }
 
 spec fn ended(was: Status, how: Status) -> Status {
-  if was is :running | :overdue { how } else { was }
+  match was {
+    :running | :overdue => how
+    :stopping => :called_off
+    else => was
+  }
 }
 
 // Records how a search ended. A depot may finish one just as it's called off, and that counts too.
@@ -167,13 +183,16 @@ pub fn Hunt.settle(edit self, id: SearchId, outcome: Outcome) {
   claim @searches.size == old @searches.size
   claim every row, was in old @searches {
     if row != Int(id) {
-      is_pointless = outcome is :searched(_)
-        and was.status is :running | :overdue
-        and not is_needed(was.place, @lost, @evidence)
-      @searches[row].status == if is_pointless { Status.called_off } else { was.status }
+      is_pointless = outcome is :searched(_) and not is_needed(was.place, @lost, @evidence)
+      @searches[row].status == match was.status {
+        :running if is_pointless => Status.stopping
+        :overdue if is_pointless => Status.called_off
+        else => was.status
+      }
     }
   }
 
+  if @searches[id].status is :stopping { @searches[id].status = :called_off }
   is_open = @searches[id].status.is_open()
   match outcome {
     :searched(found) => {
@@ -189,15 +208,15 @@ pub fn Hunt.settle(edit self, id: SearchId, outcome: Outcome) {
 fn Hunt.call_off_unneeded(edit self) {
   claim @searches.size == old @searches.size
   claim every row, was in old @searches {
-    is_pointless = was.status.is_open() and not is_needed(was.place, @lost, @evidence)
-    @searches[row] == if is_pointless { Search { ..was, status: :called_off } } else { was }
+    unneeded = Search { ..was, status: when_unneeded(was.status) }
+    @searches[row] == if is_needed(was.place, @lost, @evidence) { was } else { unneeded }
   }
 
   // Every open search may be settled at the deadline, so this reads the parcels only once.
   needed = needed_places(@lost, @evidence)
   for row in 0..@searches.size {
     if @searches[row].status.is_open() and not needed[@searches[row].place] {
-      @searches[row].status = :called_off
+      @searches[row].status = when_unneeded(@searches[row].status)
     }
   }
 }

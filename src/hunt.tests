@@ -41,6 +41,16 @@ test "a find calls off only the searches that nothing missing needs" {
   expect hunt.status(truck) == :running  // D is still missing.
 }
 
+test "a search that's called off keeps its crew until it has ended" {
+  var hunt = Hunt.new(small())
+  cage = hunt.begin("cage-1")
+  bag = hunt.begin("bag-1")
+  hunt.settle(cage, finding(["A", "B"]))
+  expect hunt.status(bag).is_called_off() and hunt.status(bag).holds_crew()
+  hunt.settle(bag, each(finding([]), Outcome.declined, Outcome.no_answer))
+  expect not hunt.status(bag).holds_crew()
+}
+
 test "an answer that crosses its cancellation still counts, and the first find stands" {
   var hunt = Hunt.new(small())
   cage = hunt.begin("cage-1")

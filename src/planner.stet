@@ -18,7 +18,7 @@ pub fn next_place(hunt: Hunt, time_left: Duration) -> PlaceId? {
   var busy_crews = SideTable<DepotId, Int>.filled(hunt.lost.depots, 0)
   var is_available = SideTable<PlaceId, Bool>.filled(hunt.lost.places, true)
   for search in hunt.searches {
-    if search.status is :running { busy_crews[search.depot] += 1 }
+    if search.status.holds_crew() { busy_crews[search.depot] += 1 }
     is_available[search.place] = invites_another_search(search.status)
   }
 

@@ -96,7 +96,7 @@ fn may_start(hunt: Hunt, id: PlaceId, minutes_left: Int) -> Bool {
   is_due
     and hunt.sought_at(id).size > 0
     and wanted.search_minutes <= minutes_left
-    and at_depot.count(search => search.status is :running) < depot.crews
+    and at_depot.count(search => search.status is :running | :stopping) < depot.crews
     and at_depot.sum(search => search.minutes) + wanted.search_minutes <= depot.offered_minutes
 }
 
@@ -118,7 +118,7 @@ test "only allowed searches start, and no crew is idle while it could start one"
   for (pick, event, minutes_left) in events {
     var open = List<SearchId>()
     for id: SearchId, search in hunt.searches {
-      if search.status.is_open() { open.push(id) }
+      if search.status is :running | :overdue | :stopping { open.push(id) }
     }
 
     if not open.is_empty() {

@@ -45,7 +45,7 @@ pub fn describe(status: Status, lost: Manifest) -> Text {
     :searched(found) if found.is_empty() => "found nothing"
     :searched(found) => "found {lost.parcel_names(found).join(", ")}"
     :declined => "declined"
-    :called_off => "no longer needed"
+    :stopping | :called_off => "no longer needed"
     :running | :overdue | :unanswered => "no answer"
   }
 }
