@@ -27,6 +27,7 @@ shared type Depots {
   abandons: Set<Text> = Set(),              // the places whose searches the depot cancels unasked
   hides_end_from_polls: Set<Text> = Set(),  // the places whose result only a cancellation brings
   fails_first_cancel: Bool = false,         // each search's first DELETE gets a 503
+  cancels_tersely: Bool = false,            // a DELETE gets a 204, however the search stands
   searches: Map<Text, FakeSearch> = Map(),
   told_found: Map<Text, MonotonicTime> = Map(),  // when each find was first put in an answer
   told_done: Map<Text, Text> = Map(),  // the place of each search that an answer said was done
@@ -51,6 +52,7 @@ Depots is Peers {
       search.cancel_tries += 1
       if @fails_first_cancel and search.cancel_tries == 1 { return FakeResponse { status: 503 } }
       if search.canceled is none and now < search.ends { search.canceled = now }
+      if @cancels_tersely { return FakeResponse { status: 204 } }
     }
 
     place = search.order.place
@@ -266,7 +268,16 @@ test "a search that ends between the last poll and the deadline counts" {
   with_depots(() => {
     Peers.takes["cage-1"] = 12m + 5s
     Peers.hide("cage-1", ["A"])
+    Peers.cancels_tersely = each(false, true)
     expect has_row(hunt_for("735s"), "A cage-1 Leeds")
+  })
+}
+
+test "a search that's declined between the last poll and the deadline is listed as declined" {
+  with_depots(() => {
+    Peers.declines.add("cage-1")
+    Peers.hides_end_from_polls.add("cage-1")
+    expect has_row(hunt_for("12m"), "cage-1 Leeds 10 declined")
   })
 }
 
