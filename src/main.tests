@@ -56,7 +56,7 @@ Depots is Peers {
     }
 
     place = search.order.place
-    is_stale = method != "DELETE" and @hides_end_from_polls.has(place)
+    is_stale = search.cancel_tries == 0 and @hides_end_from_polls.has(place)
     answer: service.Answer = if is_stale { :searching } else { @answer(search, now) }
     if answer is :done(finds) {
       @told_done[id] = place
@@ -586,6 +586,18 @@ fn check_every_answer_counts(lost: Manifest, run: CommandResult) {
   }
 }
 
+// This goes by what the depots did, whether or not they were asked about it in time.
+fn check_every_end_is_reported(run: CommandResult) {
+  ended = Peers.searches.values().filter(search => search.canceled is none)
+  places = ended.map(search => search.order.place)
+  finished = places.filter(place => not Peers.declines.has(place) and not Peers.abandons.has(place))
+  expect places_checked(run).sorted() == finished.sorted()
+
+  for row in rows_under(run, "Searches that weren't finished") {
+    if Peers.declines.has(row[0]) { expect row[3..].join(" ") is "declined" | "no longer needed" }
+  }
+}
+
 fn check_unneeded_searches_stop(lost: Manifest) {
   for search in Peers.searches.values() {
     held = parcels_held_by(search.order.place, lost)
@@ -644,12 +656,15 @@ test "every answer counts and no search goes on in vain, however the depots beha
   sketch: Sketch,
   hiding_places: [PlaceRow?; 6],
   conduct: [Conduct; 5],
+  hides_end: [Bool; 5],
   fails_first_cancel: Bool,
+  cancels_tersely: Bool,
   minutes: HuntMinutes,
 ) {
   set_time_limit(120s)
   with_depots(() => {
     Peers.fails_first_cancel = fails_first_cancel
+    Peers.cancels_tersely = cancels_tersely
     write_file("lost.json", sketch.json())
     for parcel, place in hiding_places {
       if place is some(row) { Peers.hide("place{row}", ["parcel{parcel}"]) }
@@ -657,6 +672,7 @@ test "every answer counts and no search goes on in vain, however the depots beha
 
     for row, (_, search_minutes) in sketch.places {
       place = "place{row}"
+      if hides_end[row] { Peers.hides_end_from_polls.add(place) }
       match conduct[row] {
         :on_time => {}
         :quick => Peers.takes[place] = 10s
@@ -671,6 +687,7 @@ test "every answer counts and no search goes on in vain, however the depots beha
     check_rules(lost, minutes, deadline => {
       run = hunt_for(deadline)
       check_every_answer_counts(lost, run)
+      check_every_end_is_reported(run)
       run
     })
 
