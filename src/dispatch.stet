@@ -143,6 +143,7 @@ fn carry_out(job: Job, public_id: Str, lost: Manifest, service: Service) {
     some(_) => :declined
     none => match service.cancel(public_id) {
       some(:done(finds)) => :searched(recognize(finds.found, order, lost))
+      some(:declined) => :declined
       some(_) => :no_answer
       none => {
         warn_unconfirmed(order)

@@ -72,7 +72,10 @@ pub fn Service.search(self, id: Str, order: Order) -> Answer? {
 // Cancels a search, even if the task is past its deadline. The answer is `:done` if the depot had
 // already finished it, and none if the service never confirmed that it has stopped.
 pub fn Service.cancel(self, id: Str) -> Answer? {
-  claim before web.Client.send(_, _, call) { call.method == "DELETE" }
+  claim before web.Client.send(_, _, call) {
+    call.method == "DELETE" or (call.method == "GET" and was_told(204))
+  }
+
   claim web.Client.send called
   claim if result is some(answer) { confirms_stop(answer) }
 
@@ -83,12 +86,19 @@ pub fn Service.cancel(self, id: Str) -> Answer? {
 
 fn Service.cancel_within(self, time_limit: Duration, id: Str) -> Answer? {
   tasks.limit_waits(time_limit, () => {
+    var is_stopped = false
     loop {
-      call = web.Request { method: "DELETE", max_body: max_answer_bytes }
-      result = @api.send("/searches/{id}", call)
+      // A 204 doesn't say whether the search had finished first, so that has to be asked.
+      method = if is_stopped { "GET" } else { "DELETE" }
+      result = @api.send("/searches/{id}", web.Request { method, max_body: max_answer_bytes })
       if answer_in(result) is some(answer) and answer is not :searching { return answer }
-      if result.status() is some(204 | 404) { return Answer.canceled }
-      if is_rejection(result) or tasks.sleep(cancel_pause) is not :woke { return none }
+      if result.status() is some(404) { return Answer.canceled }
+      if result.status() is some(204) {
+        if is_stopped { return Answer.canceled }
+        is_stopped = true
+      } else if is_rejection(result) or tasks.sleep(cancel_pause) is not :woke {
+        return if is_stopped { Answer.canceled } else { none }
+      }
     }
   })
 }
@@ -103,9 +113,13 @@ spec fn was_received(answer: Answer) -> Bool {
   }
 }
 
+spec fn was_told(status: u16) -> Bool {
+  any web.Client.send(_, _, _) returned reply { reply.status() == status }
+}
+
 // The service said that the search is over, or that it has no such search.
 spec fn confirms_stop(answer: Answer) -> Bool {
-  is_gone = any web.Client.send(_, _, _) returned reply { reply.status() is some(204 | 404) }
+  is_gone = was_told(204) or was_told(404)
   (answer is not :searching and was_received(answer)) or (answer is :canceled and is_gone)
 }
 

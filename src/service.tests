@@ -72,6 +72,16 @@ test "a cancellation is repeated until it's confirmed, and brings back a finishe
   expect cancel_with(List.filled(100, web.reply(503))) is none
 }
 
+test "after a 204 it asks how the search ended, and the cancellation stands if nobody says" {
+  var http = web.FakeHttp { replies: [web.reply(204), web.reply(503), web.reply(200, found_a)] }
+  answer = with Http = edit http { service().cancel("s1") }
+  expect answer == :done(Finds { found: ["A"] })
+  expect http.sent.map(call => call.method) == ["DELETE", "GET", "GET"]
+
+  later = each(web.reply(204), web.reply(403), web.reply(404), web.reply(503))
+  expect cancel_with(List.filled(1, web.reply(204)) + List.filled(100, later)) == :canceled
+}
+
 test "a cancellation is tried every second for a minute" {
   sim.set_max_delay(0ms)
   started = Clock.monotonic()
