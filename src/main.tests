@@ -431,6 +431,36 @@ test "it lists ten leads, and between equal places the earlier comes first" {
   })
 }
 
+test "rounding doesn't decide between equal places" {
+  with_depots(() => {
+    // Both bags get shares of 3/4, 3/5 and 3/7, but in different orders.
+    write_file(
+      "lost.json",
+      """
+        \{
+          "depots": [\{"name": "York", "offered_minutes": 5}],
+          "places": [
+            \{"name": "bag-1", "kind": "bag", "depot": "York"},
+            \{"name": "bag-2", "kind": "bag", "depot": "York"},
+            \{"name": "cage-1", "kind": "cage", "depot": "York"},
+            \{"name": "cage-2", "kind": "cage", "depot": "York"}
+          ],
+          "parcels": [
+            \{"name": "A", "held_by": ["bag-1"]},
+            \{"name": "B", "held_by": ["bag-2"]},
+            \{"name": "C", "held_by": ["bag-2", "cage-2"]},
+            \{"name": "D", "held_by": ["bag-1", "bag-2"]},
+            \{"name": "E", "held_by": ["bag-1", "cage-1"]}
+          ]
+        }
+        """,
+    )
+    leads = rows_under(hunt_for("0s"), "Best remaining leads").map(row => row[0])
+    _ = hunt_for("1h")
+    expect (leads, Peers.timeline()) == (["bag-1", "bag-2", "cage-1", "cage-2"], ["00 bag-1"])
+  })
+}
+
 test "a wrong option or manifest is refused" {
   with_depots(() => {
     expect run_command("lost.json --service ftp://x --deadline 1h").exit_code == 2
