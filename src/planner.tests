@@ -1,6 +1,6 @@
 import ./hunt { SearchId }
 import ./manifest { ParcelId }
-import ./samples { ParcelRow, Sketch, parcel, place, small, small_json }
+import ./samples { ParcelRow, Sketch, has_originals_first, parcel, place, small, small_json }
 
 // Requests all that the planner wants now, and returns the places' names.
 fn request_all(edit hunt: Hunt, time_left: Duration = 1h) -> List<Text> {
@@ -139,4 +139,9 @@ test "only allowed searches start, and no crew is idle while it could start one"
       if search.status.is_open() { expect hunt.sought_at(search.place).size > 0 }
     }
   }
+}
+
+test "of two equal places, the earlier is searched first" (sketch: Sketch) {
+  var hunt = Hunt.new(sketch.manifest_with_twins())
+  expect has_originals_first(request_all(edit hunt))
 }

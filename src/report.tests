@@ -1,6 +1,6 @@
 import ./hunt { Outcome }
 import ./manifest
-import ./samples { parcel, place, small, small_json }
+import ./samples { Sketch, has_originals_first, parcel, place, small, small_json }
 
 test "the report has the finds, the searches, the leads and the minutes" {
   var hunt = Hunt.new(small())
@@ -56,6 +56,11 @@ test "a lead shows how its latest search ended" {
 
   expect leads(hunt, 10).first_where(row => row[0] == "cage-1") is some(lead)
     and lead[3] == "no answer"
+}
+
+test "of two equal leads, the earlier comes first" (sketch: Sketch) {
+  hunt = Hunt.new(sketch.manifest_with_twins())
+  expect has_originals_first(leads(hunt, 10).map(row => row[0]))
 }
 
 test "an empty manifest has an empty report" {

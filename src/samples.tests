@@ -1,6 +1,6 @@
 // Manifests that several modules' tests share.
 import json
-import ./manifest { Manifest, ParcelId, PlaceId }
+import ./manifest { Manifest, Parcel, ParcelId, Place, PlaceId }
 
 // A, B and C shared a cage. A and B also shared a bag, and C rode on a truck with D.
 pub const small_json = """
@@ -79,3 +79,23 @@ pub fn Sketch.json(self) -> Text {
 }
 
 pub fn Sketch.manifest(self) -> Manifest { manifest.parse(@json()) }
+
+// Follows the places with an equal twin of each, whose parcels are listed in the opposite order.
+pub fn Sketch.manifest_with_twins(self) -> Manifest {
+  originals = @manifest()
+  var lost = copy originals
+  for each in originals.places { lost.places.push(Place { ..each, name: "{each.name}-twin" }) }
+  for each in reverse originals.parcels {
+    held_by = each.held_by.map(id => PlaceId.at(lost.places, Int(id) + originals.places.size))
+    lost.parcels.push(Parcel { name: "{each.name}-twin", held_by })
+  }
+
+  lost
+}
+
+pub fn has_originals_first(places: [Text]) -> Bool {
+  places.all(name => {
+    original = name.strip_suffix("-twin") else return true
+    places.find(original) is some(first) and places.find(name) is some(second) and first < second
+  })
+}
