@@ -1,7 +1,7 @@
 // Chooses the place to search next.
 import ./hunt { Hunt, Status, minutes_requested }
 import ./manifest { DepotId, PlaceId }
-import ./scores
+import ./scores { comparable }
 
 data Candidate { place: PlaceId, score: F64, minutes: Int }
 
@@ -63,8 +63,8 @@ fn best_first_search(candidates: [Candidate], minutes_left: Int) -> PlaceId? {
 
   by_yield = candidates
     .filter(each => each.minutes <= minutes_left)
-    .sorted_by(each => -each.score / F64(each.minutes))
-  richest = try by_yield.max_by(each => each.score)
+    .sorted_by(each => -comparable(each.score / F64(each.minutes)))
+  richest = try by_yield.max_by(each => comparable(each.score))
 
   var unspent = minutes_left, expected_finds = 0.0
   for each in by_yield {
@@ -74,5 +74,9 @@ fn best_first_search(candidates: [Candidate], minutes_left: Int) -> PlaceId? {
     }
   }
 
-  if richest.score > expected_finds { richest.place } else { by_yield[0].place }
+  if comparable(richest.score) > comparable(expected_finds) {
+    richest.place
+  } else {
+    by_yield[0].place
+  }
 }

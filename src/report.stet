@@ -85,7 +85,7 @@ fn leads(hunt: Hunt, max_leads: Size) -> List<Row> {
     if score[id] > 0.0 { ranked.push((id, score[id])) }
   }
 
-  ranked.sort_by(((_, value)) => -value)
+  ranked.sort_by(((_, value)) => -scores.comparable(value))
   ranked.first_items(max_leads).map(((id, value)) => {
     latest = hunt.searches.last_where(search => search.place == id)
     place_and_depot(hunt.lost, id) + [

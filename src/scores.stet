@@ -58,6 +58,13 @@ pub fn score_places(lost: Manifest, evidence: Evidence) -> SideTable<PlaceId, F6
   scores
 }
 
+// Scores that should be equal can differ in their last few bits, by the order of their sums. So
+// whatever is worked out from them is compared by this, which rounds to about ten digits.
+pub fn comparable(value: F64) -> F64 {
+  noise: u64 = (1 << 20) - 1
+  F64.from_bits((value.bits() +% (noise / 2)) & ~noise)
+}
+
 fn suspicions(lost: Manifest, evidence: Evidence) -> SideTable<PlaceId, F64> {
   var suspicion = SideTable<PlaceId, F64>.filled(lost.places, 0.0)
   for id: ParcelId, parcel in lost.parcels {

@@ -43,6 +43,13 @@ test "a place whose parcels are all found scores nothing" {
   expect score("bag-1", searched("bag-1", ["A", "B"])) == 0.0
 }
 
+test "rounding hides the noise in a sum, but not a real difference" {
+  expect comparable(0.1 + 0.2) == comparable(0.3) and comparable(0.7 + 0.2 + 0.1) == 1.0
+  for score in [1e-30, 0.3, 1.0, 6000.0] {
+    expect comparable(score) < comparable(score * 1.000000001)
+  }
+}
+
 test "an empty search lowers its own place and no other" (
   sketch: Sketch,
   finds: List<(ParcelRow, PlaceRow)>,
