@@ -6,7 +6,7 @@ import server/scenarios {
   start_command, wait, write_file,
 }
 import ./plain_scores { Facts }
-import ./samples { PlaceRow, Sketch, small_json }
+import ./samples { PlaceRow, Sketch, one_depot_json, small_json }
 
 with scenarios
 
@@ -188,6 +188,27 @@ test "the last crew at work goes on to any search that still fits before the dea
     (deadline, searches) = each(("1130s", 0), ("1150s", 1))
     _ = hunt_for(deadline)
     expect Peers.orders_for("bag-2").size == searches
+  })
+}
+
+test "a quick search doesn't use up the time that a better one needs" {
+  with_depots(() => {
+    write_file("lost.json", one_depot_json(offer: 100, crews: 1, sizes: [(5, 6), (20, 20)]))
+
+    // Both take 25 minutes, and the first one's answer may wait for a poll.
+    deadline = each(22, 25, 26)
+    _ = hunt_for("{deadline}m")
+    expect Peers.timeline().first() == if deadline == 26 { "00 place0" } else { "00 place1" }
+    expect Peers.orders_for("place1").size == 1
+  })
+}
+
+test "a quick search doesn't crowd out the second of two better ones" {
+  with_depots(() => {
+    (offer, crews, deadline) = each((40, 1, "2h"), (100, 1, "42m"), (100, 2, "24m"))
+    write_file("lost.json", one_depot_json(offer, crews, sizes: [(5, 3), (20, 8), (20, 8)]))
+    _ = hunt_for(deadline)
+    expect Peers.searches.values().map(search => search.order.minutes) == [20, 20]
   })
 }
 

@@ -38,6 +38,24 @@ pub fn parcel(name: Str) -> ParcelId {
   ParcelId.at(lost.parcels, row)
 }
 
+// One depot, whose places share no parcel. Each is given as its minutes and its number of parcels.
+pub fn one_depot_json(offer: Int, crews: Int, sizes: [(Int, Int)]) -> Text {
+  var places = List<Text>(), parcels = List<Text>()
+  for row, (minutes, count) in sizes {
+    rest = "\"kind\":\"bag\",\"depot\":\"York\",\"search_minutes\":{minutes}"
+    places.push("\{\"name\":\"place{row}\",{rest}}")
+    for _ in 0..count {
+      parcels.push("\{\"name\":\"parcel{parcels.size}\",\"held_by\":[\"place{row}\"]}")
+    }
+  }
+
+  json.object()
+    .raw_list("depots", ["\{\"name\":\"York\",\"offered_minutes\":{offer},\"crews\":{crews}}"])
+    .raw_list("places", places)
+    .raw_list("parcels", parcels)
+    .finish()
+}
+
 // ## Generated manifests
 
 // There are few depots and places, so that parcels often share them.
