@@ -1,6 +1,8 @@
 import ./hunt { SearchId }
 import ./manifest { ParcelId }
-import ./samples { ParcelRow, Sketch, has_originals_first, parcel, place, small, small_json }
+import ./samples {
+  ParcelRow, Sketch, has_originals_first, one_depot_json, parcel, place, small, small_json,
+}
 
 // Requests all that the planner wants now, and returns the places' names.
 fn request_all(edit hunt: Hunt, time_left: Duration = 1h) -> List<Text> {
@@ -144,4 +146,41 @@ test "only allowed searches start, and no crew is idle while it could start one"
 test "of two equal places, the earlier is searched first" (sketch: Sketch) {
   var hunt = Hunt.new(sketch.manifest_with_twins())
   expect has_originals_first(request_all(edit hunt))
+}
+
+// ## What a crew covers in a whole hunt
+
+type SearchMinutes = Int where 1 <= it <= 20
+type ParcelCount = Int where 1 <= it <= 20
+type Limit = Int where 1 <= it <= 60
+
+// Runs one search after another. Each comes up empty, so the other places' scores don't change.
+fn score_covered(take hunt: Hunt, deadline: Int) -> F64 {
+  score = scores.score_places(hunt.lost, hunt.evidence)
+  var covered = 0.0, minutes_left = deadline
+  while next_place(hunt, 1m * minutes_left) is some(chosen) {
+    hunt.settle(hunt.request(chosen) else panic("it fits"), :searched([]))
+    covered += score[chosen]
+    minutes_left -= hunt.lost.places[chosen].search_minutes
+  }
+
+  covered
+}
+
+test "a crew covers half of what's possible, and as much as the richest places that fit" (
+  sizes: [(SearchMinutes, ParcelCount); 5],
+  offer: Limit,
+  deadline: Limit,
+) {
+  hunt = Hunt.new(manifest.parse(one_depot_json(offer, 1, sizes.map(((m, n)) => (Int(m), Int(n))))))
+  score = scores.score_places(hunt.lost, hunt.evidence).items
+  ascending = score.sorted()
+  covered = score_covered(hunt, deadline) + 1e-6
+  for choice in 0..(1 << sizes.size) {
+    rows = List.filled_by(sizes.size, row => row).filter(row => (choice >> row) & 1 == 1)
+    if rows.sum(row => sizes[row].0) > min(offer, deadline) { continue }
+    possible = rows.map(row => score[row]).sorted()
+    expect covered >= possible.sum() / 2.0
+    if possible == ascending.last_items(rows.size) { expect covered >= possible.sum() }
+  }
 }
