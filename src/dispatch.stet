@@ -18,7 +18,7 @@ const changed = tasks.Notify.new()
 shared port Desk = DeskState { next_step, is_called_off, mark_overdue, settle, snapshot }
 
 // `under_way` counts the jobs that haven't been settled, including those being canceled.
-type DeskState { hunt: Hunt, under_way: Int = 0 }
+type DeskState { hunt: Hunt, poll: Duration, under_way: Int = 0 }
 
 data Job { id: SearchId, order: Order }
 type Step = start(Job) | finish
@@ -34,7 +34,7 @@ fn DeskState.next_step(edit self, time_left: Duration) -> Step? {
     @hunt.searches == old @hunt.searches
   }
 
-  place = planner.next_place(@hunt, time_left) else {
+  place = planner.next_place(@hunt, time_left, @poll) else {
     return if @under_way == 0 { :finish } else { none }
   }
 
@@ -88,7 +88,7 @@ fn DeskState.snapshot(self) -> Hunt { @hunt }
 // then are canceled, which can take a few seconds more.
 pub fn run(lost: Manifest, service: Service, deadline: Duration) -> Hunt {
   run_id = uuid.v4(Random.bytes(16))
-  with Desk = DeskState { hunt: Hunt.new(lost) } {
+  with Desk = DeskState { hunt: Hunt.new(lost), poll: service.poll } {
     _ = tasks.within(deadline, () => {
       tasks.workers(max_tasks: tasks.unlimited, next_job, job => {
         carry_out(job, "{run_id}-{Int(job.id)}", lost, service)

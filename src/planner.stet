@@ -5,8 +5,15 @@ import ./scores { comparable }
 
 data Candidate { place: PlaceId, score: F64, minutes: Int }
 
+// What a depot can still spend.
+data Budget {
+  minutes: Int,                // the rest of its offer
+  crew_times: List<Duration>,  // how long each crew will have before the deadline, once it's free
+  poll: Duration,              // how long a crew may wait until its search is seen to have ended
+}
+
 // Returns a place whose search should start now, or none if no free crew has anything to do.
-pub fn next_place(hunt: Hunt, time_left: Duration) -> PlaceId? {
+pub fn next_place(hunt: Hunt, time_left: Duration, poll: Duration) -> PlaceId? {
   // The search fits in its depot's offer, so it won't be refused, and before the deadline.
   claim if result is some(chosen) {
     place = hunt.lost.places[chosen]
@@ -15,10 +22,14 @@ pub fn next_place(hunt: Hunt, time_left: Duration) -> PlaceId? {
       and 1m * place.search_minutes <= time_left
   }
 
-  var busy_crews = SideTable<DepotId, Int>.filled(hunt.lost.depots, 0)
+  // A search that's under way is reckoned to have all its minutes still to go.
+  var busy_crews = SideTable<DepotId, List<Duration>>.filled(hunt.lost.depots, [])
   var is_available = SideTable<PlaceId, Bool>.filled(hunt.lost.places, true)
   for search in hunt.searches {
-    if search.status.holds_crew() { busy_crews[search.depot] += 1 }
+    if search.status.holds_crew() {
+      busy_crews[search.depot].push(time_left - 1m * search.minutes - poll)
+    }
+
     is_available[search.place] = invites_another_search(search.status)
   }
 
@@ -41,8 +52,11 @@ pub fn next_place(hunt: Hunt, time_left: Duration) -> PlaceId? {
   }
 
   for id: DepotId, depot in hunt.lost.depots {
-    if busy_crews[id] >= depot.crews { continue }
-    if best_first_search(candidates[id], hunt.minutes_left(id)) is some(place) { return place }
+    usable_crews = min(depot.crews - busy_crews[id].size, candidates[id].size)
+    if usable_crews <= 0 { continue }
+    crew_times = List.filled(usable_crews, time_left) + busy_crews[id]
+    budget = Budget { minutes: hunt.minutes_left(id), crew_times, poll }
+    if best_first_search(candidates[id], budget) is some(place) { return place }
   }
 
   none
@@ -53,30 +67,41 @@ fn invites_another_search(latest: Status) -> Bool {
   latest is :searched(found) and not found.is_empty()
 }
 
-// Prefers the most parcels per minute. But a short search can leave too few minutes for a long one
-// that's worth more than all that would then fit, and in that case the long one goes first.
-fn best_first_search(candidates: [Candidate], minutes_left: Int) -> PlaceId? {
-  claim (result is none) == every each in candidates { each.minutes > minutes_left }
+// Prefers the most parcels per minute. But short searches can crowd out long ones that are worth
+// more, so it takes the richest place if going by score alone would cover more of the parcels.
+fn best_first_search(candidates: [Candidate], budget: Budget) -> PlaceId? {
+  claim (result is none) == every each in candidates { each.minutes > budget.minutes }
   claim if result is some(chosen) {
-    any each in candidates { each.place == chosen and each.minutes <= minutes_left }
+    any each in candidates { each.place == chosen and each.minutes <= budget.minutes }
   }
 
   by_yield = candidates
-    .filter(each => each.minutes <= minutes_left)
+    .filter(each => each.minutes <= budget.minutes)
     .sorted_by(each => -comparable(each.score / F64(each.minutes)))
-  richest = try by_yield.max_by(each => comparable(each.score))
+  if by_yield.is_empty() { return none }
 
-  var unspent = minutes_left, expected_finds = 0.0
-  for each in by_yield {
-    if each.minutes <= unspent {
-      unspent -= each.minutes
-      expected_finds += each.score
-    }
+  by_score = by_yield.sorted_by(each => -comparable(each.score))
+  is_crowded =
+    comparable(expected_finds(by_score, budget)) > comparable(expected_finds(by_yield, budget))
+  if is_crowded { by_score[0].place } else { by_yield[0].place }
+}
+
+// Adds up the scores of the searches that would fit, if each in turn went to the first free crew.
+fn expected_finds(queue: [Candidate], budget: Budget) -> F64 {
+  var unspent = budget.minutes, total = 0.0
+  var crews = Heap.of(budget.crew_times, is_free_sooner)
+  for each in queue {
+    time_left = crews.peek() else panic("a crew is free")
+    duration = 1m * each.minutes
+    if each.minutes > unspent or duration > time_left { continue }
+    crews.replace_first(time_left - duration - budget.poll, is_free_sooner)
+    unspent -= each.minutes
+    total += each.score
   }
 
-  if comparable(richest.score) > comparable(expected_finds) {
-    richest.place
-  } else {
-    by_yield[0].place
-  }
+  total
+}
+
+fn is_free_sooner(time_left: Duration, others_time_left: Duration) -> Bool {
+  time_left > others_time_left
 }

@@ -1,5 +1,5 @@
 import ./hunt { SearchId }
-import ./manifest { ParcelId }
+import ./manifest { ParcelId, PlaceId }
 import ./samples {
   ParcelRow, Sketch, has_originals_first, one_depot_json, parcel, place, small, small_json,
 }
@@ -7,7 +7,7 @@ import ./samples {
 // Requests all that the planner wants now, and returns the places' names.
 fn request_all(edit hunt: Hunt, time_left: Duration = 1h) -> List<Text> {
   var names = List<Text>()
-  while next_place(hunt, time_left) is some(chosen) {
+  while next_place(hunt, time_left, poll: 0s) is some(chosen) {
     expect hunt.request(chosen) is not none
     names.push(hunt.lost.places[chosen].name)
   }
@@ -61,17 +61,30 @@ test "a search has to fit before the deadline, and in the depot's offer" {
   expect request_all(edit poor) == ["bag-2", "bag-1", "truck-1"]
 }
 
+fn offering(minutes: Int) -> Budget { Budget { minutes, crew_times: [1h], poll: 0s } }
+
 test "a quick search goes first, unless it would crowd out a better one" {
   quick = Candidate { place: place("bag-1"), score: 1.0, minutes: 1 }
   rich = Candidate { place: place("truck-1"), score: 9.0, minutes: 20 }
-  expect best_first_search([rich, quick], 21) == quick.place
-  expect best_first_search([rich, quick], 20) == rich.place
-  expect best_first_search([rich, quick], 19) == quick.place
-  expect best_first_search([rich, quick], 0) is none
+  expect best_first_search([rich, quick], offering(21)) == quick.place
+  expect best_first_search([rich, quick], offering(20)) == rich.place
+  expect best_first_search([rich, quick], offering(19)) == quick.place
+  expect best_first_search([rich, quick], offering(0)) is none
 
   // The long one isn't worth more than two quick ones.
   other = Candidate { ..quick, place: place("bag-2") }
-  expect best_first_search([Candidate { ..rich, score: 2.0 }, quick, other], 20) == quick.place
+  expect best_first_search([Candidate { ..rich, score: 2.0 }, quick, other], offering(20))
+    == quick.place
+}
+
+test "a quick search goes first if another crew will have time for the better one" {
+  sizes = [(15, 18), (20, 20), (10, 40)]
+  var hunt = Hunt.new(manifest.parse(one_depot_json(offer: 100, crews: 2, sizes)))
+  expect hunt.request(PlaceId.at(hunt.lost.places, 2)) is not none
+
+  // The other crew is busy for ten minutes, and then has 20 left, or 14.
+  (time_left, first) = each((30m, "place0"), (24m, "place1"))
+  expect next_place(hunt, time_left, poll: 0s).map(id => hunt.lost.places[id].name) == first
 }
 
 test "an enormous search is left alone" {
@@ -103,7 +116,7 @@ fn may_start(hunt: Hunt, id: PlaceId, minutes_left: Int) -> Bool {
 }
 
 fn start_all_that_may(edit hunt: Hunt, minutes_left: Int) {
-  while next_place(hunt, 1m * minutes_left) is some(chosen) {
+  while next_place(hunt, 1m * minutes_left, poll: 0s) is some(chosen) {
     expect may_start(hunt, chosen, minutes_left)
     expect hunt.request(chosen) is not none
   }
@@ -158,7 +171,7 @@ type Limit = Int where 1 <= it <= 60
 fn score_covered(take hunt: Hunt, deadline: Int) -> F64 {
   score = scores.score_places(hunt.lost, hunt.evidence)
   var covered = 0.0, minutes_left = deadline
-  while next_place(hunt, 1m * minutes_left) is some(chosen) {
+  while next_place(hunt, 1m * minutes_left, poll: 0s) is some(chosen) {
     hunt.settle(hunt.request(chosen) else panic("it fits"), :searched([]))
     covered += score[chosen]
     minutes_left -= hunt.lost.places[chosen].search_minutes
