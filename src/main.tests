@@ -28,6 +28,7 @@ shared type Depots {
   hides_end_from_polls: Set<Text> = Set(),  // the places whose result only a cancellation brings
   fails_first_cancel: Bool = false,         // each search's first DELETE gets a 503
   cancels_tersely: Bool = false,            // a DELETE gets a 204, however the search stands
+  back_at: MonotonicTime? = none,           // every call gets a 503 until then
   searches: Map<Text, FakeSearch> = Map(),
   told_found: Map<Text, MonotonicTime> = Map(),  // when each find was first put in an answer
   told_done: Map<Text, Text> = Map(),  // the place of each search that an answer said was done
@@ -38,6 +39,7 @@ Depots is Peers {
   fn respond(edit self, request: PeerRequest) -> FakeResponse {
     now = Clock.monotonic()  // A simulation may move the date.
     [method, "searches", id] = request.route else panic("that isn't in the protocol")
+    if @back_at is some(back) and now < back { return FakeResponse { status: 503 } }
     if @canceled_early.has(id) { return FakeResponse { body: `{"status":"canceled"}` } }
     if method == "PUT" {
       @accept(id, json.decode<service.Order>(request.body) catch _ { panic("bad order") }, now)
@@ -373,6 +375,14 @@ test "a broken service changes no score, and doesn't delay the report" {
     }
 
     expect run.stderr.lines().all(line => line.starts_with("Leeds: ") or line.starts_with("York: "))
+  })
+}
+
+test "after an outage, only the searches that can still finish are requested again" {
+  with_depots(() => {
+    Peers.back_at = Clock.monotonic() + 6m
+    _ = hunt_for("12m")
+    expect Peers.timeline() == ["00 bag-1"]
   })
 }
 
