@@ -711,6 +711,23 @@ test "the rules hold for any manifest, with silent places and a flaky service" (
   })
 }
 
+test "no search starts too late to finish, however long the service was out" (
+  sketch: Sketch,
+  outage: HuntMinutes,
+  minutes: HuntMinutes,
+) {
+  set_time_limit(120s)
+  with_depots(() => {
+    write_file("lost.json", sketch.json())
+    started = Clock.monotonic()
+    Peers.back_at = started + 1m * outage
+    check_rules(sketch.manifest(), minutes, deadline => hunt_for(deadline))
+    for search in Peers.searches.values() {
+      expect search.ends < started + 1m * minutes + 1s  // The request took a moment.
+    }
+  })
+}
+
 type Conduct = on_time | quick | late | silent | declines | abandons
 
 test "every answer counts and no search goes on in vain, however the depots behave" (
