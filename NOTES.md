@@ -24,8 +24,8 @@
 
 ## Other rules
 
-- A search isn't requested if its minutes wouldn't fit before the deadline. But a request that gets
-  no reply is repeated even once they no longer fit.
+- A search isn't requested if its minutes wouldn't fit before the deadline. A request that gets no
+  reply is repeated while they fit. After that it's only asked about, even if that gets a 404.
 - A place is searched again only if its last search found a missing parcel. One that was declined or
   never answered isn't requested again, and stays among the leads.
 - A search that has taken twice its minutes is overdue. Its crew gets other work, but the search

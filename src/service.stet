@@ -30,6 +30,11 @@ pub data Finds { found: List<Text> }
 pub type Answer = searching | done(Finds) | declined | canceled
 pub Answer is Json { tag = :member("status") }
 
+type Stage =
+  | requesting
+  | too_late  // it couldn't finish if it began now, but an earlier request may have arrived
+  | accepted
+
 // Requests a search, and waits until its depot has finished or dropped it. Returns none if the
 // service rejects a call or the task is canceled, in which case the search may still be running.
 pub fn Service.search(self, id: Str, order: Order) -> Answer? {
@@ -42,21 +47,23 @@ pub fn Service.search(self, id: Str, order: Order) -> Answer? {
   claim if result is some(answer) { answer is not :searching and was_received(answer) }
 
   body = json.encode(order)
-  var is_accepted = false, has_warned = false
+  var stage = Stage.requesting, has_warned = false
   loop {
     // Every try has the same id, so the depot sees one search however many of them arrive.
-    call = if is_accepted {
-      web.Request { max_body: max_answer_bytes }
-    } else {
+    call = if stage is :requesting {
       web.Request { method: "PUT", body: :json(body), max_body: max_answer_bytes }
+    } else {
+      web.Request { max_body: max_answer_bytes }
     }
 
     result = @api.send("/searches/{id}", call)
     if answer_in(result) is some(answer) {
       if answer is not :searching { return answer }
-      is_accepted = true
+      stage = :accepted
     } else if tasks.is_canceled() {
       return none
+    } else if stage is :too_late and result.status() is some(404) {
+      // An earlier request may still be on its way.
     } else if is_rejection(result) {
       order.log("giving up: {trouble(result)}")
       return none
@@ -66,6 +73,10 @@ pub fn Service.search(self, id: Str, order: Order) -> Answer? {
     }
 
     if tasks.sleep(@poll) is not :woke { return none }
+    if stage is :requesting and 1m * order.minutes > tasks.deadline_left() {
+      order.log("too late to request it again")
+      stage = :too_late
+    }
   }
 }
 

@@ -1,4 +1,5 @@
 import sim
+import tasks
 
 const searching = `{"status":"searching"}`
 const found_a = `{"status":"done","found":["A"]}`
@@ -32,6 +33,13 @@ test "a search is requested until it's accepted, and then polled until it's done
   ])
   expect answer == :done(Finds { found: ["A"] })
   expect methods == ["PUT", "PUT", "PUT", "GET", "GET"]
+}
+
+test "a request that no longer fits isn't repeated, but still counts if it did arrive" {
+  replies: List<web.SendResult> = [:timed_out, :timed_out, web.reply(404), web.reply(200, found_a)]
+  (answer, methods) = tasks.limit_waits(5m + 7s, () => search_with(replies))
+  expect answer == :done(Finds { found: ["A"] })
+  expect methods == ["PUT", "PUT", "GET", "GET"]
 }
 
 test "a garbled or failed reply isn't taken for an empty search" {
