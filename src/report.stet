@@ -9,7 +9,7 @@ type Row = List<Text>
 pub fn render(hunt: Hunt, max_leads: Size) -> Text {
   total = hunt.lost.parcels.size.with_noun("parcel", "parcels")
   sections: List<Text> = [
-    "Found {hunt.evidence.found_at.size} of {total}.\n",
+    "Found {hunt.evidence.found_at.size.with_commas()} of {total}.\n",
     section("Parcels found", ["parcel", "place", "depot"], [], finds(hunt)),
     section(
       "Places checked",
