@@ -5,7 +5,19 @@
 - **How are the depots reached?** The spec doesn't say. The command calls one HTTP service of the
   carrier's, which passes each search to its depot.
 - **Do the minutes of a canceled, declined or unanswered search come back?** Here they don't. The
-  spec limits the minutes that are *requested*, and a silent depot may have spent them.
+  spec limits the minutes that are *requested*, and a silent depot may have spent them. So a service
+  that rejects every call, as with a 403, uses up the offers at once, though nothing was searched.
+  The minutes of a search that's known not to have begun could be given back.
+- **Should a silent crew be given other work?** Here it is, once its search is overdue, even if the
+  service never acknowledged that search. So requests pile up during an outage and then arrive
+  together, and a depot that declines when it's busy loses those minutes and places. Waiting for an
+  answer would avoid that, but one stuck search would then idle its crew until the deadline.
+- **Should the report show a second find of a parcel?** Here it doesn't. The first find stands, and
+  a later search that names only that parcel, or only strangers, is listed as "found nothing". The
+  two answers could be shown as a conflict.
+- **May progress lines be dropped to keep the deadline?** Here none is. So if standard error is a
+  paused terminal, or a full pipe that nobody reads, the hunt stops until it's read, and rules 5 and
+  6 wait too. Sixty parcels write a few KB, and a pipe usually holds 64.
 - **Does an offer cover one run, or several?** Here it covers one, and nothing is saved between
   runs. Before a second run, take the first one's minutes and finds out of the manifest.
 - **How likely is each place?** The spec gives no figures. The weights in README.md are a judgment,
@@ -28,11 +40,11 @@
   reply is repeated while they fit. After that it's only asked about, even if that gets a 404.
 - A place is searched again only if its last search found a missing parcel. One that was declined or
   never answered isn't requested again, and stays among the leads.
-- A search that has taken twice its minutes is overdue. Its crew gets other work, but the search
-  stays open until the deadline, and a late answer counts.
+- A search is overdue once twice its minutes have passed since it was first requested. Its crew gets
+  other work, but the search stays open until the deadline, and a late answer counts.
 - The crew of a called-off search gets other work once the cancellation is confirmed or given up.
 - A search that finishes just before it's canceled counts, even if it found nothing.
-- A search that its depot cancels unasked is listed as declined.
+- A search that its depot cancels unasked is listed as declined, if a poll sees that.
 - Searching a truck or a cage says nothing about the bags that were in it.
 - A parcel that turns up in a place that never held it is found all the same. If two places report
   it, the first stands. A parcel that isn't in the manifest is only logged: by name for the first
@@ -40,5 +52,6 @@
 - A cancellation is tried for a minute, or for four seconds after the deadline or a signal.
 - SIGINT, SIGTERM and SIGHUP end the hunt as the deadline does, and then the program ends by that
   signal.
-- Between equal places, the earlier in the manifest comes first.
+- Between equal places, the earlier in the manifest comes first. Scores are compared to about ten
+  digits.
 - A manifest with an unknown field, a repeated name or a name that refers to nothing is refused.
