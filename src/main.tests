@@ -528,7 +528,10 @@ fn check_rules(lost: Manifest, minutes: Int, hunt: fn(Str) -> CommandResult) {
 
   check_offers_are_kept(lost)
   check_orders_match_the_manifest(lost)
-  if not was_terminated { check_needed_searches_go_on(lost, deadline) }
+
+  // A kill hides any SIGTERM in the five seconds before it, which had begun to end the hunt.
+  earliest_end = if was_killed { min(deadline, Clock.monotonic() - 5s) } else { deadline }
+  if not was_terminated { check_needed_searches_go_on(lost, earliest_end) }
   if was_killed { return }
   check_no_search_is_forgotten(run)
   check_finds_are_real(lost, run)
@@ -574,10 +577,10 @@ fn parcels_held_by(place: Str, lost: Manifest) -> List<Text> {
     .map(parcel => parcel.name)
 }
 
-fn check_needed_searches_go_on(lost: Manifest, deadline: MonotonicTime) {
+fn check_needed_searches_go_on(lost: Manifest, hunt_end: MonotonicTime) {
   for search in Peers.searches.values() {
     canceled = search.canceled else continue
-    if canceled >= deadline { continue }
+    if canceled >= hunt_end { continue }
     for parcel in lost.parcels {
       if parcel.held_by.any(id => lost.places[id].name == search.order.place) {
         expect Peers.told_found.get(parcel.name) is some(told) and told <= canceled
@@ -771,6 +774,23 @@ test "every answer counts and no search goes on in vain, however the depots beha
 
     check_unneeded_searches_stop(lost)
     check_crews_are_free(lost)
+  })
+}
+
+test "the rules hold if the program is killed while a SIGTERM is ending the hunt" {
+  with_depots(() => {
+    check_rules(samples.small(), 21, deadline => {
+      process = start_command(arguments(deadline))
+      wait(1m)
+      set_peer("depots", :late(1s))
+      process.signal(:term)
+      wait(2s)
+      process.signal(:kill)
+      expect process.wait_for_exit(1s) == 137
+      CommandResult { exit_code: 137, stderr: process.stderr() }
+    })
+
+    expect Peers.searches.values().count(search => search.canceled is not none) == 3
   })
 }
 
