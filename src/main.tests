@@ -6,7 +6,7 @@ import server/scenarios {
   start_command, wait, write_file,
 }
 import ./plain_scores { Facts }
-import ./samples { PlaceRow, Sketch, one_depot_json, small_json }
+import ./samples { PlaceRow, Sketch, manifest_json, one_depot_json, small_json }
 
 with scenarios
 
@@ -20,6 +20,11 @@ data FakeSearch {
   cancel_tries: Int = 0,
 }
 
+data Call { at: MonotonicTime, method: Text, status: Int, answer: service.Answer? }
+
+// All that the service heard and said about one id, whether or not a depot ever began the search.
+data FakeRequest { order: service.Order, arrived: MonotonicTime, calls: List<Call> = [] }
+
 shared type Depots {
   hidden: Map<Text, Text> = Map(),     // where each parcel really is
   takes: Map<Text, Duration> = Map(),  // the places that don't take the minutes requested
@@ -29,6 +34,8 @@ shared type Depots {
   fails_first_cancel: Bool = false,         // each search's first DELETE gets a 503
   cancels_tersely: Bool = false,            // a DELETE gets a 204, however the search stands
   back_at: MonotonicTime? = none,           // every call gets a 503 until then
+  declines_when_busy: Bool = false,         // each depot runs only one search at a time
+  requests: Map<Text, FakeRequest> = Map(),
   searches: Map<Text, FakeSearch> = Map(),
   told_found: Map<Text, MonotonicTime> = Map(),  // when each find was first put in an answer
   told_done: Map<Text, Text> = Map(),  // the place of each search that an answer said was done
@@ -39,42 +46,56 @@ Depots is Peers {
   fn respond(edit self, request: PeerRequest) -> FakeResponse {
     now = Clock.monotonic()  // A simulation may move the date.
     [method, "searches", id] = request.route else panic("that isn't in the protocol")
-    if @back_at is some(back) and now < back { return FakeResponse { status: 503 } }
-    if @canceled_early.has(id) { return FakeResponse { body: `{"status":"canceled"}` } }
     if method == "PUT" {
-      @accept(id, json.decode<service.Order>(request.body) catch _ { panic("bad order") }, now)
+      order = json.decode<service.Order>(request.body) catch _ { panic("bad order") }
+      expect @requests.get_or_insert(id, FakeRequest { order, arrived: now }).order == order
     }
 
-    edit search = @searches.get(id) else {
-      if method == "DELETE" { @canceled_early.add(id) }
-      return FakeResponse { status: 404 }
+    response = @handle(method, id, now)
+    if edit @requests.get(id) is some(heard) {
+      answer = json.try_decode<service.Answer>(response.body)
+      heard.calls.push(Call { at: now, method, status: response.status, answer })
     }
 
-    if method == "DELETE" {
-      search.cancel_tries += 1
-      if @fails_first_cancel and search.cancel_tries == 1 { return FakeResponse { status: 503 } }
-      if search.canceled is none and now < search.ends { search.canceled = now }
-      if @cancels_tersely { return FakeResponse { status: 204 } }
-    }
-
-    place = search.order.place
-    is_stale = search.cancel_tries == 0 and @hides_end_from_polls.has(place)
-    answer: service.Answer = if is_stale { :searching } else { @answer(search, now) }
-    if answer is :done(finds) {
-      @told_done[id] = place
-      for parcel in finds.found { _ = @told_found.get_or_insert(parcel, now) }
-    }
-
-    FakeResponse { body: json.encode(answer) }
+    response
   }
 }
 
-fn Depots.accept(edit self, id: Str, order: service.Order, now: MonotonicTime) {
-  if @searches.get(id) is some(earlier) {
-    expect earlier.order == order
-    return
+fn Depots.handle(edit self, method: Str, id: Str, now: MonotonicTime) -> FakeResponse {
+  if @back_at is some(back) and now < back { return FakeResponse { status: 503 } }
+  if @canceled_early.has(id) { return FakeResponse { body: `{"status":"canceled"}` } }
+  if method == "PUT" and not @searches.has(id) { @accept(id, now) }
+
+  edit search = @searches.get(id) else {
+    if method == "DELETE" { @canceled_early.add(id) }
+    return FakeResponse { status: 404 }
   }
 
+  if method == "DELETE" {
+    search.cancel_tries += 1
+    if @fails_first_cancel and search.cancel_tries == 1 { return FakeResponse { status: 503 } }
+    if search.canceled is none and now < search.ends { search.canceled = now }
+    if @cancels_tersely { return FakeResponse { status: 204 } }
+  }
+
+  place = search.order.place
+  is_stale = search.cancel_tries == 0 and @hides_end_from_polls.has(place)
+  answer: service.Answer = if is_stale { :searching } else { @answer(search, now) }
+  if answer is :done(finds) {
+    @told_done[id] = place
+    for parcel in finds.found { _ = @told_found.get_or_insert(parcel, now) }
+  }
+
+  FakeResponse { body: json.encode(answer) }
+}
+
+fn Depots.accept(edit self, id: Str, now: MonotonicTime) {
+  order = @requests.get(id)?.order else panic("it was requested")
+  is_busy = @searches.any((_, other) => {
+    other.order.depot == order.depot and now < (other.canceled else other.ends)
+  })
+
+  if is_busy and @declines_when_busy { @declines.add(order.place) }
   usual = if @declines.has(order.place) { 0s } else { 1m * order.minutes }
   duration = @takes.get(order.place) else usual
   @searches[id] = FakeSearch { order, began: now, ends: now + duration }
@@ -95,6 +116,11 @@ fn Depots.hide(edit self, place: Str, parcels: [Str]) {
 
 fn Depots.first_search_of(self, place: Str) -> FakeSearch {
   @searches.values().first_where(search => search.order.place == place)
+    else panic("it was never requested")
+}
+
+fn Depots.first_request_for(self, place: Str) -> FakeRequest {
+  @requests.values().first_where(request => request.order.place == place)
     else panic("it was never requested")
 }
 
@@ -383,6 +409,55 @@ test "after an outage, only the searches that can still finish are requested aga
     Peers.back_at = Clock.monotonic() + 6m
     _ = hunt_for("12m")
     expect Peers.timeline() == ["00 bag-1"]
+  })
+}
+
+test "an outage doesn't pile up requests for a depot to decline" {
+  with_depots(() => {
+    bags: List<Str> = ["Leeds bag-1 1 A", "Leeds bag-2 1 B", "Leeds bag-3 1 C"]
+    write_file("lost.json", manifest_json(offer: 3, bags))
+    for (place, parcel) in [("bag-1", "A"), ("bag-2", "B"), ("bag-3", "C")] {
+      Peers.hide(place, [parcel])
+    }
+
+    back = Clock.monotonic() + 270s
+    Peers.back_at = back
+    Peers.declines_when_busy = true
+    run = hunt_for("9m")
+    expect run.stdout.starts_with("Found 3 of 3 parcels.\n") and run.exit_code == 0
+    during_outage = Peers.requests.values().filter(request => request.arrived < back)
+    expect during_outage.map(request => request.order.place) == ["bag-1"]
+
+    expect Peers.timeline() == ["00 bag-1", "01 bag-2", "02 bag-3"]
+    expect Peers.declines.is_empty() and not run.stderr.contains("overdue")
+  })
+}
+
+test "a request that never arrived and no longer fits is canceled, and then its crew moves on" {
+  with_depots(() => {
+    places: List<Str> = ["Leeds truck-1 20 A B C D E F", "Leeds bag-1 5 G"]
+    write_file("lost.json", manifest_json(offer: 25, places))
+    Peers.hide("bag-1", ["G"])
+    back = Clock.monotonic() + 45m
+    Peers.back_at = back
+    run = hunt_for("60m")
+
+    [asked, canceled] = Peers.first_request_for("truck-1").calls.last_items(2) else panic("too few")
+    expect (asked.method, asked.status, canceled.method) == ("GET", 404, "DELETE")
+    expect back <= canceled.at <= Peers.first_request_for("bag-1").arrived < back + 21s
+    expect has_row(run, "G bag-1 Leeds") and has_row(run, "truck-1 Leeds 20 no answer")
+    expect has_row(run, "Leeds 25 25 0")
+  })
+}
+
+test "a search is overdue at twice its minutes after the service first said that it's searching" {
+  with_depots(() => {
+    write_file("lost.json", manifest_json(offer: 2, ["Leeds bag-1 1 A", "Leeds bag-2 1 B"]))
+    Peers.takes["bag-1"] = 24h
+    Peers.back_at = Clock.monotonic() + each(90s, 5m, 0s)
+    _ = hunt_for("10m")
+    waited = Peers.first_request_for("bag-2").arrived - Peers.first_search_of("bag-1").began
+    expect 2m <= waited < 2m + 1s
   })
 }
 

@@ -56,6 +56,27 @@ pub fn one_depot_json(offer: Int, crews: Int, sizes: [(Int, Int)]) -> Text {
     .finish()
 }
 
+// Each place is given as its depot, its name, its minutes and the parcels that it held, as in
+// "Leeds bag-1 5 A B". The name begins with its kind. Every depot has the same offer and crews.
+pub fn manifest_json(offer: Int, lines: [Str], crews: Int = 1) -> Text {
+  var depots = List<Text>(), places = List<Text>(), held_by = Map<Text, List<Text>>()
+  for line in lines {
+    words = line.words().list()
+    [depot, name, minutes, ..] = words else panic("a word is missing")
+    depots.push_unique("\{\"name\":\"{depot}\",\"offered_minutes\":{offer},\"crews\":{crews}}")
+    rest = "\"kind\":\"{name.cut('-').0}\",\"depot\":\"{depot}\",\"search_minutes\":{minutes}"
+    places.push("\{\"name\":\"{name}\",{rest}}")
+    for held in words[3..] { held_by.get_or_insert(held, []).push(name) }
+  }
+
+  parcels = held_by.map((name, its) => "\{\"name\":\"{name}\",\"held_by\":{json.encode(its)}}")
+  json.object()
+    .raw_list("depots", depots)
+    .raw_list("places", places)
+    .raw_list("parcels", parcels)
+    .finish()
+}
+
 // ## Generated manifests
 
 // There are few depots and places, so that parcels often share them.
