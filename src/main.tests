@@ -34,6 +34,8 @@ shared type Depots {
   fails_first_cancel: Bool = false,         // each search's first DELETE gets a 503
   cancels_tersely: Bool = false,            // a DELETE gets a 204, however the search stands
   back_at: MonotonicTime? = none,           // every call gets a 503 until then
+  out_from: MonotonicTime? = none,          // when that begins, if it's not at once
+  works_while_out: Bool = false,            // a PUT that gets that 503 takes effect anyway
   declines_when_busy: Bool = false,         // each depot runs only one search at a time
   requests: Map<Text, FakeRequest> = Map(),
   searches: Map<Text, FakeSearch> = Map(),
@@ -51,7 +53,9 @@ Depots is Peers {
       expect @requests.get_or_insert(id, FakeRequest { order, arrived: now }).order == order
     }
 
-    response = @handle(method, id, now)
+    is_out = @back_at is some(back) and (@out_from else now) <= now < back
+    if is_out and @works_while_out and method == "PUT" { _ = @handle(method, id, now) }
+    response = if is_out { FakeResponse { status: 503 } } else { @handle(method, id, now) }
     if edit @requests.get(id) is some(heard) {
       answer = json.try_decode<service.Answer>(response.body)
       heard.calls.push(Call { at: now, method, status: response.status, answer })
@@ -62,7 +66,6 @@ Depots is Peers {
 }
 
 fn Depots.handle(edit self, method: Str, id: Str, now: MonotonicTime) -> FakeResponse {
-  if @back_at is some(back) and now < back { return FakeResponse { status: 503 } }
   if @canceled_early.has(id) { return FakeResponse { body: `{"status":"canceled"}` } }
   if method == "PUT" and not @searches.has(id) { @accept(id, now) }
 
@@ -761,10 +764,52 @@ fn check_crews_are_free(lost: Manifest) {
   }
 }
 
+// The earliest time at which what the service said let the crew have other work, if it ever did.
+fn FakeRequest.frees_crew(self) -> MonotonicTime? {
+  times = @calls.filter_map(call => match (call.method, call.answer) {
+    ("DELETE", _) if call.status == 503 => call.at + 1m - 1s  // The call took a moment.
+    ("DELETE", _) => call.at
+    (_, some(:searching)) => call.at + 2m * @order.minutes
+    (_, some(_)) => call.at
+    (_, none) => none
+  })
+
+  times.min()
+}
+
+// This counts the requests that a depot may yet get, as well as those that it has.
+fn check_requests_hold_their_crews(lost: Manifest) {
+  for depot in lost.depots {
+    requests = Peers.requests.values().filter(request => request.order.depot == depot.name)
+    for request in requests {
+      held = requests.count(other => {
+        is_free = other.frees_crew() is some(freed) and freed <= request.arrived
+        other.arrived <= request.arrived and not is_free
+      })
+
+      expect held <= depot.crews
+    }
+  }
+}
+
+// No crew waits on a search that the service has said it doesn't know.
+fn check_unknown_searches_are_canceled() {
+  for request in Peers.requests.values() {
+    unknown = request.calls.first_where(call => call.status == 404) else continue
+    expect request.calls.any(call => call.method == "DELETE" and call.at < unknown.at + 1s)
+  }
+}
+
 // ## Generated hunts
 
 type Percent = Int where 0 <= it <= 60
 type HuntMinutes = Int where 5 <= it <= 45
+
+fn Depots.hide_each(edit self, hiding_places: [PlaceRow?]) {
+  for parcel, place in hiding_places {
+    if place is some(row) { @hide("place{row}", ["parcel{parcel}"]) }
+  }
+}
 
 test "the rules hold for any manifest, with silent places and a flaky service" (
   sketch: Sketch,
@@ -776,10 +821,7 @@ test "the rules hold for any manifest, with silent places and a flaky service" (
   set_time_limit(120s)
   with_depots(() => {
     write_file("lost.json", sketch.json())
-    for parcel, place in hiding_places {
-      if place is some(row) { Peers.hide("place{row}", ["parcel{parcel}"]) }
-    }
-
+    Peers.hide_each(hiding_places)
     for row in silent.first_items(2) { Peers.takes["place{row}"] = 24h }
     if flakiness > 0 { set_peer("depots", :flaky(flakiness), optional: true) }
 
@@ -806,6 +848,32 @@ test "no search starts too late to finish, however long the service was out" (
   })
 }
 
+type OutageStart = Int where 0 <= it <= 10
+
+test "a request holds its crew until it's acknowledged or canceled, whenever the service is out" (
+  sketch: Sketch,
+  hiding_places: [PlaceRow?; 6],
+  out_from: OutageStart,
+  outage: HuntMinutes,
+  works_while_out: Bool,
+  minutes: HuntMinutes,
+) {
+  set_time_limit(120s)
+  with_depots(() => {
+    write_file("lost.json", sketch.json())
+    Peers.hide_each(hiding_places)
+    started = Clock.monotonic()
+    Peers.out_from = started + 1m * out_from
+    Peers.back_at = started + 1m * (out_from + outage)
+    Peers.works_while_out = works_while_out
+
+    lost = sketch.manifest()
+    check_rules(lost, minutes, deadline => hunt_for(deadline))
+    check_requests_hold_their_crews(lost)
+    check_unknown_searches_are_canceled()
+  })
+}
+
 type Conduct = on_time | quick | late | silent | declines | abandons
 
 test "every answer counts and no search goes on in vain, however the depots behave" (
@@ -822,10 +890,7 @@ test "every answer counts and no search goes on in vain, however the depots beha
     Peers.fails_first_cancel = fails_first_cancel
     Peers.cancels_tersely = cancels_tersely
     write_file("lost.json", sketch.json())
-    for parcel, place in hiding_places {
-      if place is some(row) { Peers.hide("place{row}", ["parcel{parcel}"]) }
-    }
-
+    Peers.hide_each(hiding_places)
     for row, (_, search_minutes) in sketch.places {
       place = "place{row}"
       if hides_end[row] { Peers.hides_end_from_polls.add(place) }
@@ -849,6 +914,7 @@ test "every answer counts and no search goes on in vain, however the depots beha
 
     check_unneeded_searches_stop(lost)
     check_crews_are_free(lost)
+    check_requests_hold_their_crews(lost)
   })
 }
 
