@@ -8,10 +8,6 @@
   spec limits the minutes that are *requested*, and a silent depot may have spent them. So a service
   that rejects every call, as with a 403, uses up the offers at once, though nothing was searched.
   The minutes of a search that's known not to have begun could be given back.
-- **Should a silent crew be given other work?** Here it is, once its search is overdue, even if the
-  service never acknowledged that search. So requests pile up during an outage and then arrive
-  together, and a depot that declines when it's busy loses those minutes and places. Waiting for an
-  answer would avoid that, but one stuck search would then idle its crew until the deadline.
 - **Should the report show a second find of a parcel?** Here it doesn't. The first find stands, and
   a later search that names only that parcel, or only strangers, is listed as "found nothing". The
   two answers could be shown as a conflict.
@@ -33,16 +29,20 @@
 5. The report comes within five seconds of the deadline, however slow or broken the depots are.
 6. When the hunt ends, every open search is canceled, or else the user is told that its depot may
    still be searching.
+7. A crew gets no other work while its request is open and has never been acknowledged.
 
 ## Other rules
 
 - A search isn't requested if its minutes wouldn't fit before the deadline. A request that gets no
-  reply is repeated while they fit. After that it's only asked about, even if that gets a 404.
+  reply is repeated while they fit. After that it's only asked about. If that gets a 404, it's
+  canceled, and reads `no answer` unless the cancellation shows that it was finished or declined.
 - A place is searched again only if its last search found a missing parcel. One that was declined or
   never answered isn't requested again, and stays among the leads.
-- A search is overdue once twice its minutes have passed since it was first requested. Its crew gets
-  other work, but the search stays open until the deadline, and a late answer counts.
-- The crew of a called-off search gets other work once the cancellation is confirmed or given up.
+- A search is acknowledged when the service first answers `searching` about it, and is overdue once
+  twice its minutes have passed since then. Its crew then gets other work, but the search stays open
+  until the deadline, and a late answer counts.
+- The crew of a search that's being canceled gets other work once the cancellation is confirmed or
+  given up.
 - A search that finishes just before it's canceled counts, even if it found nothing.
 - A search that its depot cancels unasked is listed as declined, if a poll sees that.
 - Searching a truck or a cage says nothing about the bags that were in it.

@@ -5,9 +5,9 @@ import ./hunt { Hunt, Outcome, SearchId }
 import ./manifest { Manifest, ParcelId }
 import ./planner
 import ./report
-import ./service { Answer, Order, Service }
+import ./service { Answer, Order, Receipt, Service }
 
-// A search is overdue once it has taken this many times its minutes.
+// A search is overdue once this many times its minutes have passed since it was acknowledged.
 const patience = 2
 
 // The log blocks every task, so one broken answer mustn't be able to fill it.
@@ -15,7 +15,15 @@ const max_strangers_logged = 100
 
 const changed = tasks.Notify.new()
 
-shared port Desk = DeskState { next_step, is_called_off, mark_overdue, settle, snapshot }
+shared port Desk = DeskState {
+  next_step,
+  awaits_receipt,
+  is_called_off,
+  note_receipt,
+  mark_overdue,
+  settle,
+  snapshot,
+}
 
 // `under_way` counts the jobs that haven't been settled, including those being canceled.
 type DeskState { hunt: Hunt, poll: Duration, under_way: Int = 0 }
@@ -64,7 +72,18 @@ fn order_for(hunt: Hunt, id: SearchId) -> Order {
   }
 }
 
+fn DeskState.awaits_receipt(self, id: SearchId) -> Bool { @hunt.searches[id].status is :requested }
+
 fn DeskState.is_called_off(self, id: SearchId) -> Bool { @hunt.searches[id].status.is_called_off() }
+
+fn DeskState.note_receipt(edit self, id: SearchId, receipt: Receipt) {
+  match receipt {
+    :acknowledged => @hunt.acknowledge(id)
+    :unknown => @hunt.withdraw(id)
+  }
+
+  changed.wake_all()
+}
 
 fn DeskState.mark_overdue(edit self, id: SearchId) {
   @hunt.mark_overdue(id)
@@ -107,7 +126,7 @@ fn next_job() -> tasks.Next<Job> {
 fn carry_out(job: Job, public_id: Str, lost: Manifest, service: Service) {
   // The job's order is placed once, and canceled only if the wait for it ends with no answer.
   claim Service.search.calls.size == 1
-  claim before Service.search(_, id, order) { id == public_id and order == job.order }
+  claim before Service.search(_, id, order, _) { id == public_id and order == job.order }
   claim before Service.cancel(_, id) { id == public_id and Service.search returned none }
 
   // It's recorded as searched just if its depot said that it's done.
@@ -120,7 +139,7 @@ fn carry_out(job: Job, public_id: Str, lost: Manifest, service: Service) {
   // Its finds are the ones that the answer names.
   claim before Desk.settle(_, outcome) {
     if outcome is :searched(found) {
-      (any Service.search(_, _, _) returned some(:done(finds)) {
+      (any Service.search(_, _, _, _) returned some(:done(finds)) {
         lost.has_these_names(found, finds.found)
       })
         or (any Service.cancel(_, _) returned some(:done(finds)) {
@@ -136,7 +155,10 @@ fn carry_out(job: Job, public_id: Str, lost: Manifest, service: Service) {
 
   order = job.order
   order.log("searching {order.minutes} min for {order.parcels.join(", ")}")
-  answer = tasks.cancel_when(() => service.search(public_id, order), () => watch(job))
+  answer = tasks.cancel_when(
+    () => service.search(public_id, order, receipt => Desk.note_receipt(job.id, receipt)),
+    () => watch(job),
+  )
 
   outcome: Outcome = match answer {
     some(:done(finds)) => :searched(recognize(finds.found, order, lost))
@@ -162,6 +184,8 @@ fn warn_unconfirmed(order: Order) {
 // Returns once the search is called off. Until then a late one is kept open, since it's still
 // needed.
 fn watch(job: Job) {
+  if not changed.wait_until(() => not Desk.awaits_receipt(job.id)) { return }
+
   time_allowed = 1m * job.order.minutes * patience
   if changed.wait_until(time_allowed, () => Desk.is_called_off(job.id)) { return }
   if tasks.is_canceled() { return }

@@ -5,25 +5,27 @@ import ./scores { Evidence }
 pub type SearchId = index of Hunt.searches
 
 pub type Status =
+  | requested  // not acknowledged yet, so it can't become overdue
   | running
   | overdue  // no longer holds up a crew, but its answer would still count
   | searched(found: List<ParcelId>)
   | declined
-  | stopping    // called off, but its crew is busy until the cancellation has gone through
-  | called_off  // no missing parcel needed it any more
+  | stopping     // called off, but its crew is busy until the cancellation has gone through
+  | called_off   // no missing parcel needed it any more
+  | withdrawing  // its request came to nothing, and its crew is busy until it has been canceled
   | unanswered
 
-pub fn Status.is_open(self) -> Bool { self is :running | :overdue }
+pub fn Status.is_open(self) -> Bool { self is :requested | :running | :overdue }
 
-pub fn Status.holds_crew(self) -> Bool { self is :running | :stopping }
+pub fn Status.holds_crew(self) -> Bool { self is :requested | :running | :stopping | :withdrawing }
 
 pub fn Status.is_called_off(self) -> Bool { self is :stopping | :called_off }
 
 // What becomes of a search that no missing parcel needs.
 table when_unneeded(status: Status) -> Status {
-  :running => :stopping
-  :overdue => :called_off
-  else     => status
+  :requested or :running => :stopping
+  :overdue               => :called_off
+  else                   => status
 }
 
 pub data Search { place: PlaceId, depot: DepotId, minutes: Positive, status: Status }
@@ -121,15 +123,42 @@ pub fn Hunt.request(edit self, place: PlaceId) -> SearchId? {
     == (minutes_requested(old @searches, wanted.depot) + wanted.search_minutes
       > @lost.depots[wanted.depot].offered_minutes)
   claim if result is some(id) {
-    added = Search { place, depot: wanted.depot, minutes: wanted.search_minutes, status: :running }
+    added = Search {
+      place,
+      depot: wanted.depot,
+      minutes: wanted.search_minutes,
+      status: :requested,
+    }
+
     @searches == old @searches + [added] and Int(id) == old @searches.size
   }
 
   depot = @lost.places[place].depot
   minutes = @lost.places[place].search_minutes
   if minutes > @minutes_left(depot) { return none }
-  @searches.push(Search { place, depot, minutes, status: :running })
+  @searches.push(Search { place, depot, minutes, status: :requested })
   SearchId.at(@searches, @searches.size - 1)
+}
+
+pub fn Hunt.acknowledge(edit self, id: SearchId) {
+  claim @searches.size == old @searches.size
+  claim every row, was in old @searches {
+    has_begun = row == Int(id) and was.status is :requested
+    @searches[row].status == if has_begun { Status.running } else { was.status }
+  }
+
+  if @searches[id].status is :requested { @searches[id].status = :running }
+}
+
+// Gives up on a request that the service doesn't know of. The search still has to be settled.
+pub fn Hunt.withdraw(edit self, id: SearchId) {
+  claim @searches.size == old @searches.size
+  claim every row, was in old @searches {
+    is_given_up = row == Int(id) and was.status is :requested
+    @searches[row].status == if is_given_up { Status.withdrawing } else { was.status }
+  }
+
+  if @searches[id].status is :requested { @searches[id].status = :withdrawing }
 }
 
 pub fn Hunt.mark_overdue(edit self, id: SearchId) {
@@ -144,7 +173,7 @@ pub fn Hunt.mark_overdue(edit self, id: SearchId) {
 
 spec fn ended(was: Status, how: Status) -> Status {
   match was {
-    :running | :overdue => how
+    :requested | :running | :overdue | :withdrawing => how
     :stopping => :called_off
     else => was
   }
@@ -185,7 +214,7 @@ pub fn Hunt.settle(edit self, id: SearchId, outcome: Outcome) {
     if row != Int(id) {
       is_pointless = outcome is :searched(_) and not is_needed(was.place, @lost, @evidence)
       @searches[row].status == match was.status {
-        :running if is_pointless => Status.stopping
+        :requested | :running if is_pointless => Status.stopping
         :overdue if is_pointless => Status.called_off
         else => was.status
       }
@@ -193,15 +222,15 @@ pub fn Hunt.settle(edit self, id: SearchId, outcome: Outcome) {
   }
 
   if @searches[id].status is :stopping { @searches[id].status = :called_off }
-  is_open = @searches[id].status.is_open()
+  is_pending = @searches[id].status.is_open() or @searches[id].status is :withdrawing
   match outcome {
     :searched(found) => {
       new_finds = @evidence.add_search(@searches[id].place, found)
       @searches[id].status = :searched(new_finds)
       @call_off_unneeded()
     }
-    :declined => if is_open { @searches[id].status = :declined }
-    :no_answer => if is_open { @searches[id].status = :unanswered }
+    :declined => if is_pending { @searches[id].status = :declined }
+    :no_answer => if is_pending { @searches[id].status = :unanswered }
   }
 }
 

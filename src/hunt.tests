@@ -1,6 +1,12 @@
 import ./samples { parcel, place, small }
 
-fn Hunt.begin(edit self, name: Str) -> SearchId { @request(place(name)) else panic("it fits") }
+fn Hunt.ask(edit self, name: Str) -> SearchId { @request(place(name)) else panic("it fits") }
+
+fn Hunt.begin(edit self, name: Str) -> SearchId {
+  id = @ask(name)
+  @acknowledge(id)
+  id
+}
 
 fn Hunt.status(self, id: SearchId) -> Status { @searches[id].status }
 
@@ -70,4 +76,27 @@ test "a search that was called off isn't blamed on its depot" {
   hunt.mark_overdue(bag)
   hunt.settle(bag, each(Outcome.declined, Outcome.no_answer))
   expect hunt.status(bag) == :called_off
+}
+
+test "a request that isn't acknowledged can be called off, but can't become overdue" {
+  var hunt = Hunt.new(small())
+  cage = hunt.begin("cage-1")
+  bag = hunt.ask("bag-1")
+  hunt.mark_overdue(bag)
+  expect hunt.status(bag).holds_crew()
+  hunt.settle(cage, finding(["A", "B"]))
+  hunt.acknowledge(bag)
+  expect hunt.status(bag) == :stopping
+}
+
+test "a withdrawn request keeps its crew until it has ended, and a find doesn't change how" {
+  var hunt = Hunt.new(small())
+  cage = hunt.begin("cage-1")
+  bag = hunt.ask("bag-1")
+  hunt.withdraw(bag)
+  hunt.settle(cage, finding(["A", "B"]))
+  expect hunt.status(bag).holds_crew()
+  (outcome, status) = each((Outcome.no_answer, Status.unanswered), (:declined, :declined))
+  hunt.settle(bag, outcome)
+  expect hunt.status(bag) == status
 }

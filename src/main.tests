@@ -393,14 +393,21 @@ test "the first hundred strangers in an answer are named, and the rest are count
 
 test "a broken service changes no score, and doesn't delay the report" {
   with_depots(() => {
-    set_peer("depots", each(scenarios.PeerResponse.down, :stall, :drop, :status(500), :status(403)))
+    failure = each(scenarios.PeerResponse.down, :stall, :drop, :status(500), :status(403))
+    set_peer("depots", failure)
     started = Clock.monotonic()
     run = hunt_for("30m")
     expect run.exit_code == 1 and Clock.monotonic() - started < 30m + 5s
     expect has_row(run, "Places checked: none")
     expect has_row(run, "cage-1 Leeds 1.50 no answer A, B, C")
-    for search in ["Leeds: cage-1", "York: bag-1", "York: truck-1", "Leeds: bag-2"] {
+    for search in ["Leeds: cage-1", "York: bag-1", "York: truck-1"] {
       expect run.stderr.contains("{search}: the cancellation wasn't confirmed")
+    }
+
+    expect if failure is :status(403) {
+      run.stderr.contains("Leeds: bag-2: the cancellation wasn't confirmed")
+    } else {
+      has_row(run, "bag-2 Leeds 0.25 never requested D")
     }
 
     expect run.stderr.lines().all(line => line.starts_with("Leeds: ") or line.starts_with("York: "))

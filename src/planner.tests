@@ -29,6 +29,7 @@ test "every crew starts on its depot's best place" {
 test "a crew moves on unless it found something" {
   var hunt = Hunt.new(small())
   _ = request_all(edit hunt)
+  hunt.acknowledge(first_search(hunt))
   match each("empty", "declined", "unanswered", "overdue") {
     "empty" => hunt.settle(first_search(hunt), :searched([]))
     "declined" => hunt.settle(first_search(hunt), :declined)
@@ -94,7 +95,14 @@ test "an enormous search is left alone" {
 
 // ## Any hunt
 
-type Event = runs_late | finds(List<ParcelRow>) | is_declined | goes_unanswered
+type Event =
+  | is_acknowledged
+  | is_unknown
+  | runs_late
+  | finds(List<ParcelRow>)
+  | is_declined
+  | goes_unanswered
+
 type MinutesLeft = Int where 0 <= it <= 20
 
 // Says whether NOTES.md and README.md let a search of the place start now.
@@ -111,7 +119,8 @@ fn may_start(hunt: Hunt, id: PlaceId, minutes_left: Int) -> Bool {
   is_due
     and hunt.sought_at(id).size > 0
     and wanted.search_minutes <= minutes_left
-    and at_depot.count(search => search.status is :running | :stopping) < depot.crews
+    and at_depot.count(search => search.status is :requested | :running | :stopping | :withdrawing)
+      < depot.crews
     and at_depot.sum(search => search.minutes) + wanted.search_minutes <= depot.offered_minutes
 }
 
@@ -133,12 +142,16 @@ test "only allowed searches start, and no crew is idle while it could start one"
   for (pick, event, minutes_left) in events {
     var open = List<SearchId>()
     for id: SearchId, search in hunt.searches {
-      if search.status is :running | :overdue | :stopping { open.push(id) }
+      if search.status is :requested | :running | :overdue | :stopping | :withdrawing {
+        open.push(id)
+      }
     }
 
     if not open.is_empty() {
       id = open[Int(pick) % open.size]
       match event {
+        :is_acknowledged => hunt.acknowledge(id)
+        :is_unknown => hunt.withdraw(id)
         :runs_late => hunt.mark_overdue(id)
         :finds(rows) =>
           hunt.settle(id, :searched(rows.map(row => ParcelId.at(hunt.lost.parcels, row))))

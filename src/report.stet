@@ -46,7 +46,7 @@ pub fn describe(status: Status, lost: Manifest) -> Text {
     :searched(found) => "found {lost.parcel_names(found).join(", ")}"
     :declined => "declined"
     :stopping | :called_off => "no longer needed"
-    :running | :overdue | :unanswered => "no answer"
+    :requested | :running | :overdue | :withdrawing | :unanswered => "no answer"
   }
 }
 

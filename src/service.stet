@@ -30,6 +30,11 @@ pub data Finds { found: List<Text> }
 pub type Answer = searching | done(Finds) | declined | canceled
 pub Answer is Json { tag = :member("status") }
 
+// What became of a request.
+pub type Receipt =
+  | acknowledged  // the service has answered `searching`
+  | unknown       // it's too late to repeat, and the service has no record of it
+
 type Stage =
   | requesting
   | too_late  // it couldn't finish if it began now, but an earlier request may have arrived
@@ -37,7 +42,8 @@ type Stage =
 
 // Requests a search, and waits until its depot has finished or dropped it. Returns none if the
 // service rejects a call or the task is canceled, in which case the search may still be running.
-pub fn Service.search(self, id: Str, order: Order) -> Answer? {
+// `on_receipt` is called at most once, as soon as there's one to give.
+pub fn Service.search(self, id: Str, order: Order, on_receipt: fn(Receipt)) -> Answer? {
   // It only requests this order and asks about it.
   claim before web.Client.send(_, _, call) {
     call.method == "GET"
@@ -59,12 +65,12 @@ pub fn Service.search(self, id: Str, order: Order) -> Answer? {
     result = @api.send("/searches/{id}", call)
     if answer_in(result) is some(answer) {
       if answer is not :searching { return answer }
+      if stage is not :accepted { on_receipt(:acknowledged) }
       stage = :accepted
     } else if tasks.is_canceled() {
       return none
-    } else if stage is :too_late and result.status() is some(404) {
-      // An earlier request may still be on its way.
     } else if is_rejection(result) {
+      if stage is :too_late and result.status() is some(404) { on_receipt(:unknown) }
       order.log("giving up: {trouble(result)}")
       return none
     } else if not has_warned {

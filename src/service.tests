@@ -8,15 +8,19 @@ fn service() -> Service {
   Service { api: web.Client { site: web.site("https://carrier.example") }, poll: 5s }
 }
 
-// Returns the answer to a search that gets these replies, and the method of each call it made.
-fn search_with(replies: [web.SendResult]) -> (Answer?, List<Text>) {
-  var http = web.FakeHttp { replies: copy replies }
+// Returns the answer to a search that gets these replies, the method of each call it made, and the
+// receipts that it gave.
+fn search_with(replies: [web.SendResult]) -> (Answer?, List<Text>, List<Receipt>) {
+  var http = web.FakeHttp { replies: copy replies }, receipts = List<Receipt>()
   order = Order { depot: "York", place: "bag-1", kind: :bag, minutes: 5, parcels: ["A", "B"] }
-  answer = with Http = edit http { service().search("s1", order) }
+  answer = with Http = edit http {
+    service().search("s1", order, receipt => receipts.push(receipt))
+  }
+
   expect http.sent[0].body.utf8()
     == `{"depot":"York","place":"bag-1","kind":"bag","minutes":5,"parcels":["A","B"]}`
   expect http.sent.all(call => call.url == "https://carrier.example/searches/s1")
-  (answer, http.sent.map(call => call.method))
+  (answer, http.sent.map(call => call.method), receipts)
 }
 
 fn cancel_with(replies: [web.SendResult]) -> Answer? {
@@ -24,22 +28,34 @@ fn cancel_with(replies: [web.SendResult]) -> Answer? {
 }
 
 test "a search is requested until it's accepted, and then polled until it's done" {
-  (answer, methods) = search_with([
+  (answer, methods, receipts) = search_with([
     :timed_out,
     web.reply(each(408, 429)),
     web.reply(202, searching),
     web.reply(500),
+    web.reply(200, searching),
     web.reply(200, found_a),
   ])
   expect answer == :done(Finds { found: ["A"] })
-  expect methods == ["PUT", "PUT", "PUT", "GET", "GET"]
+  expect methods == ["PUT", "PUT", "PUT", "GET", "GET", "GET"] and receipts == [:acknowledged]
 }
 
 test "a request that no longer fits isn't repeated, but still counts if it did arrive" {
-  replies: List<web.SendResult> = [:timed_out, :timed_out, web.reply(404), web.reply(200, found_a)]
-  (answer, methods) = tasks.limit_waits(5m + 7s, () => search_with(replies))
+  replies: List<web.SendResult> = [
+    :timed_out,
+    :timed_out,
+    web.reply(200, searching),
+    web.reply(200, found_a),
+  ]
+  (answer, methods, receipts) = tasks.limit_waits(5m + 7s, () => search_with(replies))
   expect answer == :done(Finds { found: ["A"] })
-  expect methods == ["PUT", "PUT", "GET", "GET"]
+  expect methods == ["PUT", "PUT", "GET", "GET"] and receipts == [:acknowledged]
+}
+
+test "a request that no longer fits is given up if the service doesn't know of it" {
+  replies: List<web.SendResult> = [:timed_out, :timed_out, web.reply(503), web.reply(404)]
+  (answer, methods, receipts) = tasks.limit_waits(5m + 7s, () => search_with(replies))
+  expect answer is none and methods == ["PUT", "PUT", "GET", "GET"] and receipts == [:unknown]
 }
 
 test "a garbled or failed reply isn't taken for an empty search" {
@@ -67,9 +83,9 @@ test "an answer of over 1 MiB is no answer, to any call" {
 
 test "a depot may decline, and a rejected call isn't repeated" {
   expect search_with([web.reply(200, `{"status":"declined"}`)]).0 == :declined
-  (answer, methods) =
+  (answer, methods, receipts) =
     search_with([each(web.reply(400), web.reply(403), web.SendResult.invalid("bad address"))])
-  expect answer is none and methods == ["PUT"]
+  expect answer is none and methods == ["PUT"] and receipts.is_empty()
 }
 
 test "a cancellation is repeated until it's confirmed, and brings back a finished search" {
