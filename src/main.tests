@@ -37,6 +37,7 @@ shared type Depots {
   out_from: MonotonicTime? = none,          // when that begins, if it's not at once
   works_while_out: Bool = false,            // a PUT that gets that 503 takes effect anyway
   declines_when_busy: Bool = false,         // each depot runs only one search at a time
+  rejects: Map<(Text, Text), Int> = Map(),  // the status that a method gets about a place
   requests: Map<Text, FakeRequest> = Map(),
   searches: Map<Text, FakeSearch> = Map(),
   told_found: Map<Text, MonotonicTime> = Map(),  // when each find was first put in an answer
@@ -66,6 +67,11 @@ Depots is Peers {
 }
 
 fn Depots.handle(edit self, method: Str, id: Str, now: MonotonicTime) -> FakeResponse {
+  if @requests.get(id) is some(heard)
+      and @rejects.get((method, heard.order.place)) is some(status) {
+    return FakeResponse { status }
+  }
+
   if @canceled_early.has(id) { return FakeResponse { body: `{"status":"canceled"}` } }
   if method == "PUT" and not @searches.has(id) { @accept(id, now) }
 
@@ -468,6 +474,58 @@ test "a search is overdue at twice its minutes after the service first said that
     _ = hunt_for("10m")
     waited = Peers.first_request_for("bag-2").arrived - Peers.first_search_of("bag-1").began
     expect 2m <= waited < 2m + 1s
+  })
+}
+
+// Leeds and York each have two bags, and each bag held and hides a parcel of its own.
+fn set_up_four_bags() {
+  bags: List<Str> = ["Leeds bag-1 5 A", "Leeds bag-2 5 B", "York bag-3 5 C", "York bag-4 5 D"]
+  write_file("lost.json", manifest_json(offer: 30, bags))
+  for row, parcel in ["A", "B", "C", "D"] { Peers.hide("bag-{row + 1}", [parcel]) }
+}
+
+test "a depot that refuses us gets no new search, and the report says why" {
+  with_depots(() => {
+    set_up_four_bags()
+    status = each(403, 401, 404, 405)
+    for method in ["PUT", "GET", "DELETE"] {
+      for place in ["bag-1", "bag-2"] { Peers.rejects[(method, place)] = status }
+    }
+
+    run = hunt_for("1h")
+    expect Peers.requests.count((_, request) => request.order.depot == "Leeds") == 1
+    expect Peers.first_request_for("bag-1").calls.map(call => call.method) == ["PUT", "DELETE"]
+    expect has_row(run, "bag-1 Leeds 5 rejected ({status})") and has_row(run, "Leeds 30 5 25")
+    expect has_row(run, "bag-1 Leeds 0.50 rejected ({status}) A")
+    expect has_row(run, "bag-2 Leeds 0.50 never requested B")
+    expect run.stderr.contains("Leeds: bag-1: rejected ({status})\n")
+    expect has_row(run, "C bag-3 York") and has_row(run, "D bag-4 York") and run.exit_code == 1
+  })
+}
+
+test "after any other rejection, only that search is dropped" {
+  with_depots(() => {
+    set_up_four_bags()
+    (method, status, reason) = each(("PUT", 422, "rejected (422)"), ("GET", 403, "no answer"))
+    Peers.rejects[(method, "bag-1")] = status
+    run = hunt_for("1h")
+    expect has_row(run, "bag-1 Leeds 5 {reason}") and has_row(run, "B bag-2 Leeds")
+    expect run.stdout.starts_with("Found 3 of 4 parcels.\n")
+  })
+}
+
+test "a depot gets no new search while the one that it refused is still being canceled" {
+  with_depots(() => {
+    // The second crew finishes in that minute, and finds the parcel that the first was sent for.
+    bags: List<Str> = ["Leeds bag-1 5 A", "Leeds bag-2 5 A", "Leeds bag-3 20 B"]
+    write_file("lost.json", manifest_json(offer: 30, bags, crews: 2))
+    Peers.rejects[("PUT", "bag-1")] = 403
+    Peers.rejects[("DELETE", "bag-1")] = 503
+    Peers.takes["bag-2"] = 10s
+    Peers.hide("bag-2", ["A"])
+    run = hunt_for("1h")
+    expect has_row(run, "A bag-2 Leeds") and Peers.requests.size == 2
+    expect has_row(run, "bag-1 Leeds 5 rejected (403)")
   })
 }
 
