@@ -42,8 +42,11 @@ shared type Depots {
   searches: Map<Text, FakeSearch> = Map(),
   told_found: Map<Text, MonotonicTime> = Map(),  // when each find was first put in an answer
   told_done: Map<Text, Text> = Map(),  // the place of each search that an answer said was done
+  told_rejected: Set<Text> = Set(),  // the ids whose request or poll was rejected
   canceled_early: Set<Text> = Set(),  // ids whose cancellation overtook their request
 }
+
+fn is_rejection(status: Int) -> Bool { status is 400..=407 | 409..=428 | 430..=499 }
 
 Depots is Peers {
   fn respond(edit self, request: PeerRequest) -> FakeResponse {
@@ -55,8 +58,9 @@ Depots is Peers {
     }
 
     is_out = @back_at is some(back) and (@out_from else now) <= now < back
-    if is_out and @works_while_out and method == "PUT" { _ = @handle(method, id, now) }
+    if is_out and @works_while_out and method == "PUT" { @accept(id, now) }
     response = if is_out { FakeResponse { status: 503 } } else { @handle(method, id, now) }
+    if method != "DELETE" and is_rejection(response.status) { @told_rejected.add(id) }
     if edit @requests.get(id) is some(heard) {
       answer = json.try_decode<service.Answer>(response.body)
       heard.calls.push(Call { at: now, method, status: response.status, answer })
@@ -73,7 +77,7 @@ fn Depots.handle(edit self, method: Str, id: Str, now: MonotonicTime) -> FakeRes
   }
 
   if @canceled_early.has(id) { return FakeResponse { body: `{"status":"canceled"}` } }
-  if method == "PUT" and not @searches.has(id) { @accept(id, now) }
+  if method == "PUT" { @accept(id, now) }
 
   edit search = @searches.get(id) else {
     if method == "DELETE" { @canceled_early.add(id) }
@@ -99,6 +103,7 @@ fn Depots.handle(edit self, method: Str, id: Str, now: MonotonicTime) -> FakeRes
 }
 
 fn Depots.accept(edit self, id: Str, now: MonotonicTime) {
+  if @searches.has(id) { return }
   order = @requests.get(id)?.order else panic("it was requested")
   is_busy = @searches.any((_, other) => {
     other.order.depot == order.depot and now < (other.canceled else other.ends)
@@ -721,9 +726,9 @@ fn parcels_held_by(place: Str, lost: Manifest) -> List<Text> {
 }
 
 fn check_needed_searches_go_on(lost: Manifest, hunt_end: MonotonicTime) {
-  for search in Peers.searches.values() {
+  for public_id, search in copy Peers.searches {
     canceled = search.canceled else continue
-    if canceled >= hunt_end { continue }
+    if canceled >= hunt_end or Peers.told_rejected.has(public_id) { continue }
     for parcel in lost.parcels {
       if parcel.held_by.any(id => lost.places[id].name == search.order.place) {
         expect Peers.told_found.get(parcel.name) is some(told) and told <= canceled
@@ -865,6 +870,47 @@ fn check_unknown_searches_are_canceled() {
   }
 }
 
+fn FakeRequest.rejection(self) -> Call? {
+  @calls.filter(call => call.method == "PUT" and is_rejection(call.status)).first()
+}
+
+// A depot that has refused us is asked for nothing more. Given time, any other is asked for all
+// that fits its offer.
+fn check_only_refusals_stop_a_depot(lost: Manifest) {
+  for depot in lost.depots {
+    requests = Peers.requests.values().filter(request => request.order.depot == depot.name)
+    rejections = requests.filter_map(request => request.rejection())
+    refusals = rejections.filter(call => call.status is 401 | 403 | 404 | 405)
+    if refusals.map(call => call.at).min() is some(refused) {
+      expect requests.all(request => request.arrived < refused + 100ms)  // It was on its way.
+      continue
+    }
+
+    left = depot.offered_minutes - requests.sum(request => request.order.minutes)
+    for place in lost.places.filter(each => lost.depots[each.depot].name == depot.name) {
+      if place.search_minutes > left or parcels_held_by(place.name, lost).is_empty() { continue }
+      expect requests.any(request => request.order.place == place.name)
+    }
+  }
+}
+
+// This is for a hunt with no finds, in which no place is searched twice or called off.
+fn check_ends_are_worded(run: CommandResult) {
+  for request in Peers.requests.values() {
+    words = match (request.calls.filter_map(call => call.answer).last(), request.rejection()) {
+      (some(:done(_)), _) => "found nothing"
+      (some(:declined), _) => "declined"
+      (_, some(call)) => "rejected ({call.status})"
+      (_, none) => "no answer"
+    }
+
+    order = request.order
+    expect has_row(run, "{order.place} {order.depot} {order.minutes} {words}")
+    expect run.stderr.contains("{order.depot}: {order.place}: {words}\n")
+    expect request.rejection() is none or request.calls.any(call => call.method == "DELETE")
+  }
+}
+
 // ## Generated hunts
 
 type Percent = Int where 0 <= it <= 60
@@ -913,12 +959,12 @@ test "no search starts too late to finish, however long the service was out" (
   })
 }
 
-type OutageStart = Int where 0 <= it <= 10
+type FewMinutes = Int where 0 <= it <= 10
 
 test "a request holds its crew until it's acknowledged or canceled, whenever the service is out" (
   sketch: Sketch,
   hiding_places: [PlaceRow?; 6],
-  out_from: OutageStart,
+  out_from: FewMinutes,
   outage: HuntMinutes,
   works_while_out: Bool,
   minutes: HuntMinutes,
@@ -936,6 +982,52 @@ test "a request holds its crew until it's acknowledged or canceled, whenever the
     check_rules(lost, minutes, deadline => hunt_for(deadline))
     check_requests_hold_their_crews(lost)
     check_unknown_searches_are_canceled()
+  })
+}
+
+// A 4xx would seldom be one of those that stop a depot, so they have a case of their own.
+type Rejection = common(CommonStatus) | other(ClientStatus)
+type CommonStatus = Int where 400 <= it <= 406
+type ClientStatus = Int where 400 <= it <= 499 and it != 408 and it != 429
+
+data Trouble { request: Rejection?, poll: Rejection?, fails_to_cancel: Bool, declines: Bool }
+
+fn Depots.cause(edit self, trouble: Trouble, place: Str) {
+  for (method, rejection) in [("PUT", trouble.request), ("GET", trouble.poll)] {
+    match rejection {
+      some(:common(status)) => @rejects[(method, place)] = status
+      some(:other(status)) => @rejects[(method, place)] = status
+      none => {}
+    }
+  }
+
+  if trouble.fails_to_cancel { @rejects[("DELETE", place)] = 503 }
+  if trouble.declines { @declines.add(place) }
+}
+
+test "only a refusal stops a depot, and each end is worded, whichever calls are rejected" (
+  sketch: Sketch,
+  troubles: [Trouble; 5],
+  outage: FewMinutes,
+) {
+  set_time_limit(120s)
+  with_depots(() => {
+    write_file("lost.json", sketch.json())
+
+    // A request can take effect during the outage, and be rejected when it's repeated.
+    Peers.works_while_out = true
+    Peers.back_at = Clock.monotonic() + 1m * outage
+    for row, trouble in troubles { Peers.cause(trouble, "place{row}") }
+
+    lost = sketch.manifest()
+    check_rules(lost, 120, deadline => {
+      run = hunt_for(deadline)
+      check_only_refusals_stop_a_depot(lost)
+      check_ends_are_worded(run)
+      run
+    })
+
+    check_requests_hold_their_crews(lost)
   })
 }
 
