@@ -5,8 +5,7 @@
 - **How are the depots reached?** The spec doesn't say. The command calls one HTTP service of the
   carrier's, which passes each search to its depot.
 - **Do the minutes of a canceled, declined or unanswered search come back?** Here they don't. The
-  spec limits the minutes that are *requested*, and a silent depot may have spent them. So a service
-  that rejects every call, as with a 403, uses up the offers at once, though nothing was searched.
+  spec limits the minutes that are *requested*, and a silent depot may have spent them.
   The minutes of a search that's known not to have begun could be given back.
 - **Should the report show a second find of a parcel?** Here it doesn't. The first find stands, and
   a later search that names only that parcel, or only strangers, is listed as "found nothing". The
@@ -30,14 +29,19 @@
 6. When the hunt ends, every open search is canceled, or else the user is told that its depot may
    still be searching.
 7. A crew gets no other work while its request is open and has never been acknowledged.
+8. A depot whose request got 401, 403, 404 or 405 gets no new search afterwards.
 
 ## Other rules
 
 - A search isn't requested if its minutes wouldn't fit before the deadline. A request that gets no
   reply is repeated while they fit. After that it's only asked about. If that gets a 404, it's
   canceled, and reads `no answer` unless the cancellation shows that it was finished or declined.
-- A place is searched again only if its last search found a missing parcel. One that was declined or
-  never answered isn't requested again, and stays among the leads.
+- A search whose request gets any 4xx but 408 or 429 is canceled, and reads `rejected (403)` with
+  its own status, unless the cancellation shows that it was finished or declined. The depot's other
+  open searches go on, even after a status in rule 8. A rejected poll only cancels its own search,
+  which reads `no answer`.
+- A place is searched again only if its last search found a missing parcel. One that was declined,
+  rejected or never answered isn't requested again, and stays among the leads.
 - A search is acknowledged when the service first answers `searching` about it, and is overdue once
   twice its minutes have passed since then. Its crew then gets other work, but the search stays open
   until the deadline, and a late answer counts.

@@ -46,7 +46,7 @@ fn DeskState.next_step(edit self, time_left: Duration) -> Step? {
     return if @under_way == 0 { :finish } else { none }
   }
 
-  id = @hunt.request(place) else panic("the planner only chooses searches that fit the offer")
+  id = @hunt.request(place) else panic("the planner only chooses searches that are allowed")
   @under_way += 1
   :start(Job { id, order: order_for(@hunt, id) })
 }
@@ -80,6 +80,7 @@ fn DeskState.note_receipt(edit self, id: SearchId, receipt: Receipt) {
   match receipt {
     :acknowledged => @hunt.acknowledge(id)
     :unknown => @hunt.withdraw(id)
+    :rejected(http_status) => @hunt.reject(id, http_status)
   }
 
   changed.wake_all()

@@ -10,14 +10,17 @@ pub type Status =
   | overdue  // no longer holds up a crew, but its answer would still count
   | searched(found: List<ParcelId>)
   | declined
-  | stopping     // called off, but its crew is busy until the cancellation has gone through
-  | called_off   // no missing parcel needed it any more
-  | withdrawing  // its request came to nothing, and its crew is busy until it has been canceled
+  | stopping  // called off, but its crew is busy until the cancellation has gone through
+  | called_off  // no missing parcel needed it any more
+  | withdrawing(rejection: u16?)  // its request failed, and its crew is busy until it's canceled
+  | rejected(http_status: u16)
   | unanswered
 
 pub fn Status.is_open(self) -> Bool { self is :requested | :running | :overdue }
 
-pub fn Status.holds_crew(self) -> Bool { self is :requested | :running | :stopping | :withdrawing }
+pub fn Status.holds_crew(self) -> Bool {
+  self is :requested | :running | :stopping | :withdrawing(_)
+}
 
 pub fn Status.is_called_off(self) -> Bool { self is :stopping | :called_off }
 
@@ -37,6 +40,7 @@ pub type Hunt {
   pub readonly lost: Manifest,
   pub readonly evidence: Evidence,
   pub readonly searches: List<Search>,
+  pub readonly refusing: Set<DepotId>,  // the depots that won't take our requests
 }
   // No depot is asked for more than it offered, whatever became of the searches.
   claim every row, depot in @lost.depots {
@@ -60,6 +64,17 @@ pub type Hunt {
       }
   }
 
+  // Once a depot has refused us, it never gets a new search.
+  claim every method {
+    every depot in old @refusing {
+      @refusing.has(depot)
+        and every row in (old @searches.size)..@searches.size { @searches[row].depot != depot }
+    }
+  }
+
+  // Only a rejection makes a depot count as refusing.
+  claim every method except [reject] { identical(@refusing, old @refusing) }
+
   // No search that a missing parcel needs is ever called off.
   claim every search in @searches {
     if search.status is :stopping | :called_off { not is_needed(search.place, @lost, @evidence) }
@@ -75,10 +90,10 @@ pub type Hunt {
   claim every method except [settle] { identical(@evidence, old @evidence) }
 
 pub fn Hunt.new(take lost: Manifest) -> Hunt {
-  claim result.lost == old lost and result.searches.is_empty()
+  claim result.lost == old lost and result.searches.is_empty() and result.refusing.is_empty()
   claim result.evidence.found_at.is_empty() and result.evidence.times_searched.is_empty()
 
-  Hunt { lost, evidence: Evidence {}, searches: [] }
+  Hunt { lost, evidence: Evidence {}, searches: [], refusing: Set() }
 }
 
 pub spec fn minutes_requested(searches: [Search], depot: DepotId) -> Int {
@@ -114,14 +129,15 @@ pub fn Hunt.sought_at(self, place: PlaceId) -> List<ParcelId> {
 }
 
 // Adds a search of the place, and spends its minutes for good. Returns none if the depot has too
-// few left.
+// few left, or has refused us.
 pub fn Hunt.request(edit self, place: PlaceId) -> SearchId? {
   claim if result is none { @searches == old @searches }
 
   spec wanted = (old @lost).places[place]
   claim (result is none)
-    == (minutes_requested(old @searches, wanted.depot) + wanted.search_minutes
-      > @lost.depots[wanted.depot].offered_minutes)
+    == (@refusing.has(wanted.depot)
+      or minutes_requested(old @searches, wanted.depot) + wanted.search_minutes
+        > @lost.depots[wanted.depot].offered_minutes)
   claim if result is some(id) {
     added = Search {
       place,
@@ -135,7 +151,7 @@ pub fn Hunt.request(edit self, place: PlaceId) -> SearchId? {
 
   depot = @lost.places[place].depot
   minutes = @lost.places[place].search_minutes
-  if minutes > @minutes_left(depot) { return none }
+  if @refusing.has(depot) or minutes > @minutes_left(depot) { return none }
   @searches.push(Search { place, depot, minutes, status: :requested })
   SearchId.at(@searches, @searches.size - 1)
 }
@@ -155,10 +171,30 @@ pub fn Hunt.withdraw(edit self, id: SearchId) {
   claim @searches.size == old @searches.size
   claim every row, was in old @searches {
     is_given_up = row == Int(id) and was.status is :requested
-    @searches[row].status == if is_given_up { Status.withdrawing } else { was.status }
+    @searches[row].status == if is_given_up { Status.withdrawing(none) } else { was.status }
   }
 
-  if @searches[id].status is :requested { @searches[id].status = :withdrawing }
+  if @searches[id].status is :requested { @searches[id].status = :withdrawing(none) }
+}
+
+// Records that the request was rejected, even if the search has just been called off. It still has
+// to be settled.
+pub fn Hunt.reject(edit self, id: SearchId, http_status: u16) {
+  claim every depot: DepotId {
+    is_refusal = depot == @searches[id].depot and http_status is 401 | 403 | 404 | 405
+    @refusing.has(depot) == (is_refusal or (old @refusing).has(depot))
+  }
+
+  claim @searches.size == old @searches.size
+  claim every row, was in old @searches {
+    is_given_up = row == Int(id) and was.status is :requested | :stopping
+    @searches[row].status == if is_given_up { Status.withdrawing(http_status) } else { was.status }
+  }
+
+  if http_status is 401 | 403 | 404 | 405 { @refusing.add(@searches[id].depot) }
+  if @searches[id].status is :requested | :stopping {
+    @searches[id].status = :withdrawing(http_status)
+  }
 }
 
 pub fn Hunt.mark_overdue(edit self, id: SearchId) {
@@ -173,7 +209,8 @@ pub fn Hunt.mark_overdue(edit self, id: SearchId) {
 
 spec fn ended(was: Status, how: Status) -> Status {
   match was {
-    :requested | :running | :overdue | :withdrawing => how
+    :withdrawing(some(http_status)) if how is :unanswered => :rejected(http_status)
+    :requested | :running | :overdue | :withdrawing(_) => how
     :stopping => :called_off
     else => was
   }
@@ -222,7 +259,7 @@ pub fn Hunt.settle(edit self, id: SearchId, outcome: Outcome) {
   }
 
   if @searches[id].status is :stopping { @searches[id].status = :called_off }
-  is_pending = @searches[id].status.is_open() or @searches[id].status is :withdrawing
+  is_pending = @searches[id].status.is_open() or @searches[id].status is :withdrawing(_)
   match outcome {
     :searched(found) => {
       new_finds = @evidence.add_search(@searches[id].place, found)
@@ -230,6 +267,8 @@ pub fn Hunt.settle(edit self, id: SearchId, outcome: Outcome) {
       @call_off_unneeded()
     }
     :declined => if is_pending { @searches[id].status = :declined }
+    :no_answer if @searches[id].status is :withdrawing(some(http_status)) =>
+      @searches[id].status = :rejected(http_status)
     :no_answer => if is_pending { @searches[id].status = :unanswered }
   }
 }

@@ -100,3 +100,24 @@ test "a withdrawn request keeps its crew until it has ended, and a find doesn't 
   hunt.settle(bag, outcome)
   expect hunt.status(bag) == status
 }
+
+test "a rejection outlasts a call-off, but not the news that the search was declined or finished" {
+  var hunt = Hunt.new(small())
+  cage = hunt.begin("cage-1")
+  bag = hunt.ask("bag-1")
+  is_rejected_first = each(true, false)
+  if is_rejected_first { hunt.reject(bag, 403) }
+  hunt.settle(cage, finding(["A", "B"]))
+  if not is_rejected_first { hunt.reject(bag, 403) }
+  expect hunt.status(bag).holds_crew()
+
+  outcome = each(Outcome.no_answer, :declined, finding([]))
+  hunt.settle(bag, outcome)
+  expect match outcome {
+    :no_answer => hunt.status(bag) == :rejected(403)
+    :declined => hunt.status(bag) == :declined
+    else => hunt.status(bag) is :searched(_)
+  }
+
+  expect hunt.request(place("truck-1")) is none and hunt.request(place("bag-2")) is not none
+}

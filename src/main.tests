@@ -410,15 +410,11 @@ test "a broken service changes no score, and doesn't delay the report" {
     run = hunt_for("30m")
     expect run.exit_code == 1 and Clock.monotonic() - started < 30m + 5s
     expect has_row(run, "Places checked: none")
-    expect has_row(run, "cage-1 Leeds 1.50 no answer A, B, C")
+    reason = if failure is :status(403) { "rejected (403)" } else { "no answer" }
+    expect has_row(run, "cage-1 Leeds 1.50 {reason} A, B, C")
+    expect has_row(run, "bag-2 Leeds 0.25 never requested D")
     for search in ["Leeds: cage-1", "York: bag-1", "York: truck-1"] {
       expect run.stderr.contains("{search}: the cancellation wasn't confirmed")
-    }
-
-    expect if failure is :status(403) {
-      run.stderr.contains("Leeds: bag-2: the cancellation wasn't confirmed")
-    } else {
-      has_row(run, "bag-2 Leeds 0.25 never requested D")
     }
 
     expect run.stderr.lines().all(line => line.starts_with("Leeds: ") or line.starts_with("York: "))

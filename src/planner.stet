@@ -14,11 +14,12 @@ data Budget {
 
 // Returns a place whose search should start now, or none if no free crew has anything to do.
 pub fn next_place(hunt: Hunt, time_left: Duration, poll: Duration) -> PlaceId? {
-  // The search fits in its depot's offer, so it won't be refused, and before the deadline.
+  // The hunt will accept the search, and it fits before the deadline.
   claim if result is some(chosen) {
     place = hunt.lost.places[chosen]
     minutes_requested(hunt.searches, place.depot) + place.search_minutes
         <= hunt.lost.depots[place.depot].offered_minutes
+      and not hunt.refusing.has(place.depot)
       and 1m * place.search_minutes <= time_left
   }
 
@@ -53,7 +54,7 @@ pub fn next_place(hunt: Hunt, time_left: Duration, poll: Duration) -> PlaceId? {
 
   for id: DepotId, depot in hunt.lost.depots {
     usable_crews = min(depot.crews - busy_crews[id].size, candidates[id].size)
-    if usable_crews <= 0 { continue }
+    if usable_crews <= 0 or hunt.refusing.has(id) { continue }
     crew_times = List.filled(usable_crews, time_left) + busy_crews[id]
     budget = Budget { minutes: hunt.minutes_left(id), crew_times, poll }
     if best_first_search(candidates[id], budget) is some(place) { return place }

@@ -98,6 +98,7 @@ test "an enormous search is left alone" {
 type Event =
   | is_acknowledged
   | is_unknown
+  | is_rejected(is_refusal: Bool)
   | runs_late
   | finds(List<ParcelRow>)
   | is_declined
@@ -117,10 +118,12 @@ fn may_start(hunt: Hunt, id: PlaceId, minutes_left: Int) -> Bool {
   }
 
   is_due
+    and not hunt.refusing.has(wanted.depot)
     and hunt.sought_at(id).size > 0
     and wanted.search_minutes <= minutes_left
-    and at_depot.count(search => search.status is :requested | :running | :stopping | :withdrawing)
-      < depot.crews
+    and at_depot.count(
+      search => search.status is :requested | :running | :stopping | :withdrawing(_)
+    ) < depot.crews
     and at_depot.sum(search => search.minutes) + wanted.search_minutes <= depot.offered_minutes
 }
 
@@ -142,7 +145,7 @@ test "only allowed searches start, and no crew is idle while it could start one"
   for (pick, event, minutes_left) in events {
     var open = List<SearchId>()
     for id: SearchId, search in hunt.searches {
-      if search.status is :requested | :running | :overdue | :stopping | :withdrawing {
+      if search.status is :requested | :running | :overdue | :stopping | :withdrawing(_) {
         open.push(id)
       }
     }
@@ -152,6 +155,7 @@ test "only allowed searches start, and no crew is idle while it could start one"
       match event {
         :is_acknowledged => hunt.acknowledge(id)
         :is_unknown => hunt.withdraw(id)
+        :is_rejected(is_refusal) => hunt.reject(id, if is_refusal { 403 } else { 422 })
         :runs_late => hunt.mark_overdue(id)
         :finds(rows) =>
           hunt.settle(id, :searched(rows.map(row => ParcelId.at(hunt.lost.parcels, row))))

@@ -46,7 +46,8 @@ pub fn describe(status: Status, lost: Manifest) -> Text {
     :searched(found) => "found {lost.parcel_names(found).join(", ")}"
     :declined => "declined"
     :stopping | :called_off => "no longer needed"
-    :requested | :running | :overdue | :withdrawing | :unanswered => "no answer"
+    :withdrawing(some(http_status)) | :rejected(http_status) => "rejected ({http_status})"
+    :requested | :running | :overdue | :withdrawing(none) | :unanswered => "no answer"
   }
 }
 

@@ -34,6 +34,7 @@ pub Answer is Json { tag = :member("status") }
 pub type Receipt =
   | acknowledged  // the service has answered `searching`
   | unknown       // it's too late to repeat, and the service has no record of it
+  | rejected(http_status: u16)
 
 type Stage =
   | requesting
@@ -63,6 +64,12 @@ pub fn Service.search(self, id: Str, order: Order, on_receipt: fn(Receipt)) -> A
     }
 
     result = @api.send("/searches/{id}", call)
+
+    // This comes first, since a rejection counts even if it arrives as the task is canceled.
+    if stage is :requesting and is_rejection(result) and result.status() is some(status) {
+      on_receipt(:rejected(status))
+    }
+
     if answer_in(result) is some(answer) {
       if answer is not :searching { return answer }
       if stage is not :accepted { on_receipt(:acknowledged) }

@@ -83,9 +83,15 @@ test "an answer of over 1 MiB is no answer, to any call" {
 
 test "a depot may decline, and a rejected call isn't repeated" {
   expect search_with([web.reply(200, `{"status":"declined"}`)]).0 == :declined
-  (answer, methods, receipts) =
-    search_with([each(web.reply(400), web.reply(403), web.SendResult.invalid("bad address"))])
-  expect answer is none and methods == ["PUT"] and receipts.is_empty()
+  reply = each(web.reply(400), web.reply(403), web.SendResult.invalid("bad address"))
+  (answer, methods, receipts) = search_with([reply])
+  expect answer is none and methods == ["PUT"]
+  expect receipts == if reply.status() is some(status) { [:rejected(status)] } else { [] }
+}
+
+test "a rejected poll isn't taken for a rejected request" {
+  (answer, _, receipts) = search_with([web.reply(202, searching), web.reply(each(403, 404))])
+  expect answer is none and receipts == [:acknowledged]
 }
 
 test "a cancellation is repeated until it's confirmed, and brings back a finished search" {
