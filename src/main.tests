@@ -38,6 +38,7 @@ shared type Depots {
   works_while_out: Bool = false,            // a PUT that gets that 503 takes effect anyway
   declines_when_busy: Bool = false,         // each depot runs only one search at a time
   rejects: Map<(Text, Text), Int> = Map(),  // the status that a method gets about a place
+  reports: Map<Text, List<Text>> = Map(),   // the places that always give this list, true or not
   requests: Map<Text, FakeRequest> = Map(),
   searches: Map<Text, FakeSearch> = Map(),
   told_found: Map<Text, MonotonicTime> = Map(),  // when each find was first put in an answer
@@ -121,6 +122,7 @@ fn Depots.answer(self, search: FakeSearch, now: MonotonicTime) -> service.Answer
   if search.canceled is not none { return :canceled }
   if now < search.ends { return :searching }
   if @abandons.has(place) { return :canceled }
+  if @reports.get(place) is some(found) { return :done(service.Finds { found }) }
   :done(service.Finds { found: @hidden.keys().filter(parcel => @hidden.get(parcel) == place) })
 }
 
@@ -385,6 +387,42 @@ test "a declined search and a stranger's parcel are reported" {
     run = hunt_for("1h")
     expect has_row(run, "cage-1 Leeds 10 declined") and has_row(run, "Leeds 20 18 2")
     expect run.stderr.contains("York: bag-1: Z turned up, but isn't in the manifest\n")
+  })
+}
+
+fn results(run: CommandResult) -> List<Text> {
+  rows_under(run, "Places checked").map(row => "{row[0]}: {row[3..].join(" ")}")
+}
+
+test "a parcel that two places report is shown at both, and the first find stands" {
+  with_depots(() => {
+    write_file("lost.json", manifest_json(offer: 30, ["Leeds bag-1 5 A C", "Leeds bag-2 5 A B"]))
+    for place in ["bag-1", "bag-2"] { Peers.reports[place] = ["A"] }
+    run = hunt_for("1h")
+    expect results(run) == ["bag-1: found A", "bag-1: found nothing new", "bag-2: also reported A"]
+    expect rows_under(run, "Parcels found") == [["A", "bag-1", "Leeds"]]
+    expect rows_under(run, "Best remaining leads").map(row => row.join(" "))
+      == ["bag-1 Leeds 0.36 found nothing new C", "bag-2 Leeds 0.20 also reported A B"]
+    expect run.stderr.contains("bag-1: found nothing new\n")
+    expect run.stderr.contains("bag-2: also reported A\n")
+  })
+}
+
+test "a search's new finds come before the parcels that it also reported" {
+  with_depots(() => {
+    write_file("lost.json", manifest_json(offer: 30, ["Leeds bag-1 5 A C", "Leeds bag-2 5 A B"]))
+    Peers.reports["bag-1"] = ["A"]
+    Peers.reports["bag-2"] = ["A", "Z", "B", "A"]
+    expect results(hunt_for("1h")).last() == "bag-2: found B; also reported A"
+  })
+}
+
+test "a search whose answer names any parcel doesn't read as if it had found nothing" {
+  with_depots(() => {
+    write_file("lost.json", manifest_json(offer: 5, ["Leeds bag-1 5 nothing"]))
+    (name, words) = each(("Z", "found nothing new"), ("nothing", `found "nothing"`))
+    Peers.reports["bag-1"] = [name]
+    expect results(hunt_for("1h")) == ["bag-1: {words}"]
   })
 }
 
