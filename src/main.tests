@@ -945,6 +945,43 @@ fn check_ends_are_worded(run: CommandResult) {
   }
 }
 
+// The words for an answer, given where each parcel was first found before it came.
+fn words_for(names: [Text], place: Str, found_at: Map<Text, Text>, lost: Manifest) -> Text {
+  known = Set.of(names).keys().filter(name => lost.parcels.any(parcel => parcel.name == name))
+  new = known.filter(name => not found_at.has(name)).join(", ")
+  also = known.filter(name => found_at.get(name) is some(first) and first != place).join(", ")
+  match (new.is_empty(), also.is_empty()) {
+    (false, false) => "found {new}; also reported {also}"
+    (false, true) => "found {new}"
+    (true, false) => "also reported {also}"
+    (true, true) => if names.is_empty() { "found nothing" } else { "found nothing new" }
+  }
+}
+
+// Replays the answers in the order of their progress lines, and compares the report with them.
+fn check_answers_are_worded(lost: Manifest, run: CommandResult) {
+  var found_at = Map<Text, Text>(), ends = List<Text>(), latest = Map<Text, Text>()
+  for line in run.stderr.lines() {
+    [_, place, news] = line.split_text(": ").list() else continue
+    if news.starts_with("searching ") and latest.get(place) is some(earlier) {
+      expect earlier.starts_with("found parcel")  // Only a new find earns another search.
+    }
+
+    if not news.starts_with("found ") and not news.starts_with("also ") { continue }
+    names = Peers.reports.get(place) else panic("every place has a list")
+    expect news == words_for(names, place, found_at, lost)
+    for name in names { _ = found_at.get_or_insert(name, place) }
+    ends.push("{place}: {news}")
+    latest[place] = news
+  }
+
+  expect results(run).sorted() == ends.sorted()
+  for row in rows_under(run, "Parcels found") { expect found_at.get(row[0]) == row[1] }
+  for row in rows_under(run, "Best remaining leads") {
+    if latest.get(row[0]) is some(news) { expect row[3..].join(" ").starts_with("{news} parcel") }
+  }
+}
+
 // ## Generated hunts
 
 type Percent = Int where 0 <= it <= 60
@@ -1062,6 +1099,27 @@ test "only a refusal stops a depot, and each end is worded, whichever calls are 
     })
 
     check_requests_hold_their_crews(lost)
+  })
+}
+
+type NameRow = Int where 0 <= it < 8  // The last two aren't in the manifest.
+
+test "each finished search reads as its answer says, whatever the depots report" (
+  sketch: Sketch,
+  reports: [List<NameRow>; 5],
+) {
+  set_time_limit(120s)
+  with_depots(() => {
+    write_file("lost.json", sketch.json())
+    for row, names in reports {
+      Peers.reports["place{row}"] = names.map(name => "parcel{name}")
+    }
+
+    lost = sketch.manifest()
+    run = hunt_for("2h")
+    check_answers_are_worded(lost, run)
+    check_every_end_is_reported(run)
+    check_leads_follow_from_answers(lost, run)
   })
 }
 
