@@ -7,9 +7,6 @@
 - **Do the minutes of a canceled, declined or unanswered search come back?** Here they don't. The
   spec limits the minutes that are *requested*, and a silent depot may have spent them.
   The minutes of a search that's known not to have begun could be given back.
-- **Should the report show a second find of a parcel?** Here it doesn't. The first find stands, and
-  a later search that names only that parcel, or only strangers, is listed as "found nothing". The
-  two answers could be shown as a conflict.
 - **May progress lines be dropped to keep the deadline?** Here none is. So if standard error is a
   paused terminal, or a full pipe that nobody reads, the hunt stops until it's read, and rules 5 and
   6 wait too. Sixty parcels write a few KB, and a pipe usually holds 64.
@@ -30,6 +27,7 @@
    still be searching.
 7. A crew gets no other work while its request is open and has never been acknowledged.
 8. A depot whose request got 401, 403, 404 or 405 gets no new search afterwards.
+9. A search reads exactly `found nothing` only if its answer named no parcel.
 
 ## Other rules
 
@@ -53,6 +51,7 @@
 - A parcel that turns up in a place that never held it is found all the same. If two places report
   it, the first stands. A parcel that isn't in the manifest is only logged: by name for the first
   100 in an answer, and after that as a count.
+- If a search's only find is a parcel named `nothing`, it reads `found "nothing"`, to keep rule 9.
 - A cancellation is tried for a minute, or for four seconds after the deadline or a signal.
 - SIGINT, SIGTERM and SIGHUP end the hunt as the deadline does, and then the program ends by that
   signal.

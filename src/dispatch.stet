@@ -2,7 +2,7 @@
 import tasks
 import uuid
 import ./hunt { Hunt, Outcome, SearchId }
-import ./manifest { Manifest, ParcelId }
+import ./manifest { Manifest }
 import ./planner
 import ./report
 import ./service { Answer, Order, Receipt, Service }
@@ -134,17 +134,17 @@ fn carry_out(job: Job, public_id: Str, lost: Manifest, service: Service) {
   claim Desk.settle.calls.size == 1
   claim before Desk.settle(id, outcome) {
     is_done = Service.search returned some(:done(_)) or Service.cancel returned some(:done(_))
-    id == job.id and (outcome is :searched(_)) == is_done
+    id == job.id and (outcome is :searched(_, _)) == is_done
   }
 
   // Its finds are the ones that the answer names.
   claim before Desk.settle(_, outcome) {
-    if outcome is :searched(found) {
+    if outcome is :searched(_, _) {
       (any Service.search(_, _, _, _) returned some(:done(finds)) {
-        lost.has_these_names(found, finds.found)
+        is_outcome_of(outcome, finds.found, lost)
       })
         or (any Service.cancel(_, _) returned some(:done(finds)) {
-          lost.has_these_names(found, finds.found)
+          is_outcome_of(outcome, finds.found, lost)
         })
     }
   }
@@ -162,10 +162,10 @@ fn carry_out(job: Job, public_id: Str, lost: Manifest, service: Service) {
   )
 
   outcome: Outcome = match answer {
-    some(:done(finds)) => :searched(recognize(finds.found, order, lost))
+    some(:done(finds)) => recognize(finds.found, order, lost)
     some(_) => :declined
     none => match service.cancel(public_id) {
-      some(:done(finds)) => :searched(recognize(finds.found, order, lost))
+      some(:done(finds)) => recognize(finds.found, order, lost)
       some(:declined) => :declined
       some(_) => :no_answer
       none => {
@@ -196,8 +196,14 @@ fn watch(job: Job) {
   _ = changed.wait_until(() => Desk.is_called_off(job.id))
 }
 
-fn recognize(names: [Text], order: Order, lost: Manifest) -> List<ParcelId> {
-  claim lost.has_these_names(result, names)
+spec fn is_outcome_of(outcome: Outcome, names: [Text], lost: Manifest) -> Bool {
+  outcome is :searched(found, strangers)
+    and lost.has_these_names(found, names)
+    and found.size + strangers == names.size
+}
+
+fn recognize(names: [Text], order: Order, lost: Manifest) -> Outcome {
+  claim is_outcome_of(result, names, lost)
 
   (parcels, strangers) = lost.identify(names)
   for name in strangers.first_items(max_strangers_logged) {
@@ -209,5 +215,5 @@ fn recognize(names: [Text], order: Order, lost: Manifest) -> List<ParcelId> {
     order.log("{unnamed} more turned up that aren't in the manifest")
   }
 
-  parcels
+  :searched(parcels, strangers.size)
 }

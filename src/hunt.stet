@@ -8,13 +8,20 @@ pub type Status =
   | requested  // not acknowledged yet, so it can't become overdue
   | running
   | overdue  // no longer holds up a crew, but its answer would still count
-  | searched(found: List<ParcelId>)
+  | searched(Findings)
   | declined
   | stopping  // called off, but its crew is busy until the cancellation has gone through
   | called_off  // no missing parcel needed it any more
   | withdrawing(rejection: u16?)  // its request failed, and its crew is busy until it's canceled
   | rejected(http_status: u16)
   | unanswered
+
+// What a finished search's answer named. Each list has a parcel once, in the answer's order.
+pub data Findings {
+  new_finds: List<ParcelId>,
+  also_reported: List<ParcelId>,  // these were first found at another place
+  was_empty: Bool,                // it named no parcel at all, not even a stranger
+}
 
 pub fn Status.is_open(self) -> Bool { self is :requested | :running | :overdue }
 
@@ -33,8 +40,8 @@ table when_unneeded(status: Status) -> Status {
 
 pub data Search { place: PlaceId, depot: DepotId, minutes: Positive, status: Status }
 
-// How the wait for a search ended.
-pub type Outcome = searched(found: List<ParcelId>) | declined | no_answer
+// How the wait for a search ended. `strangers` counts the names that aren't in the manifest.
+pub type Outcome = searched(found: List<ParcelId>, strangers: Size) | declined | no_answer
 
 pub type Hunt {
   pub readonly lost: Manifest,
@@ -221,35 +228,40 @@ pub fn Hunt.settle(edit self, id: SearchId, outcome: Outcome) {
   require @searches[id].status is not :searched(_)
 
   // Only a finished search changes what the scores are worked out from.
-  claim if outcome is not :searched(_) { identical(@evidence, old @evidence) }
+  claim if outcome is not :searched(_, _) { identical(@evidence, old @evidence) }
 
   // The search is over, and its record says how. One that was called off isn't blamed on its depot.
   claim match outcome {
-    :searched(found) => {
-      @searches[id].status is :searched(new_finds) and every parcel: ParcelId {
-        new_finds.has(parcel) == (found.has(parcel) and not (old @evidence).found_at.has(parcel))
-      }
+    :searched(found, strangers) => {
+      @searches[id].status is :searched(findings)
+        and findings.was_empty == (found.is_empty() and strangers == 0)
+        and every parcel: ParcelId {
+          first = (old @evidence).found_at.get(parcel)
+          findings.new_finds.has(parcel) == (found.has(parcel) and first is none)
+            and findings.also_reported.has(parcel)
+              == (found.has(parcel) and first is some(place) and place != @searches[id].place)
+        }
     }
     :declined => @searches[id].status == ended((old self).searches[id].status, :declined)
     :no_answer => @searches[id].status == ended((old self).searches[id].status, :unanswered)
   }
 
   // A parcel stays where it was first found, and is newly found just if this answer lists it.
-  claim if outcome is :searched(found) {
+  claim if outcome is :searched(found, _) {
     every parcel in found { @evidence.found_at.has(parcel) }
   }
 
   claim every parcel, place in old @evidence.found_at { @evidence.found_at.get(parcel) == place }
   claim every parcel, place in @evidence.found_at {
     (old @evidence).found_at.has(parcel)
-      or (outcome is :searched(found) and found.has(parcel) and place == @searches[id].place)
+      or (outcome is :searched(found, _) and found.has(parcel) and place == @searches[id].place)
   }
 
   // Of the other open searches, an answer calls off exactly those that no missing parcel needs.
   claim @searches.size == old @searches.size
   claim every row, was in old @searches {
     if row != Int(id) {
-      is_pointless = outcome is :searched(_) and not is_needed(was.place, @lost, @evidence)
+      is_pointless = outcome is :searched(_, _) and not is_needed(was.place, @lost, @evidence)
       @searches[row].status == match was.status {
         :requested | :running if is_pointless => Status.stopping
         :overdue if is_pointless => Status.called_off
@@ -261,9 +273,11 @@ pub fn Hunt.settle(edit self, id: SearchId, outcome: Outcome) {
   if @searches[id].status is :stopping { @searches[id].status = :called_off }
   is_pending = @searches[id].status.is_open() or @searches[id].status is :withdrawing(_)
   match outcome {
-    :searched(found) => {
+    :searched(found, strangers) => {
+      also_reported = @evidence.found_elsewhere(@searches[id].place, found)
       new_finds = @evidence.add_search(@searches[id].place, found)
-      @searches[id].status = :searched(new_finds)
+      was_empty = found.is_empty() and strangers == 0
+      @searches[id].status = :searched(Findings { new_finds, also_reported, was_empty })
       @call_off_unneeded()
     }
     :declined => if is_pending { @searches[id].status = :declined }

@@ -10,7 +10,7 @@ fn Hunt.begin(edit self, name: Str) -> SearchId {
 
 fn Hunt.status(self, id: SearchId) -> Status { @searches[id].status }
 
-fn finding(names: [Str]) -> Outcome { :searched(names.map(name => parcel(name))) }
+fn finding(names: [Str]) -> Outcome { :searched(names.map(name => parcel(name)), 0) }
 
 test "a depot's last minute can be requested, and no more" {
   var hunt = Hunt.new(small())
@@ -63,7 +63,12 @@ test "an answer that crosses its cancellation still counts, and the first find s
   bag = hunt.begin("bag-1")
   hunt.settle(cage, finding(["A", "B"]))
   hunt.settle(bag, finding(["A", "D", "D"]))  // D was never scanned into this bag.
-  expect hunt.status(bag) == :searched([parcel("D")])
+  expect hunt.status(bag) == :searched(Findings {
+    new_finds: [parcel("D")],
+    also_reported: [parcel("A")],
+    was_empty: false,
+  })
+
   expect hunt.evidence.found_at.get(parcel("A")) == place("cage-1")
   expect hunt.evidence.found_at.get(parcel("D")) == place("bag-1")
 }

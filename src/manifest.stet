@@ -48,6 +48,7 @@ pub spec fn Manifest.has_these_names(self, ids: [ParcelId], names: [Text]) -> Bo
 // Returns the parcels that have these names, and the names that no parcel has.
 pub fn Manifest.identify(self, names: [Text]) -> (List<ParcelId>, List<Text>) {
   claim @has_these_names(result.0, names)
+  claim result.0.size + result.1.size == names.size
 
   ids = @ids_by_name()
   var known = List<ParcelId>(), strangers = List<Text>()

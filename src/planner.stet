@@ -65,7 +65,7 @@ pub fn next_place(hunt: Hunt, time_left: Duration, poll: Duration) -> PlaceId? {
 
 // Only a place that has just given up a parcel is worth more of a depot's time.
 fn invites_another_search(latest: Status) -> Bool {
-  latest is :searched(found) and not found.is_empty()
+  latest is :searched(findings) and not findings.new_finds.is_empty()
 }
 
 // Prefers the most parcels per minute. But short searches can crowd out long ones that are worth

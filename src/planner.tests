@@ -31,7 +31,7 @@ test "a crew moves on unless it found something" {
   _ = request_all(edit hunt)
   hunt.acknowledge(first_search(hunt))
   match each("empty", "declined", "unanswered", "overdue") {
-    "empty" => hunt.settle(first_search(hunt), :searched([]))
+    "empty" => hunt.settle(first_search(hunt), :searched([], 0))
     "declined" => hunt.settle(first_search(hunt), :declined)
     "unanswered" => hunt.settle(first_search(hunt), :no_answer)
     else => hunt.mark_overdue(first_search(hunt))
@@ -43,14 +43,14 @@ test "a crew moves on unless it found something" {
 test "a place that gave up one parcel is searched again for its companions" {
   var hunt = Hunt.new(small())
   _ = request_all(edit hunt)
-  hunt.settle(first_search(hunt), :searched([parcel("A")]))
+  hunt.settle(first_search(hunt), :searched([parcel("A")], 0))
   expect request_all(edit hunt) == ["cage-1"]
 }
 
 test "a place that could explain nothing isn't searched" {
   var hunt = Hunt.new(small())
   _ = request_all(edit hunt)
-  hunt.settle(first_search(hunt), :searched(["A", "B", "C", "D"].map(name => parcel(name))))
+  hunt.settle(first_search(hunt), :searched(["A", "B", "C", "D"].map(name => parcel(name)), 0))
   expect request_all(edit hunt).is_empty()
 }
 
@@ -113,7 +113,7 @@ fn may_start(hunt: Hunt, id: PlaceId, minutes_left: Int) -> Bool {
   at_depot = hunt.searches.filter(search => hunt.lost.places[search.place].depot == wanted.depot)
   is_due = match hunt.searches.last_where(search => search.place == id)?.status {
     none => true
-    some(:searched(found)) => found.size > 0
+    some(:searched(findings)) => findings.new_finds.size > 0
     some(_) => false
   }
 
@@ -158,7 +158,7 @@ test "only allowed searches start, and no crew is idle while it could start one"
         :is_rejected(is_refusal) => hunt.reject(id, if is_refusal { 403 } else { 422 })
         :runs_late => hunt.mark_overdue(id)
         :finds(rows) =>
-          hunt.settle(id, :searched(rows.map(row => ParcelId.at(hunt.lost.parcels, row))))
+          hunt.settle(id, :searched(rows.map(row => ParcelId.at(hunt.lost.parcels, row)), 0))
         :is_declined => hunt.settle(id, :declined)
         :goes_unanswered => hunt.settle(id, :no_answer)
       }
@@ -189,7 +189,7 @@ fn score_covered(take hunt: Hunt, deadline: Int) -> F64 {
   score = scores.score_places(hunt.lost, hunt.evidence)
   var covered = 0.0, minutes_left = deadline
   while next_place(hunt, 1m * minutes_left, poll: 0s) is some(chosen) {
-    hunt.settle(hunt.request(chosen) else panic("it fits"), :searched([]))
+    hunt.settle(hunt.request(chosen) else panic("it fits"), :searched([], 0))
     covered += score[chosen]
     minutes_left -= hunt.lost.places[chosen].search_minutes
   }

@@ -1,6 +1,6 @@
 // The report at the end of a hunt.
 import unicode { Align }
-import ./hunt { Hunt, Status }
+import ./hunt { Findings, Hunt, Status }
 import ./manifest { DepotId, Manifest, ParcelId, PlaceId }
 import ./scores
 
@@ -42,12 +42,23 @@ pub fn render(hunt: Hunt, max_leads: Size) -> Text {
 
 pub fn describe(status: Status, lost: Manifest) -> Text {
   match status {
-    :searched(found) if found.is_empty() => "found nothing"
-    :searched(found) => "found {lost.parcel_names(found).join(", ")}"
+    :searched(findings) => describe_findings(findings, lost)
     :declined => "declined"
     :stopping | :called_off => "no longer needed"
     :withdrawing(some(http_status)) | :rejected(http_status) => "rejected ({http_status})"
     :requested | :running | :overdue | :withdrawing(none) | :unanswered => "no answer"
+  }
+}
+
+fn describe_findings(findings: Findings, lost: Manifest) -> Text {
+  new = lost.parcel_names(findings.new_finds).join(", ")
+  also = lost.parcel_names(findings.also_reported).join(", ")
+  match (findings.new_finds.is_empty(), findings.also_reported.is_empty()) {
+    (true, true) => if findings.was_empty { "found nothing" } else { "found nothing new" }
+    (true, false) => "also reported {also}"
+    (false, false) => "found {new}; also reported {also}"
+    // A parcel's name mustn't make a find read as an empty search.
+    (false, true) => if new.trim() == "nothing" { "found \"{new}\"" } else { "found {new}" }
   }
 }
 

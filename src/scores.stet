@@ -22,6 +22,16 @@ pub data Evidence {
 
 pub fn Evidence.is_missing(self, parcel: ParcelId) -> Bool { not @found_at.has(parcel) }
 
+// Returns those of the parcels that were first found at some other place, each once and in order.
+pub fn Evidence.found_elsewhere(self, place: PlaceId, parcels: [ParcelId]) -> List<ParcelId> {
+  claim every parcel: ParcelId {
+    result.has(parcel)
+      == (parcels.has(parcel) and @found_at.get(parcel) is some(first) and first != place)
+  }
+
+  Set.of(parcels).keys().filter(parcel => @found_at.get(parcel) is some(first) and first != place)
+}
+
 // Records a finished search, and returns those of its finds that were still missing.
 pub fn Evidence.add_search(edit self, place: PlaceId, found: [ParcelId]) -> List<ParcelId> {
   claim every parcel: ParcelId {

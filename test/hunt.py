@@ -125,10 +125,12 @@ def test_six_hundred_answers_at_the_last_moment():
 
 
 def test_every_answer_lists_every_parcel():
-    path, _ = write_large_manifest(depot_count=40)
-    report = interrupt(path, LastMomentDepots([f"p{i}" for i in range(6000)]), crews=120)
+    path, _ = write_large_manifest(depot_count=200)
+    names = [f"p{i}" for i in range(6000)]
+    report = interrupt(path, LastMomentDepots(names), crews=600)
     assert report.startswith("Found 6,000 of 6,000 parcels.\n")
     assert len(rows(report, "Parcels found")) == 6000
+    assert report.count(f"also reported {', '.join(names)}\n") == 599
 
 
 def test_floods_of_strangers():
