@@ -5,7 +5,7 @@ import ./hunt { Hunt, Outcome, SearchId }
 import ./manifest { Manifest }
 import ./planner
 import ./report
-import ./service { Answer, Order, Receipt, Service }
+import ./service { Answer, Order, Receipt, Service, was_earned }
 
 // A search is overdue once this many times its minutes have passed since it was acknowledged.
 const patience = 2
@@ -129,6 +129,9 @@ fn carry_out(job: Job, public_id: Str, lost: Manifest, service: Service) {
   claim Service.search.calls.size == 1
   claim before Service.search(_, id, order, _) { id == public_id and order == job.order }
   claim before Service.cancel(_, id) { id == public_id and Service.search returned none }
+
+  // Its request counts as acknowledged, unknown or rejected only if the service said so.
+  claim before Desk.note_receipt(id, receipt) { id == job.id and was_earned(receipt) }
 
   // It's recorded as searched just if its depot said that it's done.
   claim Desk.settle.calls.size == 1

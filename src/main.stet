@@ -40,7 +40,8 @@ claim never uses network except [Service.search, Service.cancel]
 claim never uses Service.search except [dispatch.carry_out]
 claim never uses Service.cancel except [dispatch.carry_out]
 
-// They also cover every search's end that's recorded.
+// They also cover every receipt and every search's end that's recorded.
+claim never uses dispatch.Desk.note_receipt except [dispatch.carry_out]
 claim never uses dispatch.Desk.settle except [dispatch.carry_out]
 claim never uses Hunt.settle except [dispatch.DeskState.settle]
 

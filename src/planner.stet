@@ -1,5 +1,5 @@
 // Chooses the place to search next.
-import ./hunt { Hunt, Status, minutes_requested }
+import ./hunt { Hunt, Search, Status, minutes_requested }
 import ./manifest { DepotId, PlaceId }
 import ./scores { comparable }
 
@@ -23,10 +23,21 @@ pub fn next_place(hunt: Hunt, time_left: Duration, poll: Duration) -> PlaceId? {
       and 1m * place.search_minutes <= time_left
   }
 
+  // A crew is free for it. Of the searches that are open, only an overdue one holds none.
+  claim if result is some(chosen) {
+    depot = hunt.lost.places[chosen].depot
+    crews_held(hunt.searches, Int(depot)) < hunt.lost.depots[depot].crews
+  }
+
   // A search that's under way is reckoned to have all its minutes still to go.
   var busy_crews = SideTable<DepotId, List<Duration>>.filled(hunt.lost.depots, [])
   var is_available = SideTable<PlaceId, Bool>.filled(hunt.lost.places, true)
-  for search in hunt.searches {
+  for done, search in hunt.searches {
+    invariant busy_crews.items.size == hunt.lost.depots.size
+    invariant every row, times in busy_crews.items {
+      times.size == crews_held(hunt.searches[..done], row)
+    }
+
     if search.status.holds_crew() {
       busy_crews[search.depot].push(time_left - 1m * search.minutes - poll)
     }
@@ -61,6 +72,13 @@ pub fn next_place(hunt: Hunt, time_left: Duration, poll: Duration) -> PlaceId? {
   }
 
   none
+}
+
+spec fn crews_held(searches: [Search], depot: Int) -> Int {
+  searches.count(search => {
+    Int(search.depot) == depot
+      and search.status is :requested | :running | :stopping | :withdrawing(_)
+  })
 }
 
 // Only a place that has just given up a parcel is worth more of a depot's time.

@@ -41,6 +41,8 @@ pub fn render(hunt: Hunt, max_leads: Size) -> Text {
 }
 
 pub fn describe(status: Status, lost: Manifest) -> Text {
+  claim if result == "found nothing" { status is :searched(findings) and findings.was_empty }
+
   match status {
     :searched(findings) => describe_findings(findings, lost)
     :declined => "declined"

@@ -141,6 +141,17 @@ spec fn was_told(status: u16) -> Bool {
   any web.Client.send(_, _, _) returned reply { reply.status() == status }
 }
 
+// The service's responses bear the receipt out.
+pub spec fn was_earned(receipt: Receipt) -> Bool {
+  match receipt {
+    :acknowledged => was_received(:searching)
+    :unknown => was_told(404)
+    :rejected(status) => any web.Client.send(_, _, call) returned reply {
+      call.method == "PUT" and reply.status() == status
+    }
+  }
+}
+
 // The service said that the search is over, or that it has no such search.
 spec fn confirms_stop(answer: Answer) -> Bool {
   is_gone = was_told(204) or was_told(404)
