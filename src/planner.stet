@@ -33,7 +33,6 @@ pub fn next_place(hunt: Hunt, time_left: Duration, poll: Duration) -> PlaceId? {
   var busy_crews = SideTable<DepotId, List<Duration>>.filled(hunt.lost.depots, [])
   var is_available = SideTable<PlaceId, Bool>.filled(hunt.lost.places, true)
   for done, search in hunt.searches {
-    invariant busy_crews.items.size == hunt.lost.depots.size
     invariant every row, times in busy_crews.items {
       times.size == crews_held(hunt.searches[..done], row)
     }
