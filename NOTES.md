@@ -2,18 +2,7 @@
 
 ## Open questions about the spec
 
-- **How are the depots reached?** The spec doesn't say. The command calls one HTTP service of the
-  carrier's, which passes each search to its depot.
-- **Do the minutes of a canceled, declined or unanswered search come back?** Here they don't. The
-  spec limits the minutes that are *requested*, and a silent depot may have spent them.
-  The minutes of a search that's known not to have begun could be given back.
-- **May progress lines be dropped to keep the deadline?** Here none is. So if standard error is a
-  paused terminal, or a full pipe that nobody reads, the hunt stops until it's read, and rules 5 and
-  6 wait too. Sixty parcels write a few KB, and a pipe usually holds 64.
-- **Does an offer cover one run, or several?** Here it covers one, and nothing is saved between
-  runs. Before a second run, take the first one's minutes and finds out of the manifest.
-- **How likely is each place?** The spec gives no figures. The weights in README.md are a judgment,
-  and weren't fitted to real losses.
+None.
 
 ## Rules that must always hold
 
@@ -22,7 +11,8 @@
 3. Finding a parcel never cancels a search that another missing parcel needs, and does cancel those
    that none needs.
 4. A parcel is listed as found only if a depot said so, and then it stays found.
-5. The report comes within five seconds of the deadline, however slow or broken the depots are.
+5. The report comes within five seconds of the deadline, however slow or broken the depots are, so
+   long as standard error is being read.
 6. When the hunt ends, every open search is canceled, or else the user is told that its depot may
    still be searching.
 7. A crew gets no other work while its request is open and has never been acknowledged.
@@ -31,6 +21,11 @@
 
 ## Other rules
 
+- Requested minutes never come back, whatever became of the search.
+- An offer covers one run, and nothing is saved between runs. Before a second run, take the first
+  one's minutes and finds out of the manifest.
+- No progress line is dropped. So if standard error is a paused terminal, or a full pipe that nobody
+  reads, the hunt stops until it's read.
 - A search isn't requested if its minutes wouldn't fit before the deadline. A request that gets no
   reply is repeated while they fit. After that it's only asked about. If that gets a 404, it's
   canceled, and reads `no answer` unless the cancellation shows that it was finished or declined.
