@@ -32,7 +32,7 @@ None.
 - A search whose request gets any 4xx but 408 or 429 is canceled, and reads `rejected (403)` with
   its own status, unless the cancellation shows that it was finished or declined. The depot's other
   open searches go on, even after a status in rule 8. A rejected poll only cancels its own search,
-  which reads `no answer`.
+  which doesn't read `rejected`.
 - A place is searched again only if its last search found a missing parcel. One that was declined,
   rejected or never answered isn't requested again, and stays among the leads.
 - A search is acknowledged when the service first answers `searching` about it, and is overdue once

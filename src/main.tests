@@ -607,6 +607,80 @@ test "with no time, it lists the leads and calls nobody" {
   })
 }
 
+// The whole report of a hunt that requests nothing. `leads` and `missing` follow their titles.
+fn idle_report(parcels: Int, leads: Str, missing: Str, minutes: Str) -> Text {
+  """
+    Found 0 of {parcels} parcels.
+
+    Parcels found: none
+
+    Places checked: none
+
+    Searches that weren't finished: none
+
+    Best remaining leads{leads}
+
+    Still missing{missing}
+
+    Depot minutes
+      depot  offered  requested  left
+      {minutes}
+
+    """
+}
+
+test "with no time, the report has the first of two equal leads and all that's missing" {
+  with_depots(() => {
+    bags: List<Str> = ["L bag-1 5 B", "L bag-2 5 B C D E", "L bag-3 5 A B C E"]
+    write_file("lost.json", manifest_json(offer: 5, bags))
+    leads = """
+
+        place  depot  score  last search      could hold
+        bag-2  L       2.09  never requested  B, C, D, E
+      """
+    missing = """
+
+        parcel  held by
+        A       bag-3
+        B       bag-1, bag-2, bag-3
+        C       bag-2, bag-3
+        D       bag-2
+        E       bag-2, bag-3
+      """
+    stdout = idle_report(5, leads, missing, "L            5          0     5")
+    expect hunt_for("0s --leads 1") == CommandResult { exit_code: 1, stdout }
+  })
+}
+
+test "if no search fits the offer or the deadline, it lists the leads and calls nobody" {
+  with_depots(() => {
+    (offer, deadline, minutes) = each(
+      (4, "2h", "Leeds        4          0     4"),
+      (30, "4m", "Leeds       30          0    30"),
+    )
+    places: List<Str> = ["Leeds bag-1 5 A", "Leeds truck-1 15 A B"]
+    write_file("lost.json", manifest_json(offer, places, crews: 2))
+    leads = """
+
+        place    depot  score  last search      could hold
+        truck-1  Leeds   1.17  never requested  A, B
+        bag-1    Leeds   0.25  never requested  A
+      """
+    missing = "\n  parcel  held by\n  A       bag-1, truck-1\n  B       truck-1"
+    stdout = idle_report(2, leads, missing, minutes)
+    expect hunt_for(deadline) == CommandResult { exit_code: 1, stdout }
+    expect Peers.requests.is_empty()
+  })
+}
+
+test "with no parcel lost, it succeeds and calls nobody" {
+  with_depots(() => {
+    write_file("lost.json", manifest_json(offer: 30, ["Leeds bag-1 5"]))
+    stdout = idle_report(0, ": none", ": none", "Leeds       30          0    30")
+    expect hunt_for("2h") == CommandResult { exit_code: 0, stdout } and Peers.requests.is_empty()
+  })
+}
+
 test "it asks about a search every five seconds, or as often as it's told" {
   with_depots(() => {
     (option, seconds) = each(("", 5), ("--poll 1m", 60))

@@ -57,7 +57,8 @@ pub fn one_depot_json(offer: Int, crews: Int, sizes: [(Int, Int)]) -> Text {
 }
 
 // Each place is given as its depot, its name, its minutes and the parcels that it held, as in
-// "Leeds bag-1 5 A B". The name begins with its kind. Every depot has the same offer and crews.
+// "Leeds bag-1 5 A B". The name begins with its kind. Every depot has the same offer and crews,
+// and the parcels are listed by name.
 pub fn manifest_json(offer: Int, lines: [Str], crews: Int = 1) -> Text {
   var depots = List<Text>(), places = List<Text>(), held_by = Map<Text, List<Text>>()
   for line in lines {
@@ -69,7 +70,10 @@ pub fn manifest_json(offer: Int, lines: [Str], crews: Int = 1) -> Text {
     for held in words[3..] { held_by.get_or_insert(held, []).push(name) }
   }
 
-  parcels = held_by.map((name, its) => "\{\"name\":\"{name}\",\"held_by\":{json.encode(its)}}")
+  parcels = held_by.entry_list().sorted_by(each => each.key).map(each => {
+    "\{\"name\":\"{each.key}\",\"held_by\":{json.encode(each.value)}}"
+  })
+
   json.object()
     .raw_list("depots", depots)
     .raw_list("places", places)
