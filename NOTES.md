@@ -6,24 +6,26 @@ None.
 
 ## Rules that must always hold
 
-1. A depot is never asked for more minutes, in all, than it offered.
+1. A depot is never asked for more minutes, in all, than it offered. That covers all the runs that
+   share a journal, however they end, even by a kill or a power cut.
 2. A search that gets no answer never makes a place less likely.
 3. Finding a parcel never cancels a search that another missing parcel needs, and does cancel those
    that none needs.
-4. A parcel is listed as found only if a depot said so, and then it stays found.
+4. A parcel is listed as found only if a depot or the journal said so, and then it stays found.
 5. The report comes within five seconds of the deadline, however slow or broken the depots are, so
-   long as standard error is being read.
+   long as standard error is being read and the journal's disk responds.
 6. When the hunt ends, every open search is canceled, or else the user is told that its depot may
    still be searching.
 7. A crew gets no other work while its request is open and has never been acknowledged.
-8. A depot whose request got 401, 403, 404 or 405 gets no new search afterwards.
+8. A depot whose request got 401, 403, 404 or 405 gets no new search afterwards in that run.
 9. A search reads exactly `found nothing` only if its answer named no parcel.
+10. With the same manifest, carrying on starts from exactly the finds, scores and minutes of the last
+    run's report, unless that run couldn't write a line.
 
 ## Other rules
 
 - Requested minutes never come back, whatever became of the search.
-- An offer covers one run, and nothing is saved between runs. Before a second run, take the first
-  one's minutes and finds out of the manifest.
+- Without a journal, an offer covers one run, and nothing is saved between runs.
 - No progress line is dropped. So if standard error is a paused terminal, or a full pipe that nobody
   reads, the hunt stops until it's read.
 - A search isn't requested if its minutes wouldn't fit before the deadline. A request that gets no
@@ -34,14 +36,17 @@ None.
   open searches go on, even after a status in rule 8. A rejected poll only cancels its own search,
   which doesn't read `rejected`.
 - A place is searched again only if its last search found a missing parcel. One that was declined,
-  rejected or never answered isn't requested again, and stays among the leads.
+  rejected or never answered isn't requested again in the run that requested it, and stays among the
+  leads. A later run may request it, but not until that search has an end line.
 - A search is acknowledged when the service first answers `searching` about it, and is overdue once
   twice its minutes have passed since then. Its crew then gets other work, but the search stays open
   until the deadline, and a late answer counts.
 - The crew of a search that's being canceled gets other work once the cancellation is confirmed or
   given up.
 - A search that finishes just before it's canceled counts, even if it found nothing.
-- A search that its depot cancels unasked is listed as declined, if a poll sees that.
+- A search that its depot cancels unasked is listed as declined, if a poll sees that, and the
+  journal says `declined`. So is one that's picked up and turns out to be canceled already, since
+  the service doesn't say who canceled it.
 - Searching a truck or a cage says nothing about the bags that were in it.
 - A parcel that turns up in a place that never held it is found all the same. If two places report
   it, the first stands. A parcel that isn't in the manifest is only logged: by name for the first
@@ -53,3 +58,13 @@ None.
 - Between equal places, the earlier in the manifest comes first. Scores are compared to about ten
   digits.
 - A manifest with an unknown field, a repeated name or a name that refers to nothing is refused.
+- A journal's `code` is an HTTP status, from 100 to 599. An unknown, repeated or null field is
+  refused.
+- A journal's cut-off line is removed, or its last newline added, only when a line is next written.
+- Parcels that aren't in the manifest are logged when the answer comes, and not again from the
+  journal.
+- A search whose request line couldn't be written isn't sent, charged or listed. After a line
+  couldn't be written, no later one is, so the next run picks up the searches that were canceled.
+- If a depot refuses us while another of its request lines is being saved, that search stays charged.
+  It isn't sent, but is asked about like one that's picked up.
+- Editing a journal while a hunt is using it ends that hunt at its next line, with exit 3.
