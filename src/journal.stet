@@ -1,0 +1,132 @@
+// The journal has a line for each search's request, and one for its end. README.md has the format.
+import json { Json }
+import ./manifest { Manifest, PlaceId }
+
+// A search's id at the service.
+pub type PublicId = Text
+  where not it.is_empty() and it.bytes.all(byte => byte is 'a'..='z' | 'A'..='Z' | '0'..='9' | '-')
+
+pub type HttpStatus = u16 where 100 <= it <= 599
+
+pub type End = done(found: List<Text>) | declined | canceled | rejected(HttpStatus)
+
+pub type Line =
+  | request(id: PublicId, depot: Text, place: Text, minutes: Int)
+  | end(id: PublicId, End)
+
+// A line as it's written, which has only the fields of its kind.
+data Written {
+  id: PublicId,
+  depot: Text? = none,
+  place: Text? = none,
+  minutes: Int? = none,
+  status: Word? = none,
+  found: List<Text>? = none,
+  code: HttpStatus? = none,
+}
+
+type Word = done | declined | canceled | rejected
+
+Written is Json {
+  is_saved = true
+  null_is_none = false
+}
+
+// Returns the line without its newline.
+pub fn Line.encode(self) -> Text {
+  json.encode(match self {
+    :request(id, depot, place, minutes) => Written { id, depot, place, minutes }
+    :end(id, :done(found)) => Written { id, status: :done, found }
+    :end(id, :declined) => Written { id, status: :declined }
+    :end(id, :canceled) => Written { id, status: :canceled }
+    :end(id, :rejected(code)) => Written { id, status: :rejected, code }
+  })
+}
+
+fn decode(text: [u8]) -> Line? {
+  written = json.decode_strict<Written>(text) catch _ { return none }
+  Written { id, depot, place, minutes, status, found, code } = take written
+  if status is none and found is none and code is none {
+    return :request(id, try depot, try place, try minutes)
+  }
+
+  if depot is not none or place is not none or minutes is not none { return none }
+  match (try status, found, code) {
+    (:done, some(names), none) => :end(id, :done(names))
+    (:declined, none, none) => :end(id, :declined)
+    (:canceled, none, none) => :end(id, :canceled)
+    (:rejected, none, some(number)) => :end(id, :rejected(number))
+    else => none
+  }
+}
+
+// Returns the size of the file without its last line, if that was cut off.
+pub fn whole_size(contents: [u8]) -> Size {
+  start = contents.find_last('\n').map(newline => newline + 1) else 0
+  last = contents[start..]
+  if last.trim().is_empty() { return contents.size }
+
+  any_json = json.Options { allow_duplicates: true, keep_deeper_raw: true }
+  _ = json.parse_with(last, any_json) catch _ { return start }
+  contents.size
+}
+
+// A line that agrees with the manifest and the lines before it. `row` counts the request lines.
+pub type Entry = request(id: PublicId, place: PlaceId) | end(row: Size, End)
+
+pub data BadLine { number: Int, flaw: Flaw }
+
+pub type Flaw =
+  | wrong_form
+  | requested_twice(id: Text)
+  | ended_twice(id: Text)
+  | not_requested(id: Text)
+  | unknown_place(place: Text)
+  | mismatch(place: Text, depot: Text, minutes: Int)  // with what the manifest has
+
+pub BadLine is Shown {
+  fn text(self) -> Text {
+    why = match @flaw {
+      :wrong_form => "it isn't a search's request or end"
+      :requested_twice(id) => "{id} has already been requested"
+      :ended_twice(id) => "{id} has already ended"
+      :not_requested(id) => "{id} hasn't been requested"
+      :unknown_place(place) => "{place} isn't in the manifest"
+      :mismatch(place, depot, minutes) => "in the manifest, {place} takes {minutes} min at {depot}"
+    }
+
+    "line {@number}: {why}"
+  }
+}
+
+pub fn parse(contents: [u8], lost: Manifest) -> List<Entry> {
+  var places = Map<Str, PlaceId>()
+  for id: PlaceId, place in lost.places { places[place.name] = id }
+
+  var entries = List<Entry>(), rows = Map<Text, Size>(), ended = Set<Size>(), number = 0
+  for text in contents[..whole_size(contents)].split('\n') {
+    number += 1
+    if text.trim().is_empty() { continue }
+    match decode(text) else fail BadLine { number, flaw: :wrong_form } {
+      :request(id, depot, name, minutes) => {
+        if rows.has(id) { fail BadLine { number, flaw: :requested_twice(id) } }
+        place = places.get(name) else fail BadLine { number, flaw: :unknown_place(name) }
+        its_depot = lost.depots[lost.places[place].depot].name
+        its_minutes = lost.places[place].search_minutes
+        if depot != its_depot or minutes != its_minutes {
+          fail BadLine { number, flaw: :mismatch(name, its_depot, its_minutes) }
+        }
+
+        rows[id] = rows.size
+        entries.push(:request(id, place))
+      }
+      :end(id, end) => {
+        row = rows.get(id) else fail BadLine { number, flaw: :not_requested(id) }
+        if not ended.add(row) { fail BadLine { number, flaw: :ended_twice(id) } }
+        entries.push(:end(row, end))
+      }
+    }
+  }
+
+  entries
+}
