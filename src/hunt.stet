@@ -48,6 +48,7 @@ pub type Hunt {
   pub readonly evidence: Evidence,
   pub readonly searches: List<Search>,
   pub readonly refusing: Set<DepotId>,  // the depots that won't take our requests
+  pub readonly carried_over: Size = 0,  // how many of the searches were requested by earlier runs
 }
   // No depot is asked for more than it offered, whatever became of the searches.
   claim every row, depot in @lost.depots {
@@ -204,6 +205,19 @@ pub fn Hunt.reject(edit self, id: SearchId, http_status: u16) {
   }
 }
 
+// Records that an earlier run's request was rejected, which doesn't stop its depot in this one.
+pub fn Hunt.recall_rejection(edit self, id: SearchId, http_status: u16) {
+  require @searches[id].status is not :searched(_)
+
+  @searches[id].status = :rejected(http_status)
+}
+
+// Begins a new run, after the searches that have been recorded so far.
+pub fn Hunt.carry_on(edit self) {
+  @carried_over = @searches.size
+  @call_off_unneeded()
+}
+
 pub fn Hunt.mark_overdue(edit self, id: SearchId) {
   claim @searches.size == old @searches.size
   claim every row, was in old @searches {
@@ -287,7 +301,7 @@ pub fn Hunt.settle(edit self, id: SearchId, outcome: Outcome) {
   }
 }
 
-fn Hunt.call_off_unneeded(edit self) {
+pub fn Hunt.call_off_unneeded(edit self) {
   claim @searches.size == old @searches.size
   claim every row, was in old @searches {
     unneeded = Search { ..was, status: when_unneeded(was.status) }

@@ -41,7 +41,7 @@ pub fn next_place(hunt: Hunt, time_left: Duration, poll: Duration) -> PlaceId? {
       busy_crews[search.depot].push(time_left - 1m * search.minutes - poll)
     }
 
-    is_available[search.place] = invites_another_search(search.status)
+    is_available[search.place] = invites_another_search(search.status, done < hunt.carried_over)
   }
 
   score = scores.score_places(hunt.lost, hunt.evidence)
@@ -80,9 +80,14 @@ spec fn crews_held(searches: [Search], depot: Int) -> Int {
   })
 }
 
-// Only a place that has just given up a parcel is worth more of a depot's time.
-fn invites_another_search(latest: Status) -> Bool {
-  latest is :searched(findings) and not findings.new_finds.is_empty()
+// A place is worth more of a depot's time only if it has just given up a parcel, or if an earlier
+// run's search of it came to nothing.
+fn invites_another_search(latest: Status, is_carried_over: Bool) -> Bool {
+  match latest {
+    :searched(findings) => not findings.new_finds.is_empty()
+    :declined | :rejected(_) | :unanswered => is_carried_over
+    else => false
+  }
 }
 
 // Prefers the most parcels per minute. But short searches can crowd out long ones that are worth
