@@ -1,8 +1,13 @@
 // Runs a hunt, with one task for each search that's under way.
+import io
 import tasks
 import uuid
-import ./hunt { Hunt, Outcome, SearchId }
+import ./history { History }
+import ./hunt { Hunt, Outcome, SearchId, Status, without_unsent }
+import ./journal { End, HttpStatus, PublicId }
+import ./journal_file { JournalFile }
 import ./manifest { Manifest }
+import ./outbox { Batch, Outbox }
 import ./planner
 import ./report
 import ./service { Answer, Order, Receipt, Service, was_earned }
@@ -22,13 +27,19 @@ shared port Desk = DeskState {
   note_receipt,
   mark_overdue,
   settle,
+  is_saved,
+  is_closed,
+  take_batch,
+  note_saved,
+  close,
   snapshot,
 }
 
 // `under_way` counts the jobs that haven't been settled, including those being canceled.
-type DeskState { hunt: Hunt, poll: Duration, under_way: Int = 0 }
+// A line goes in the outbox in the same step as its change to the hunt, so both have one order.
+type DeskState { hunt: Hunt, poll: Duration, run_id: Text, outbox: Outbox?, under_way: Int = 0 }
 
-data Job { id: SearchId, order: Order }
+data Job { id: SearchId, public_id: PublicId, order: Order }
 type Step = start(Job) | finish
 
 // Returns none if there's nothing to do until some search ends or becomes overdue.
@@ -42,13 +53,23 @@ fn DeskState.next_step(edit self, time_left: Duration) -> Step? {
     @hunt.searches == old @hunt.searches
   }
 
+  // If an end can't be written the hunt is over, so no minutes are spent until that's known.
+  if @outbox is some(outbox) and outbox.has_unsaved_end() { return none }
+
   place = planner.next_place(@hunt, time_left, @poll) else {
     return if @under_way == 0 { :finish } else { none }
   }
 
   id = @hunt.request(place) else panic("the planner only chooses searches that are allowed")
   @under_way += 1
-  :start(Job { id, order: order_for(@hunt, id) })
+  public_id: PublicId = "{@run_id}-{Int(id)}"
+  order = order_for(@hunt, id)
+  if edit @outbox is some(outbox) {
+    outbox.post(:request(public_id, order.depot, order.place, order.minutes))
+    changed.wake_all()
+  }
+
+  :start(Job { id, public_id, order })
 }
 
 spec fn is_order_for(order: Order, hunt: Hunt, id: SearchId) -> Bool {
@@ -91,32 +112,114 @@ fn DeskState.mark_overdue(edit self, id: SearchId) {
   changed.wake_all()
 }
 
-// Returns how the search ended, in words.
-fn DeskState.settle(edit self, id: SearchId, outcome: Outcome) -> Text {
+// `answer` is the service's last word on the search. Returns how it ended, in words.
+fn DeskState.settle(
+  edit self,
+  id: SearchId,
+  outcome: Outcome,
+  public_id: PublicId,
+  take answer: Answer?,
+) -> Text {
   claim Hunt.settle.calls.size == 1
   claim before Hunt.settle(_, settled, how) { settled == id and how == outcome }
 
   @hunt.settle(id, outcome)
+  if edit @outbox is some(outbox) and end_of(@hunt.searches[id].status, answer) is some(end) {
+    outbox.post(:end(public_id, end))
+  }
+
   @under_way -= 1
   changed.wake_all()
   report.describe(@hunt.searches[id].status, @hunt.lost)
 }
 
-fn DeskState.snapshot(self) -> Hunt { @hunt }
+// Returns none for a search that may still be running, which the next run will pick up.
+fn end_of(status: Status, take answer: Answer?) -> End? {
+  if status is :rejected(http_status) { return :rejected(HttpStatus(http_status)) }
+  match try take answer {
+    :done(finds) => :done(finds.found)
+    :declined => :declined
+    :canceled | :searching => :canceled
+  }
+}
 
-// Searches until the deadline, or until nothing more can be tried. Searches that are still running
-// then are canceled, which can take a few seconds more.
-pub fn run(lost: Manifest, service: Service, deadline: Duration) -> Hunt {
-  run_id = uuid.v4(Random.bytes(16))
-  with Desk = DeskState { hunt: Hunt.new(lost), poll: service.poll } {
-    _ = tasks.within(deadline, () => {
-      tasks.workers(max_tasks: tasks.unlimited, next_job, job => {
-        carry_out(job, "{run_id}-{Int(job.id)}", lost, service)
-      })
+// With no journal, there's nothing to save.
+fn DeskState.is_saved(self, id: SearchId) -> Bool {
+  if @outbox is some(outbox) { Int(id) < outbox.saved_searches } else { true }
+}
+
+fn DeskState.is_closed(self) -> Bool { @outbox?.is_closed else false }
+
+fn DeskState.take_batch(edit self) -> Batch? {
+  if edit @outbox is some(outbox) { outbox.take_batch() } else { none }
+}
+
+fn DeskState.note_saved(edit self, requests: Size, ends: Size) {
+  if edit @outbox is some(outbox) { outbox.note_saved(requests, ends) }
+  changed.wake_all()
+}
+
+fn DeskState.close(edit self) {
+  if edit @outbox is some(outbox) { outbox.close() }
+  changed.wake_all()
+}
+
+fn DeskState.snapshot(self) -> Hunt {
+  if @outbox is some(outbox) { without_unsent(@hunt, outbox.saved_searches) } else { @hunt }
+}
+
+// Searches until the deadline, until nothing more can be tried, or until a line can't be written,
+// in which case it also returns why. Searches that are still running then are canceled, which can
+// take a few seconds more.
+pub fn run(
+  past: History,
+  edit file: JournalFile?,
+  service: Service,
+  deadline: Duration,
+) -> (Hunt, io.Error?) {
+  run_id = uuid.v4(Random.bytes(16)).text()
+  outbox = if file is none { none } else { Outbox.new(past.hunt.searches.size) }
+  with Desk = DeskState { hunt: past.hunt, poll: service.poll, run_id, outbox } {
+    // If the first of these fails, the second is canceled.
+    _ = tasks.all(
+      () => if edit file is some(open) { keep_journal(edit open) },
+      () => {
+        _ = tasks.within(deadline, () => run_jobs(past.hunt.lost, service))
+        Desk.close()
+      },
+    ) catch e {
+      return (Desk.snapshot(), e)
+    }
+
+    (Desk.snapshot(), none)
+  }
+}
+
+// Searches go on ending after a signal, so this stops only once the outbox is closed.
+fn keep_journal(edit file: JournalFile) {
+  tasks.uncanceled(forever, () => {
+    while changed.wait_for_item(() => Desk.take_batch()) is :ok(batch) {
+      file.save(batch.lines) catch e {
+        Desk.close()
+        fail e
+      }
+
+      requests = batch.lines.count(line => line is :request(_, _, _, _))
+      Desk.note_saved(requests, batch.lines.size - requests)
+      if batch.is_last { return }
+    }
+  })
+}
+
+fn run_jobs(lost: Manifest, service: Service) {
+  tasks.workers(max_tasks: tasks.unlimited, next_job, job => {
+    // A line that's saved after the deadline is still owed its end line.
+    _ = tasks.uncanceled(forever, () => {
+      changed.wait_until(() => Desk.is_saved(job.id) or Desk.is_closed())
     })
 
-    Desk.snapshot()
-  }
+    if Desk.is_saved(job.id) { carry_out(job, lost, service) }
+  })
 }
 
 fn next_job() -> tasks.Next<Job> {
@@ -124,24 +227,24 @@ fn next_job() -> tasks.Next<Job> {
   if step is :ok(:start(job)) { :ok(job) } else { :done }
 }
 
-fn carry_out(job: Job, public_id: Str, lost: Manifest, service: Service) {
+fn carry_out(job: Job, lost: Manifest, service: Service) {
   // The job's order is placed once, and canceled only if the wait for it ends with no answer.
   claim Service.search.calls.size == 1
-  claim before Service.search(_, id, order, _) { id == public_id and order == job.order }
-  claim before Service.cancel(_, id) { id == public_id and Service.search returned none }
+  claim before Service.search(_, id, order, _) { id == job.public_id and order == job.order }
+  claim before Service.cancel(_, id) { id == job.public_id and Service.search returned none }
 
   // Its request counts as acknowledged, unknown or rejected only if the service said so.
   claim before Desk.note_receipt(id, receipt) { id == job.id and was_earned(receipt) }
 
   // It's recorded as searched just if its depot said that it's done.
   claim Desk.settle.calls.size == 1
-  claim before Desk.settle(id, outcome) {
+  claim before Desk.settle(id, outcome, _, _) {
     is_done = Service.search returned some(:done(_)) or Service.cancel returned some(:done(_))
     id == job.id and (outcome is :searched(_, _)) == is_done
   }
 
   // Its finds are the ones that the answer names.
-  claim before Desk.settle(_, outcome) {
+  claim before Desk.settle(_, outcome, _, _) {
     if outcome is :searched(_, _) {
       (any Service.search(_, _, _, _) returned some(:done(finds)) {
         is_outcome_of(outcome, finds.found, lost)
@@ -153,32 +256,35 @@ fn carry_out(job: Job, public_id: Str, lost: Manifest, service: Service) {
   }
 
   // By then the search is known to be over, or the user has been warned.
-  claim before Desk.settle(_, _) {
+  claim before Desk.settle(_, _, _, _) {
     Service.search returned some(_) or Service.cancel returned some(_) or warn_unconfirmed called
   }
 
   order = job.order
   order.log("searching {order.minutes} min for {order.parcels.join(", ")}")
   answer = tasks.cancel_when(
-    () => service.search(public_id, order, receipt => Desk.note_receipt(job.id, receipt)),
+    () => service.search(job.public_id, order, receipt => Desk.note_receipt(job.id, receipt)),
     () => watch(job),
   )
 
-  outcome: Outcome = match answer {
-    some(:done(finds)) => recognize(finds.found, order, lost)
+  // A search that's canceled before we ask was dropped by its depot.
+  last_word: Answer? = match take answer {
+    some(:done(finds)) => :done(finds)
     some(_) => :declined
-    none => match service.cancel(public_id) {
-      some(:done(finds)) => recognize(finds.found, order, lost)
-      some(:declined) => :declined
-      some(_) => :no_answer
-      none => {
-        warn_unconfirmed(order)
-        :no_answer
-      }
+    none => service.cancel(job.public_id)
+  }
+
+  outcome: Outcome = match last_word {
+    some(:done(finds)) => recognize(finds.found, order, lost)
+    some(:declined) => :declined
+    some(_) => :no_answer
+    none => {
+      warn_unconfirmed(order)
+      :no_answer
     }
   }
 
-  order.log(Desk.settle(job.id, outcome))
+  order.log(Desk.settle(job.id, outcome, job.public_id, last_word))
 }
 
 fn warn_unconfirmed(order: Order) {

@@ -104,6 +104,14 @@ pub fn Hunt.new(take lost: Manifest) -> Hunt {
   Hunt { lost, evidence: Evidence {}, searches: [], refusing: Set() }
 }
 
+// Leaves out the last searches, which were never sent because their lines couldn't be written.
+pub fn without_unsent(take hunt: Hunt, sent: Size) -> Hunt {
+  require sent <= hunt.searches.size
+  require hunt.searches[sent..].all(search => search.status is :requested | :stopping)
+
+  Hunt { ..hunt, searches: copy hunt.searches[..sent] }
+}
+
 pub spec fn minutes_requested(searches: [Search], depot: DepotId) -> Int {
   searches.sum(search => if search.depot == depot { search.minutes } else { 0 })
 }

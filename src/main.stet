@@ -1,4 +1,4 @@
-// parcel-hunt MANIFEST --service URL --deadline TIME
+// parcel-hunt MANIFEST --service URL --deadline TIME [--journal FILE]
 import cli
 import client
 import io
@@ -8,7 +8,10 @@ import system
 import tasks
 import web
 import ./dispatch
+import ./history { History }
 import ./hunt { Hunt }
+import ./journal
+import ./journal_file { JournalFile }
 import ./manifest { Manifest }
 import ./report
 import ./service { Service }
@@ -20,17 +23,20 @@ data Options {
   deadline: Deadline,    // how long the hunt may last, such as 90m
   poll: Pause = 5s,      // how often to ask about each search
   leads: Size = 10,      // the most leads to list
+  journal: cli.File?,    // record the searches here, and carry on from those that it has
 }
 
 type Deadline = Duration where it >= 0s, "can't be negative"
 type Pause = Duration where it > 0s, "must be more than 0s"
 
-Options is cli.Cli { manifest as "MANIFEST", service as "--service URL" }
+Options is cli.Cli {
+  manifest as "MANIFEST", service as "--service URL", journal as "--journal FILE"
+}
 
 const exit_all_found: u8 = 0
 const exit_some_missing: u8 = 1
 const exit_bad_input: u8 = 2
-const exit_report_lost: u8 = 3
+const exit_output_lost: u8 = 3
 
 // After a signal, this leaves time to cancel the searches and then to report.
 const signal_grace = 10s
@@ -43,7 +49,7 @@ claim never uses Service.cancel except [dispatch.carry_out]
 // They also cover every receipt and every search's end that's recorded.
 claim never uses dispatch.Desk.note_receipt except [dispatch.carry_out]
 claim never uses dispatch.Desk.settle except [dispatch.carry_out]
-claim never uses Hunt.settle except [dispatch.DeskState.settle]
+claim never uses Hunt.settle except [dispatch.DeskState.settle, history.replay]
 
 fn complain(exit_code: u8, message: Str) -> u8 {
   io.report(exit_code, "parcel-hunt: {system.unquoted_line(message)}")
@@ -61,24 +67,55 @@ fn main() -> u8 {
     return complain(exit_bad_input, "{e}")
   }
 
+  var past = History { hunt: Hunt.new(lost) }, file: JournalFile? = none
+  if options.journal is some(named) {
+    (past, file) = load_journal(named.path(), lost) catch e {
+      return complain(exit_bad_input, match e {
+        io.Error { reason: :busy, .. } => "{named.text()}: another hunt is using it"
+        io.Error(error) => error.unquoted()
+        else => "{named.text()}: {e}"
+      })
+    }
+  }
+
   // A signal brings the deadline forward, so the searches are still canceled and reported.
   depots = Service { api: web.Client { site }, poll: options.poll }
   (exit_code, received) = sockets.until_signal([:int, :term, :hup], signal_grace, () => {
-    hunt_and_report(lost, depots, options)
+    hunt_and_report(past, edit file, depots, options)
   })
 
   if received is some(signal) { Signals.exit_with_signal(signal) }
   exit_code
 }
 
-fn hunt_and_report(lost: Manifest, depots: Service, options: Options) -> u8 {
+fn load_journal(path: Path, lost: Manifest) -> (History, JournalFile?) {
+  (file, contents) = journal_file.open(path)
+  (history.replay(journal.parse(contents, lost), lost), file)
+}
+
+fn hunt_and_report(
+  past: History,
+  edit file: JournalFile?,
+  depots: Service,
+  options: Options,
+) -> u8 {
   // The pool is quiet because each search reports its own trouble, once.
-  hunt = with Http = client.new_pool(quiet: true) { dispatch.run(lost, depots, options.deadline) }
+  (hunt, write_error) = with Http = client.new_pool(quiet: true) {
+    dispatch.run(past, edit file, depots, options.deadline)
+  }
+
+  exit_code = if write_error is some(error) {
+    complain(exit_output_lost, "the journal couldn't be written: {error.unquoted()}")
+  } else if hunt.evidence.found_at.size == hunt.lost.parcels.size {
+    exit_all_found
+  } else {
+    exit_some_missing
+  }
 
   // After a signal this task is canceled, and the report is still wanted.
   tasks.uncanceled(forever, () => io.write_stdout(report.render(hunt, options.leads))) catch e {
-    return complain(exit_report_lost, "the report was lost: {e}")
+    return complain(exit_output_lost, "the report was lost: {e}")
   }
 
-  if hunt.evidence.found_at.size == lost.parcels.size { exit_all_found } else { exit_some_missing }
+  exit_code
 }

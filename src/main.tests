@@ -2,8 +2,8 @@
 import json
 import unix
 import server/scenarios {
-  CommandResult, FakeResponse, PeerRequest, Peers, peer_address, run_command, set_peer,
-  start_command, wait, write_file,
+  CommandResult, FakeResponse, PeerRequest, Peers, peer_address, read_file, run_command,
+  set_disk_fault, set_peer, start_command, wait, write_file,
 }
 import ./plain_scores { Facts }
 import ./samples { PlaceRow, Sketch, manifest_json, one_depot_json, small_json }
@@ -45,6 +45,7 @@ shared type Depots {
   told_done: Map<Text, Text> = Map(),  // the place of each search that an answer said was done
   told_rejected: Set<Text> = Set(),  // the ids whose request or poll was rejected
   canceled_early: Set<Text> = Set(),  // ids whose cancellation overtook their request
+  calls: List<(Text, Text)> = [],  // the method and id of every call
 }
 
 fn is_rejection(status: Int) -> Bool { status is 400..=407 | 409..=428 | 430..=499 }
@@ -53,6 +54,7 @@ Depots is Peers {
   fn respond(edit self, request: PeerRequest) -> FakeResponse {
     now = Clock.monotonic()  // A simulation may move the date.
     [method, "searches", id] = request.route else panic("that isn't in the protocol")
+    @calls.push((method, id))
     if method == "PUT" {
       order = json.decode<service.Order>(request.body) catch _ { panic("bad order") }
       expect @requests.get_or_insert(id, FakeRequest { order, arrived: now }).order == order
@@ -759,6 +761,156 @@ test "a wrong option or manifest is refused" {
     write_file("lost.json", small_json.replace(`"name": "B"`, `"name": "A"`))
     expect hunt_for("1h")
       == CommandResult { exit_code: 2, stderr: "parcel-hunt: A is listed twice in parcels\n" }
+  })
+}
+
+// ## The journal
+
+fn carry_on(deadline: Str = "1h") -> CommandResult { hunt_for("{deadline} --journal hunt.jsonl") }
+
+fn start_with_journal() -> scenarios.HostProcess {
+  start_command(arguments("1h --journal hunt.jsonl"))
+}
+
+// Returns the journal's lines, with its ids changed to s1, s2 and so on.
+fn journal_lines() -> List<Text> {
+  text = read_file("hunt.jsonl") else panic("there's no journal")
+  expect text.is_empty() or text.ends_with("\n")
+  var ids = Map<Text, Int>()
+  text.lines().map(line => {
+    id = json.parse(line).at("id").text()
+    line.replace("\"{id}\"", "\"s{ids.get_or_insert(id, ids.size + 1)}\"")
+  })
+}
+
+fn request_line(id: Str, place: Str, minutes: Int = 5, depot: Str = "Leeds") -> Text {
+  "\{\"id\":\"{id}\",\"depot\":\"{depot}\",\"place\":\"{place}\",\"minutes\":{minutes}}"
+}
+
+fn end_line(id: Str, status: Str) -> Text { "\{\"id\":\"{id}\",\"status\":\"{status}\"}" }
+
+fn done_line(id: Str, found: List<Text>) -> Text {
+  "\{\"id\":\"{id}\",\"status\":\"done\",\"found\":{json.encode(found)}}"
+}
+
+fn rejected_line(id: Str) -> Text { "\{\"id\":\"{id}\",\"status\":\"rejected\",\"code\":403}" }
+
+// Leeds has one crew, and each of its bags held and hides a parcel of its own.
+fn set_up_two_bags(offer: Int, crews: Int = 1) {
+  write_file("lost.json", manifest_json(offer, ["Leeds bag-1 5 A", "Leeds bag-2 5 B"], crews))
+  Peers.hide("bag-1", ["A"])
+  Peers.hide("bag-2", ["B"])
+}
+
+fn both_bags_searched() -> List<Text> {
+  [
+    request_line("s1", "bag-1"),
+    done_line("s1", ["A"]),
+    request_line("s2", "bag-2"),
+    done_line("s2", ["B"]),
+  ]
+}
+
+test "a finished hunt's journal gives the same report again, with no call" {
+  with_depots(() => {
+    set_up_two_bags(offer: 10)
+    first = carry_on()
+    expect first.exit_code == 0 and journal_lines() == both_bags_searched()
+
+    calls = Peers.calls.size
+    expect carry_on() == CommandResult { stdout: first.stdout } and Peers.calls.size == calls
+  })
+}
+
+test "each end has its line, with the depot's whole list" {
+  with_depots(() => {
+    write_file("lost.json", manifest_json(offer: 5, ["Leeds bag-1 5 A"]))
+    Peers.reports["bag-1"] = ["Z", "A", "A"]
+    conduct = each(Conduct.on_time, :declines, :abandons, :silent)
+    if conduct is :declines { Peers.declines.add("bag-1") }
+    if conduct is :abandons { Peers.abandons.add("bag-1") }
+    if conduct is :silent { Peers.takes["bag-1"] = 24h }
+    first = carry_on("6m")
+    end = match conduct {
+      :on_time => done_line("s1", ["Z", "A", "A"])
+      :silent => end_line("s1", "canceled")
+      else => end_line("s1", "declined")
+    }
+
+    expect journal_lines() == [request_line("s1", "bag-1"), end]
+    expect carry_on().stdout == first.stdout
+  })
+}
+
+test "a refusal stops a depot for one run only" {
+  with_depots(() => {
+    set_up_two_bags(offer: 15)
+    set_peer("depots", :status(403))
+    expect carry_on().exit_code == 1
+    expect journal_lines() == [request_line("s1", "bag-1"), rejected_line("s1")]
+
+    set_peer("depots", :ok)
+    run = carry_on()
+    expect run.exit_code == 0 and results(run) == ["bag-1: found A", "bag-2: found B"]
+    expect has_row(run, "bag-1 Leeds 5 rejected (403)") and has_row(run, "Leeds 15 15 0")
+  })
+}
+
+test "a raised offer isn't spent on a place that came up empty" {
+  with_depots(() => {
+    set_up_two_bags(offer: 5)
+    Peers.reports["bag-1"] = []
+    _ = carry_on()
+
+    set_up_two_bags(offer: 15)
+    run = carry_on()
+    expect run.exit_code == 1 and Peers.timeline() == ["00 bag-1", "05 bag-2"]
+    expect has_row(run, "B bag-2 Leeds") and has_row(run, "Leeds 15 10 5")
+    expect rows_under(run, "Best remaining leads").map(row => row.join(" "))
+      == ["bag-1 Leeds 0.20 found nothing A"]
+  })
+}
+
+test "a new line follows the last whole one, on a line of its own" {
+  with_depots(() => {
+    set_up_two_bags(offer: 10)
+    tail = each("", "\n", "\n\{\"id\":\"s2\",\"dep")
+    write_file("hunt.jsonl", "{request_line("s1", "bag-1")}\n{done_line("s1", ["A"])}{tail}")
+    expect carry_on().exit_code == 0 and journal_lines() == both_bags_searched()
+  })
+}
+
+test "a search whose request line can't be saved isn't sent or charged" {
+  with_depots(() => {
+    set_up_two_bags(offer: 10, crews: each(1, 2))
+    write_file("hunt.jsonl", "")
+    set_disk_fault(each(scenarios.DiskFault.full, :error))
+    run = carry_on()
+    expect run.exit_code == 3 and run.stderr.contains("the journal couldn't be written: hunt.jsonl")
+    expect Peers.calls.is_empty() and has_row(run, "Leeds 10 0 10")
+    expect has_row(run, "bag-1 Leeds 0.50 never requested A") and journal_lines().is_empty()
+  })
+}
+
+test "a line that can't be written ends the hunt at once, and cancels the other searches" {
+  with_depots(() => {
+    set_up_two_bags(offer: 10, crews: 2)
+    Peers.takes["bag-2"] = 24h
+    process = start_with_journal()
+    wait(1m)
+    set_disk_fault(:full)
+    expect process.wait_for_exit(5m) == 3 and process.stdout().starts_with("Found 1 of 2")
+    expect Peers.timeline() == ["00 bag-1", "00 bag-2, canceled 5"]
+  })
+}
+
+test "a journal that can't be opened is refused" {
+  with_depots(() => {
+    write_file("folder/file", "")
+    path = each("folder", "nowhere/hunt.jsonl")
+    run = hunt_for("1h --journal {path}")
+    expect run.exit_code == 2 and run.stdout == "" and run.stderr.contains(path)
+    expect Peers.calls.is_empty()
   })
 }
 

@@ -1,0 +1,48 @@
+// The journal's file, which one hunt at a time adds to.
+import io
+import ./journal { Line }
+
+// The lock is the system's, so it goes with the program, however that ends.
+pub type JournalFile { log: io.Appender, tail: Tail }
+
+// What has to be mended before a line can be added.
+type Tail = whole | lacks_newline | cut_off(whole_size: Size)
+
+// Creates the file if it's missing, and returns it with its contents, which it leaves as they are.
+// Fails with `busy` if another hunt has it.
+pub fn open(path: Path) -> (JournalFile, List<u8>) {
+  log = io.open_appender(path, wait: 0s)
+  contents = log.file.read_all()
+  whole_size = journal.whole_size(contents)
+  tail: Tail = if whole_size < contents.size {
+    :cut_off(whole_size)
+  } else if contents.last() is none | some('\n') {
+    :whole
+  } else {
+    :lacks_newline
+  }
+
+  (JournalFile { log, tail }, contents)
+}
+
+// Adds the lines, and returns once the whole file is safely on disk. If it fails, it removes them.
+pub fn JournalFile.save(edit self, lines: [Line]) {
+  if not lines.is_empty() {
+    @mend_tail()
+    @log.add(lines.map(line => "{line.encode()}\n").join(""))
+  }
+
+  @log.sync()
+}
+
+// This is synced by itself, so that a power cut can't mix the old tail with the new lines.
+fn JournalFile.mend_tail(edit self) {
+  match @tail {
+    :whole => return
+    :lacks_newline => @log.add("\n")
+    :cut_off(whole_size) => @log.cut_to(whole_size)
+  }
+
+  @log.sync()
+  @tail = :whole
+}
