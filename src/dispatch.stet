@@ -22,6 +22,7 @@ const changed = tasks.Notify.new()
 
 shared port Desk = DeskState {
   next_step,
+  may_request,
   awaits_receipt,
   is_called_off,
   note_receipt,
@@ -91,6 +92,12 @@ fn order_for(hunt: Hunt, id: SearchId) -> Order {
     minutes: search.minutes,
     parcels: hunt.lost.parcel_names(hunt.sought_at(search.place)),
   }
+}
+
+// A search that's picked up is never requested again. A new one's depot may have refused us while
+// its line was being saved.
+fn DeskState.may_request(self, id: SearchId) -> Bool {
+  Int(id) >= @hunt.carried_over and not @hunt.refusing.has(@hunt.searches[id].depot)
 }
 
 fn DeskState.awaits_receipt(self, id: SearchId) -> Bool { @hunt.searches[id].status is :requested }
@@ -179,12 +186,13 @@ pub fn run(
 ) -> (Hunt, io.Error?) {
   run_id = uuid.v4(Random.bytes(16)).text()
   outbox = if file is none { none } else { Outbox.new(past.hunt.searches.size) }
-  with Desk = DeskState { hunt: past.hunt, poll: service.poll, run_id, outbox } {
+  under_way = past.open.size
+  with Desk = DeskState { hunt: past.hunt, poll: service.poll, run_id, outbox, under_way } {
     // If the first of these fails, the second is canceled.
     _ = tasks.all(
       () => if edit file is some(open) { keep_journal(edit open) },
       () => {
-        _ = tasks.within(deadline, () => run_jobs(past.hunt.lost, service))
+        _ = tasks.within(deadline, () => run_jobs(past, service))
         Desk.close()
       },
     ) catch e {
@@ -211,15 +219,26 @@ fn keep_journal(edit file: JournalFile) {
   })
 }
 
-fn run_jobs(lost: Manifest, service: Service) {
-  tasks.workers(max_tasks: tasks.unlimited, next_job, job => {
-    // A line that's saved after the deadline is still owed its end line.
-    _ = tasks.uncanceled(forever, () => {
-      changed.wait_until(() => Desk.is_saved(job.id) or Desk.is_closed())
-    })
+fn run_jobs(past: History, service: Service) {
+  lost = past.hunt.lost
+  picked_up =
+    past.open.map(((id, public_id)) => { Job { id, public_id, order: order_for(past.hunt, id) } })
 
-    if Desk.is_saved(job.id) { carry_out(job, lost, service) }
+  // A pool hands out nothing after the deadline, and a search that's picked up must still be
+  // canceled then.
+  _ = tasks.all(
+    () => tasks.map(picked_up, job => run_job(job, lost, service)),
+    () => tasks.workers(max_tasks: tasks.unlimited, next_job, job => run_job(job, lost, service)),
+  )
+}
+
+fn run_job(job: Job, lost: Manifest, service: Service) {
+  // A line that's saved after the deadline is still owed its end line.
+  _ = tasks.uncanceled(forever, () => {
+    changed.wait_until(() => Desk.is_saved(job.id) or Desk.is_closed())
   })
+
+  if Desk.is_saved(job.id) { carry_out(job, lost, service) }
 }
 
 fn next_job() -> tasks.Next<Job> {
@@ -230,7 +249,7 @@ fn next_job() -> tasks.Next<Job> {
 fn carry_out(job: Job, lost: Manifest, service: Service) {
   // The job's order is placed once, and canceled only if the wait for it ends with no answer.
   claim Service.search.calls.size == 1
-  claim before Service.search(_, id, order, _) { id == job.public_id and order == job.order }
+  claim before Service.search(_, id, order, _, _) { id == job.public_id and order == job.order }
   claim before Service.cancel(_, id) { id == job.public_id and Service.search returned none }
 
   // Its request counts as acknowledged, unknown or rejected only if the service said so.
@@ -246,7 +265,7 @@ fn carry_out(job: Job, lost: Manifest, service: Service) {
   // Its finds are the ones that the answer names.
   claim before Desk.settle(_, outcome, _, _) {
     if outcome is :searched(_, _) {
-      (any Service.search(_, _, _, _) returned some(:done(finds)) {
+      (any Service.search(_, _, _, _, _) returned some(:done(finds)) {
         is_outcome_of(outcome, finds.found, lost)
       })
         or (any Service.cancel(_, _) returned some(:done(finds)) {
@@ -261,9 +280,17 @@ fn carry_out(job: Job, lost: Manifest, service: Service) {
   }
 
   order = job.order
-  order.log("searching {order.minutes} min for {order.parcels.join(", ")}")
+  may_request = Desk.may_request(job.id)
+  if may_request {
+    order.log("searching {order.minutes} min for {order.parcels.join(", ")}")
+  } else {
+    order.log("asking about search {job.public_id}")
+  }
+
   answer = tasks.cancel_when(
-    () => service.search(job.public_id, order, receipt => Desk.note_receipt(job.id, receipt)),
+    () => service.search(job.public_id, order, may_request, receipt => {
+      Desk.note_receipt(job.id, receipt)
+    }),
     () => watch(job),
   )
 
@@ -280,7 +307,7 @@ fn carry_out(job: Job, lost: Manifest, service: Service) {
     some(_) => :no_answer
     none => {
       warn_unconfirmed(order)
-      :no_answer
+      :unconfirmed
     }
   }
 

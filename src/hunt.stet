@@ -15,6 +15,7 @@ pub type Status =
   | withdrawing(rejection: u16?)  // its request failed, and its crew is busy until it's canceled
   | rejected(http_status: u16)
   | unanswered
+  | unconfirmed  // unanswered, and its depot may still be searching
 
 // What a finished search's answer named. Each list has a parcel once, in the answer's order.
 pub data Findings {
@@ -41,7 +42,11 @@ table when_unneeded(status: Status) -> Status {
 pub data Search { place: PlaceId, depot: DepotId, minutes: Positive, status: Status }
 
 // How the wait for a search ended. `strangers` counts the names that aren't in the manifest.
-pub type Outcome = searched(found: List<ParcelId>, strangers: Size) | declined | no_answer
+pub type Outcome =
+  | searched(found: List<ParcelId>, strangers: Size)
+  | declined
+  | no_answer
+  | unconfirmed  // nor was its cancellation confirmed
 
 pub type Hunt {
   pub readonly lost: Manifest,
@@ -238,7 +243,7 @@ pub fn Hunt.mark_overdue(edit self, id: SearchId) {
 
 spec fn ended(was: Status, how: Status) -> Status {
   match was {
-    :withdrawing(some(http_status)) if how is :unanswered => :rejected(http_status)
+    :withdrawing(some(http_status)) if how is :unanswered | :unconfirmed => :rejected(http_status)
     :requested | :running | :overdue | :withdrawing(_) => how
     :stopping => :called_off
     else => was
@@ -266,6 +271,7 @@ pub fn Hunt.settle(edit self, id: SearchId, outcome: Outcome) {
     }
     :declined => @searches[id].status == ended((old self).searches[id].status, :declined)
     :no_answer => @searches[id].status == ended((old self).searches[id].status, :unanswered)
+    :unconfirmed => @searches[id].status == ended((old self).searches[id].status, :unconfirmed)
   }
 
   // A parcel stays where it was first found, and is newly found just if this answer lists it.
@@ -303,9 +309,10 @@ pub fn Hunt.settle(edit self, id: SearchId, outcome: Outcome) {
       @call_off_unneeded()
     }
     :declined => if is_pending { @searches[id].status = :declined }
-    :no_answer if @searches[id].status is :withdrawing(some(http_status)) =>
+    :no_answer | :unconfirmed if @searches[id].status is :withdrawing(some(http_status)) =>
       @searches[id].status = :rejected(http_status)
     :no_answer => if is_pending { @searches[id].status = :unanswered }
+    :unconfirmed => if is_pending { @searches[id].status = :unconfirmed }
   }
 }
 

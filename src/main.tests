@@ -2,7 +2,7 @@
 import json
 import unix
 import server/scenarios {
-  CommandResult, FakeResponse, PeerRequest, Peers, peer_address, read_file, run_command,
+  CommandResult, FakeResponse, PeerRequest, Peers, main_host, peer_address, read_file, run_command,
   set_disk_fault, set_peer, start_command, wait, write_file,
 }
 import ./plain_scores { Facts }
@@ -901,6 +901,121 @@ test "a line that can't be written ends the hunt at once, and cancels the other 
     set_disk_fault(:full)
     expect process.wait_for_exit(5m) == 3 and process.stdout().starts_with("Found 1 of 2")
     expect Peers.timeline() == ["00 bag-1", "00 bag-2, canceled 5"]
+  })
+}
+
+fn Depots.methods_for(self, id: Str) -> List<Text> {
+  @calls.filter(call => call.1 == id).map(call => call.0)
+}
+
+test "after a kill or a power cut, the open search is picked up and not requested again" {
+  with_depots(() => {
+    set_up_two_bags(offer: 10)
+    process = start_with_journal()
+    wait(1s)
+    if each(true, false) { process.signal(:kill) } else { main_host().power_loss() }
+    expect process.wait_for_exit(1s) == 137
+    main_host().start()
+    expect journal_lines() == [request_line("s1", "bag-1")]
+
+    run = carry_on()
+    expect run.exit_code == 0 and has_row(run, "Leeds 10 10 0")
+    expect Peers.methods_for(Peers.calls[0].1).count(method => method == "PUT") == 1
+    expect Peers.timeline() == ["00 bag-1", "05 bag-2"] and journal_lines() == both_bags_searched()
+
+    calls = Peers.calls.size
+    expect carry_on() == CommandResult { stdout: run.stdout } and Peers.calls.size == calls
+  })
+}
+
+test "a picked-up search that the service doesn't know is canceled, and its place tried again" {
+  with_depots(() => {
+    set_up_two_bags(offer: 15)
+    write_file("hunt.jsonl", "{request_line("s1", "bag-1")}\n\{\"id\":\"s1\",\"sta")
+    run = carry_on()
+    expect Peers.calls[0].1 == "s1" and Peers.methods_for("s1") == ["GET", "DELETE"]
+    expect run.exit_code == 0 and has_row(run, "bag-1 Leeds 5 no answer")
+    expect has_row(run, "Leeds 15 15 0")
+      and journal_lines() == [
+        request_line("s1", "bag-1"),
+        end_line("s1", "canceled"),
+        request_line("s2", "bag-1"),
+        done_line("s2", ["A"]),
+        request_line("s3", "bag-2"),
+        done_line("s3", ["B"]),
+      ]
+  })
+}
+
+test "a search whose cancellation wasn't confirmed has no end line, and counts in the next run" {
+  with_depots(() => {
+    set_up_two_bags(offer: 10)
+    process = start_with_journal()
+    wait(1s)
+    Peers.back_at = Clock.monotonic() + 10m
+    wait(1m)
+    process.signal(:int)
+    expect process.wait_for_exit(5s) == 130 and process.stderr().contains("may still be searching")
+    expect journal_lines() == [request_line("s1", "bag-1")]
+
+    wait(10m)
+    expect has_row(carry_on(), "A bag-1 Leeds") and Peers.orders_for("bag-1").size == 1
+  })
+}
+
+test "an end that can't be written stops the hunt, and the next run picks that search up" {
+  with_depots(() => {
+    set_up_two_bags(offer: 10)
+    process = start_with_journal()
+    wait(1s)
+    set_disk_fault(:full)
+    expect process.wait_for_exit(6m) == 3 and Peers.timeline() == ["00 bag-1"]
+    first = CommandResult { stdout: process.stdout() }
+    expect has_row(first, "A bag-1 Leeds") and has_row(first, "Leeds 10 5 5")
+
+    set_disk_fault(:ok)
+    run = carry_on()
+    expect run.exit_code == 0 and has_row(run, "Leeds 10 10 0")
+    expect journal_lines() == both_bags_searched()
+  })
+}
+
+test "a picked-up search holds its crew until it's acknowledged, and can then become overdue" {
+  with_depots(() => {
+    set_up_two_bags(offer: 15)
+    Peers.takes["bag-1"] = 24h
+    process = start_with_journal()
+    wait(1s)
+    process.signal(:kill)
+    Peers.back_at = Clock.monotonic() + 30m
+    _ = carry_on()
+    expect Peers.timeline() == ["00 bag-1, canceled 60", "40 bag-2"]
+  })
+}
+
+test "a picked-up search is canceled at once if no missing parcel needs it, or no time is left" {
+  with_depots(() => {
+    (held, deadline, words) = each(("", "1h", "no longer needed"), ("A", "1us", "no answer"))
+    write_file("lost.json", manifest_json(offer: 5, ["Leeds bag-1 5 {held}"]))
+    write_file("hunt.jsonl", request_line("s1", "bag-1"))
+    expect has_row(carry_on(deadline), "bag-1 Leeds 5 {words}")
+    expect Peers.methods_for("s1") == ["DELETE"]
+    expect journal_lines() == [request_line("s1", "bag-1"), end_line("s1", "canceled")]
+  })
+}
+
+test "a place isn't requested again while its picked-up search may still be running" {
+  with_depots(() => {
+    set_up_two_bags(offer: 30)
+    Peers.takes["bag-1"] = 24h
+    process = start_with_journal()
+    wait(1s)
+    process.signal(:kill)
+    for method in ["GET", "DELETE"] { Peers.rejects[(method, "bag-1")] = 403 }
+    run = carry_on()
+    expect run.stderr.contains("bag-1: the cancellation wasn't confirmed")
+    expect journal_lines()
+      == [request_line("s1", "bag-1"), request_line("s2", "bag-2"), done_line("s2", ["B"])]
   })
 }
 

@@ -102,7 +102,7 @@ type Event =
   | runs_late
   | finds(List<ParcelRow>)
   | is_declined
-  | goes_unanswered
+  | goes_unanswered(is_confirmed: Bool)
 
 type MinutesLeft = Int where 0 <= it <= 20
 
@@ -160,7 +160,8 @@ test "only allowed searches start, and no crew is idle while it could start one"
         :finds(rows) =>
           hunt.settle(id, :searched(rows.map(row => ParcelId.at(hunt.lost.parcels, row)), 0))
         :is_declined => hunt.settle(id, :declined)
-        :goes_unanswered => hunt.settle(id, :no_answer)
+        :goes_unanswered(is_confirmed) =>
+          hunt.settle(id, if is_confirmed { :no_answer } else { :unconfirmed })
       }
     }
 

@@ -48,7 +48,8 @@ pub fn describe(status: Status, lost: Manifest) -> Text {
     :declined => "declined"
     :stopping | :called_off => "no longer needed"
     :withdrawing(some(http_status)) | :rejected(http_status) => "rejected ({http_status})"
-    :requested | :running | :overdue | :withdrawing(none) | :unanswered => "no answer"
+    :requested | :running | :overdue | :withdrawing(none) | :unanswered | :unconfirmed =>
+      "no answer"
   }
 }
 

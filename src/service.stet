@@ -33,28 +33,38 @@ pub Answer is Json { tag = :member("status") }
 // What became of a request.
 pub type Receipt =
   | acknowledged  // the service has answered `searching`
-  | unknown       // it's too late to repeat, and the service has no record of it
+  | unknown       // it can't be repeated, and the service has no record of it
   | rejected(http_status: u16)
 
 type Stage =
   | requesting
-  | too_late  // it couldn't finish if it began now, but an earlier request may have arrived
+  | only_asking  // it mustn't be requested now, but an earlier request may have arrived
   | accepted
 
 // Requests a search, and waits until its depot has finished or dropped it. Returns none if the
 // service rejects a call or the task is canceled, in which case the search may still be running.
-// `on_receipt` is called at most once, as soon as there's one to give.
-pub fn Service.search(self, id: Str, order: Order, on_receipt: fn(Receipt)) -> Answer? {
+// `on_receipt` is called at most once, as soon as there's one to give. Unless
+// `may_request`, it only asks about the search.
+pub fn Service.search(
+  self,
+  id: Str,
+  order: Order,
+  may_request: Bool = true,
+  on_receipt: fn(Receipt),
+) -> Answer? {
   // It only requests this order and asks about it.
   claim before web.Client.send(_, _, call) {
     call.method == "GET"
-      or (call.method == "PUT" and call.body is :json(sent) and sent == json.encode(order))
+      or (may_request
+        and call.method == "PUT"
+        and call.body is :json(sent)
+        and sent == json.encode(order))
   }
 
   claim if result is some(answer) { answer is not :searching and was_received(answer) }
 
   body = json.encode(order)
-  var stage = Stage.requesting, has_warned = false
+  var stage = if may_request { Stage.requesting } else { Stage.only_asking }, has_warned = false
   loop {
     // Every try has the same id, so the depot sees one search however many of them arrive.
     call = if stage is :requesting {
@@ -77,7 +87,7 @@ pub fn Service.search(self, id: Str, order: Order, on_receipt: fn(Receipt)) -> A
     } else if tasks.is_canceled() {
       return none
     } else if is_rejection(result) {
-      if stage is :too_late and result.status() is some(404) { on_receipt(:unknown) }
+      if stage is :only_asking and result.status() is some(404) { on_receipt(:unknown) }
       order.log("giving up: {trouble(result)}")
       return none
     } else if not has_warned {
@@ -88,7 +98,7 @@ pub fn Service.search(self, id: Str, order: Order, on_receipt: fn(Receipt)) -> A
     if tasks.sleep(@poll) is not :woke { return none }
     if stage is :requesting and 1m * order.minutes > tasks.deadline_left() {
       order.log("too late to request it again")
-      stage = :too_late
+      stage = :only_asking
     }
   }
 }
