@@ -203,6 +203,12 @@ pub fn run(
   }
 }
 
+// Stands in for a run with no time, which can't cancel the open searches, since it calls nobody.
+pub fn leave_open(past: History) -> Hunt {
+  for (id, _) in past.open { warn_unconfirmed(order_for(past.hunt, id)) }
+  past.hunt
+}
+
 // Searches go on ending after a signal, so this stops only once the outbox is closed.
 fn keep_journal(edit file: JournalFile) {
   tasks.uncanceled(forever, () => {

@@ -69,7 +69,7 @@ fn main() -> u8 {
 
   var past = History { hunt: Hunt.new(lost) }, file: JournalFile? = none
   if options.journal is some(named) {
-    (past, file) = load_journal(named.path(), lost) catch e {
+    (past, file) = load_journal(named.path(), lost, options.deadline) catch e {
       return complain(exit_bad_input, match e {
         io.Error { reason: :busy, .. } => "{named.text()}: another hunt is using it"
         io.Error(error) => error.unquoted()
@@ -88,7 +88,13 @@ fn main() -> u8 {
   exit_code
 }
 
-fn load_journal(path: Path, lost: Manifest) -> (History, JournalFile?) {
+// With no time, it only reads the file, which a hunt may be using.
+fn load_journal(path: Path, lost: Manifest, deadline: Duration) -> (History, JournalFile?) {
+  if deadline == 0s {
+    contents = io.read(path) catch io.Error { reason: :missing, .. } { [] }
+    return (history.replay(journal.parse(contents, lost), lost), none)
+  }
+
   (file, contents) = journal_file.open(path)
   (history.replay(journal.parse(contents, lost), lost), file)
 }
@@ -99,9 +105,13 @@ fn hunt_and_report(
   depots: Service,
   options: Options,
 ) -> u8 {
-  // The pool is quiet because each search reports its own trouble, once.
-  (hunt, write_error) = with Http = client.new_pool(quiet: true) {
-    dispatch.run(past, edit file, depots, options.deadline)
+  (hunt, write_error): (Hunt, io.Error?) = if options.deadline == 0s {
+    (dispatch.leave_open(past), none)
+  } else {
+    // The pool is quiet because each search reports its own trouble, once.
+    with Http = client.new_pool(quiet: true) {
+      dispatch.run(past, edit file, depots, options.deadline)
+    }
   }
 
   exit_code = if write_error is some(error) {

@@ -1019,13 +1019,317 @@ test "a place isn't requested again while its picked-up search may still be runn
   })
 }
 
+test "a second hunt is kept out, a look is let in, and neither disturbs the first" {
+  with_depots(() => {
+    set_up_two_bags(offer: 10)
+    first = start_with_journal()
+    wait(1s)
+    stderr = "parcel-hunt: hunt.jsonl: another hunt is using it\n"
+    expect carry_on() == CommandResult { exit_code: 2, stderr }
+    look = carry_on("0s")
+    expect has_row(look, "bag-1 Leeds 5 no answer") and has_row(look, "Leeds 10 5 5")
+    expect Peers.calls.size == 1
+    expect first.wait_for_exit(1h) == 0 and journal_lines() == both_bags_searched()
+  })
+}
+
+test "with no time, a missing journal counts as empty and isn't created" {
+  with_depots(() => {
+    expect carry_on("0s") == hunt_for("0s") and read_file("hunt.jsonl") is none
+  })
+}
+
 test "a journal that can't be opened is refused" {
   with_depots(() => {
     write_file("folder/file", "")
-    path = each("folder", "nowhere/hunt.jsonl")
-    run = hunt_for("1h --journal {path}")
+    (deadline, path) = each(("1h", "folder"), ("0s", "folder"), ("1h", "nowhere/hunt.jsonl"))
+    run = hunt_for("{deadline} --journal {path}")
     expect run.exit_code == 2 and run.stdout == "" and run.stderr.contains(path)
     expect Peers.calls.is_empty()
+  })
+}
+
+// ## Journals that lead to no call
+
+// Runs a hunt that has to call nobody, and leave its journal as it was.
+fn run_idle(lost: Str, lines: List<Text>, deadline: Str, tail: Str = "\n") -> CommandResult {
+  write_file("lost.json", lost)
+  contents = lines.join("\n") + tail
+  write_file("hunt.jsonl", contents)
+  run = carry_on(deadline)
+  expect Peers.calls.is_empty() and read_file("hunt.jsonl") == contents
+  run
+}
+
+fn offering(lost: Str, depot: Str, minutes: Int) -> Text {
+  lost.replace("{depot}\",\"offered_minutes\":0", "{depot}\",\"offered_minutes\":{minutes}")
+}
+
+fn two_bags_and_a_truck() -> Text {
+  lost = manifest_json(offer: 0, ["Leeds bag-1 5 A B", "Leeds bag-2 5 C", "York truck-1 20 A B C"])
+  offering(offering(lost, "Leeds", 30), "York", 20)
+}
+
+fn bag_and_truck(offer: Int) -> Text {
+  manifest_json(offer, ["Leeds bag-1 5 A", "Leeds truck-1 20 A B"])
+}
+
+test "a run starts from the journal's finds, finished searches and minutes" {
+  with_depots(() => {
+    lines: List<Text> = [
+      request_line("s1", "bag-1"),
+      done_line("s1", ["A"]),
+      request_line("s2", "bag-2"),
+      done_line("s2", []),
+    ]
+    stdout = """
+      Found 1 of 3 parcels.
+
+      Parcels found
+        parcel  place  depot
+        A       bag-1  Leeds
+
+      Places checked
+        place  depot  minutes  result
+        bag-1  Leeds        5  found A
+        bag-2  Leeds        5  found nothing
+
+      Searches that weren't finished: none
+
+      Best remaining leads
+        place    depot  score  last search      could hold
+        truck-1  York    1.00  never requested  B, C
+        bag-1    Leeds   0.43  found A          B
+        bag-2    Leeds   0.08  found nothing    C
+
+      Still missing
+        parcel  held by
+        B       bag-1, truck-1
+        C       bag-2, truck-1
+
+      Depot minutes
+        depot  offered  requested  left
+        Leeds       30         10    20
+        York        20          0    20
+
+      """
+    expect run_idle(two_bags_and_a_truck(), lines, "0s") == CommandResult { exit_code: 1, stdout }
+  })
+}
+
+test "searches are listed in the order of their requests, and worded in that of their ends" {
+  with_depots(() => {
+    places: List<Str> = [
+      "Leeds bag-1 5 A B",
+      "Leeds bag-2 5 A",
+      "Leeds cage-1 10 A",
+      "York bag-3 5 B",
+      "York cage-2 10 C",
+      "York truck-1 20 C",
+    ]
+    lost = offering(offering(manifest_json(offer: 0, places, crews: 3), "Leeds", 40), "York", 45)
+    lines: List<Text> = [
+      request_line("s1", "bag-1"),
+      request_line("s2", "bag-2"),
+      request_line("s3", "cage-1", 10),
+      request_line("s4", "bag-3", 5, "York"),
+      request_line("s5", "cage-2", 10, "York"),
+      request_line("s6", "truck-1", 20, "York"),
+      end_line("s4", "canceled"),
+      end_line("s5", "declined"),
+      rejected_line("s6"),
+      done_line("s2", ["Z", "A"]),
+      end_line("s3", "canceled"),
+      done_line("s1", ["A", "B"]),
+    ]
+    stdout = """
+      Found 2 of 3 parcels.
+
+      Parcels found
+        parcel  place  depot
+        A       bag-2  Leeds
+        B       bag-1  Leeds
+
+      Places checked
+        place  depot  minutes  result
+        bag-1  Leeds        5  found B; also reported A
+        bag-2  Leeds        5  found A
+
+      Searches that weren't finished
+        place    depot  minutes  reason
+        cage-1   Leeds       10  no longer needed
+        bag-3    York         5  no answer
+        cage-2   York        10  declined
+        truck-1  York        20  rejected (403)
+
+      Best remaining leads
+        place    depot  score  last search     could hold
+        cage-2   York    0.33  declined        C
+        truck-1  York    0.33  rejected (403)  C
+
+      Still missing
+        parcel  held by
+        C       cage-2, truck-1
+
+      Depot minutes
+        depot  offered  requested  left
+        Leeds       40         20    20
+        York        45         35    10
+
+      """
+    expect run_idle(lost, lines, "0s") == CommandResult { exit_code: 1, stdout }
+  })
+}
+
+test "with no time, a search whose end was cut off has no answer, and may still be running" {
+  with_depots(() => {
+    lines: List<Text> = [
+      request_line("s1", "bag-2"),
+      done_line("s1", []),
+      request_line("s2", "bag-1"),
+    ]
+    stdout = """
+      Found 0 of 3 parcels.
+
+      Parcels found: none
+
+      Places checked
+        place  depot  minutes  result
+        bag-2  Leeds        5  found nothing
+
+      Searches that weren't finished
+        place  depot  minutes  reason
+        bag-1  Leeds        5  no answer
+
+      Best remaining leads
+        place    depot  score  last search      could hold
+        truck-1  York    1.71  never requested  A, B, C
+        bag-1    Leeds   0.67  no answer        A, B
+        bag-2    Leeds   0.06  found nothing    C
+
+      Still missing
+        parcel  held by
+        A       bag-1, truck-1
+        B       bag-1, truck-1
+        C       bag-2, truck-1
+
+      Depot minutes
+        depot  offered  requested  left
+        Leeds       30         10    20
+        York        20          0    20
+
+      """
+    stderr =
+      "Leeds: bag-1: the cancellation wasn't confirmed, so the depot may still be searching\n"
+    cut_off = `{"id":"s2","status":"done","found":["A"`
+    expect run_idle(two_bags_and_a_truck(), lines, "0s", tail: "\n{cut_off}")
+      == CommandResult { exit_code: 1, stdout, stderr }
+  })
+}
+
+fn declined_truck_and_empty_bag() -> List<Text> {
+  [
+    request_line("s1", "truck-1", 20),
+    end_line("s1", "declined"),
+    request_line("s2", "bag-1"),
+    done_line("s2", []),
+  ]
+}
+
+test "a declined place isn't tried again if the offer has too little left" {
+  with_depots(() => {
+    stdout = """
+      Found 0 of 2 parcels.
+
+      Parcels found: none
+
+      Places checked
+        place  depot  minutes  result
+        bag-1  Leeds        5  found nothing
+
+      Searches that weren't finished
+        place    depot  minutes  reason
+        truck-1  Leeds       20  declined
+
+      Best remaining leads
+        place    depot  score  last search    could hold
+        truck-1  Leeds   1.28  declined       A, B
+        bag-1    Leeds   0.08  found nothing  A
+
+      Still missing
+        parcel  held by
+        A       bag-1, truck-1
+        B       truck-1
+
+      Depot minutes
+        depot  offered  requested  left
+        Leeds       30         25     5
+
+      """
+    expect run_idle(bag_and_truck(offer: 30), declined_truck_and_empty_bag(), "2h")
+      == CommandResult { exit_code: 1, stdout }
+  })
+}
+
+test "a search that was typed in counts, even with no newline" {
+  with_depots(() => {
+    lines: List<Text> = [
+      request_line("s1", "bag-1"),
+      done_line("s1", ["A"]),
+      "",
+      request_line("phone-1", "truck-1", 20),
+      done_line("phone-1", ["B"]),
+    ]
+    stdout = """
+      Found 2 of 2 parcels.
+
+      Parcels found
+        parcel  place    depot
+        A       bag-1    Leeds
+        B       truck-1  Leeds
+
+      Places checked
+        place    depot  minutes  result
+        bag-1    Leeds        5  found A
+        truck-1  Leeds       20  found B
+
+      Searches that weren't finished: none
+
+      Best remaining leads: none
+
+      Still missing: none
+
+      Depot minutes
+        depot  offered  requested  left
+        Leeds       25         25     0
+
+      """
+    expect run_idle(bag_and_truck(offer: 25), lines, "2h", tail: "") == CommandResult { stdout }
+  })
+}
+
+test "a journal with more minutes than a depot offers is refused" {
+  with_depots(() => {
+    tail = each("\n", "", "\n\{\"id")
+    stderr = "parcel-hunt: hunt.jsonl: it has more minutes for Leeds than the manifest offers\n"
+    expect run_idle(bag_and_truck(offer: 24), declined_truck_and_empty_bag(), "2h", tail)
+      == CommandResult { exit_code: 2, stderr }
+  })
+}
+
+test "a journal that ends a search twice, or has the wrong minutes, is refused" {
+  with_depots(() => {
+    (rest, deadline, why): (List<Text>, Str, Str) = each(
+      ([done_line("s1", ["A"])], "0s", "s1 has already ended"),
+      (
+        [request_line("s2", "truck-1", 15), done_line("s2", [])],
+        "2h",
+        "in the manifest, truck-1 takes 20 min at Leeds",
+      ),
+    )
+    lines = [request_line("s1", "bag-1"), done_line("s1", [])] + rest
+    expect run_idle(bag_and_truck(offer: 30), lines, deadline)
+      == CommandResult { exit_code: 2, stderr: "parcel-hunt: hunt.jsonl: line 3: {why}\n" }
   })
 }
 
