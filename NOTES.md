@@ -61,6 +61,8 @@ None.
 - A journal's `code` is an HTTP status, from 100 to 599. An unknown, repeated or null field is
   refused.
 - A journal's cut-off line is removed, or its last newline added, only when a line is next written.
+- Zero bytes at the end of a journal are dropped, and the line before them counts if it's whole. A
+  power cut can leave them in place of its newline, and dropping the line would break rule 1.
 - Parcels that aren't in the manifest are logged when the answer comes, and not again from the
   journal.
 - A search whose request line couldn't be written isn't sent, charged or listed. After a line

@@ -63,12 +63,16 @@ fn decode(text: [u8]) -> Line? {
 // Returns the size of the file without its last line, if that was cut off.
 pub fn whole_size(contents: [u8]) -> Size {
   start = contents.find_last('\n').map(newline => newline + 1) else 0
-  last = contents[start..]
-  if last.trim().is_empty() { return contents.size }
+
+  // A power cut can leave a zero for the newline that was being added to a whole line, whose
+  // minutes mustn't be lost.
+  end = contents.find_last_where(byte => byte != 0).map(at => at + 1) else 0
+  last = contents[start..end]
+  if last.trim().is_empty() { return end }
 
   any_json = json.Options { allow_duplicates: true, keep_deeper_raw: true }
   _ = json.parse_with(last, any_json) catch _ { return start }
-  contents.size
+  end
 }
 
 // A line that agrees with the manifest and the lines before it. `row` counts the request lines.

@@ -67,6 +67,12 @@ test "whole JSON of any other form is refused, with or without its newline" {
   }
 }
 
+test "the zeros that a power cut leaves don't make a whole line count as cut off" {
+  (tail, kept) = each(("", 0), ("\n", 1), ("\n\{", 1))
+  contents = concat(["{request}{tail}", [0, 0]])
+  expect entries_in(contents) == [requested()] and whole_size(contents) == request.size + kept
+}
+
 test "only the last line can have been cut off" {
   expect entries_in("{request}\n{done[..20]}\n") fails BadLine { number: 2, flaw: :wrong_form }
 }

@@ -874,7 +874,7 @@ test "a raised offer isn't spent on a place that came up empty" {
 test "a new line follows the last whole one, on a line of its own" {
   with_depots(() => {
     set_up_two_bags(offer: 10)
-    tail = each("", "\n", "\n\{\"id\":\"s2\",\"dep")
+    tail = each("", "\n", "\n\{\"id\":\"s2\",\"dep", "{Char(u8(0))}")
     write_file("hunt.jsonl", "{request_line("s1", "bag-1")}\n{done_line("s1", ["A"])}{tail}")
     expect carry_on().exit_code == 0 and journal_lines() == both_bags_searched()
   })
@@ -913,9 +913,8 @@ test "after a kill or a power cut, the open search is picked up and not requeste
     set_up_two_bags(offer: 10)
     process = start_with_journal()
     wait(1s)
-    if each(true, false) { process.signal(:kill) } else { main_host().power_loss() }
+    if each(true, false) { process.signal(:kill) } else { cut_the_power() }
     expect process.wait_for_exit(1s) == 137
-    main_host().start()
     expect journal_lines() == [request_line("s1", "bag-1")]
 
     run = carry_on()
@@ -1836,5 +1835,118 @@ test "the rules hold whichever call fails, and whenever the program is stopped" 
     Peers.takes["cage-1"] = 1m
     Peers.takes["bag-2"] = 1m
     check_rules(samples.small(), 21, deadline => simulate(() => hunt_for(deadline)))
+  })
+}
+
+// ## The rules across the runs that share a journal
+
+// This counts every request that the service heard, whether or not a depot began the search.
+fn check_requests_are_journaled(lost: Manifest) {
+  contents = scenarios.read_file_bytes("hunt.jsonl") else []
+  for id, _ in Peers.requests { expect contents.contains("\"id\":\"{id}\",\"depot\"") }
+  for depot in lost.depots {
+    orders = Peers.requests.values().map(request => request.order)
+    expect orders.filter(order => order.depot == depot.name).sum(order => order.minutes)
+      <= depot.offered_minutes
+  }
+}
+
+fn cut_the_power() {
+  main_host().power_loss()
+  main_host().start()
+}
+
+// Whatever the run left can be read, and gives the finds, scores and minutes that it reported.
+fn check_journal_matches(run: CommandResult) {
+  look = carry_on("0s")
+  expect look.exit_code is 0 | 1
+  if not run.stdout.contains("Depot minutes") or run.stderr.contains("couldn't be written") {
+    return
+  }
+
+  for title in ["Parcels found", "Places checked", "Still missing", "Depot minutes"] {
+    expect rows_under(look, title) == rows_under(run, title)
+  }
+
+  for title in ["Searches that weren't finished", "Best remaining leads"] {
+    expect rows_under(look, title).map(row => row[..3].join(" "))
+      == rows_under(run, title).map(row => row[..3].join(" "))
+  }
+}
+
+type Stop = deadline | signal | kill | power_cut | full_disk
+type Seconds = Int where 0 <= it <= 1200
+
+data Run { stop: Stop, after: Seconds, flakiness: Percent }
+
+fn Run.play(self) -> CommandResult {
+  set_peer("depots", :flaky(@flakiness), optional: true)
+  minutes = if @stop is :deadline { @after / 60 } else { 21 }
+  process = start_command(arguments("{minutes}m --journal hunt.jsonl"))
+  wait(1s * @after)
+  match @stop {
+    :deadline => {}
+    :signal => process.signal(:int)
+    :kill => process.signal(:kill)
+    :power_cut => cut_the_power()
+    :full_disk => set_disk_fault(:full, optional: true)
+  }
+
+  exit_code = process.wait_for_exit(22m) else panic("it's past its deadline")
+  set_disk_fault(:ok)
+  CommandResult { exit_code, stdout: process.stdout(), stderr: process.stderr() }
+}
+
+test "the offers are kept and each report is carried on from, however the runs end" (
+  sketch: Sketch,
+  hiding_places: [PlaceRow?; 6],
+  reports: [List<NameRow>?; 5],
+  troubles: [Trouble?; 5],
+  runs: [Run; 3],
+) {
+  set_time_limit(120s)
+  with_depots(() => {
+    write_file("lost.json", sketch.json())
+    Peers.hide_each(hiding_places)
+    for row in 0..5 {
+      place = "place{row}"
+      if reports[row] is some(names) { Peers.reports[place] = names.map(name => "parcel{name}") }
+      if troubles[row] is some(trouble) { Peers.cause(trouble, place) }
+    }
+
+    for run in runs {
+      earlier = Set.of(Peers.requests.keys())
+      calls = Peers.calls.size
+      result = run.play()
+      wait(1m)  // Its late calls arrive.
+      expect not Peers.calls[calls..].any(((method, id)) => method == "PUT" and earlier.has(id))
+      if result.stdout != "" { cut_the_power() }
+      check_requests_are_journaled(sketch.manifest())
+      check_journal_matches(result)
+    }
+  })
+}
+
+test "a journal keeps its rules whichever call or write fails, and whenever the power goes" {
+  set_time_limit(120s)
+  with_depots(() => {
+    places: List<Str> = ["Leeds bag-1 1 A", "Leeds bag-2 1 A B", "Leeds bag-3 1 C"]
+    lost = manifest_json(offer: 3, places, crews: 2)
+    write_file("lost.json", lost)
+    for place in ["bag-1", "bag-2"] { Peers.reports[place] = ["A"] }
+
+    // The search by phone takes one of the three minutes.
+    typed = request_line("phone-1", "bag-3", 1)
+    tail = each(none, some(""), some("\n\{\"id\":\"phone-1\",\"sta"))
+    if tail is some(text) { write_file("hunt.jsonl", "{typed}{text}") }
+
+    run = simulate(() => carry_on("3m"))
+    if each(false, true) { cut_the_power() }
+    check_journal_matches(run)
+    expect carry_on("3m").exit_code == 1
+
+    cut_the_power()
+    check_requests_are_journaled(manifest.parse(lost))
+    if tail is not none { expect Peers.requests.size <= 2 }
   })
 }

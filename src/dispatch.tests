@@ -1,0 +1,16 @@
+import ./samples { small }
+
+fn DeskState.start(edit self) -> Job {
+  some(:start(job)) = @next_step(1h) else panic("a crew is free")
+  job
+}
+
+test "a search isn't sent if its depot refused us while its line was being saved" {
+  var desk = DeskState { hunt: Hunt.new(small()), poll: 5s, run_id: "r", outbox: Outbox.new(0) }
+  (leeds, york, also_york) = (desk.start(), desk.start(), desk.start())
+  desk.note_saved(requests: 2, ends: 0)
+  expect desk.is_saved(york.id) and not desk.is_saved(also_york.id)
+
+  desk.note_receipt(york.id, :rejected(403))
+  expect desk.may_request(leeds.id) and not desk.may_request(also_york.id)
+}
