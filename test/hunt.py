@@ -4,6 +4,7 @@ import json
 import os
 import pathlib
 import random
+import resource
 import signal
 import subprocess
 import sys
@@ -22,9 +23,10 @@ def rows(report, title):
     return [line.split() for line in section.splitlines()[2:]]
 
 
-def check_hunt(path, depots):
+def check_hunt(path, depots, options=()):
     """Runs a hunt, compares its report with what the depots did, and returns the number found."""
-    run = subprocess.run(hunt_command(PROGRAM, path, depots), capture_output=True, text=True)
+    command = [*hunt_command(PROGRAM, path, depots), *options]
+    run = subprocess.run(command, capture_output=True, text=True)
     assert run.returncode == 1, run.stderr
 
     minutes = {row[0]: int(row[2]) for row in rows(run.stdout, "Depot minutes")}
@@ -71,21 +73,24 @@ def test_a_hundred_times_as_many():
     assert check_hunt(path, Depots(hidden, seconds_per_minute=0.02)) > 0
 
 
-def interrupt(path, depots, crews):
+def wait_for_orders(depots, count):
+    give_up = time.monotonic() + 30
+    while len(depots.orders) < count:
+        assert time.monotonic() < give_up
+        time.sleep(0.05)
+
+
+def interrupt(path, depots, crews, options=()):
     """Presses Ctrl-C once every crew is searching, and returns the report, which has to be prompt.
 
     That ends a hunt as its deadline does, and a real deadline would take over a minute.
     """
-    command = hunt_command(PROGRAM, path, depots, poll="1h")
+    command = [*hunt_command(PROGRAM, path, depots, poll="1h"), *options]
     with open("log", "w") as log:
         process = subprocess.Popen(command, stdout=subprocess.PIPE, stderr=log, text=True)
 
     try:
-        give_up = time.monotonic() + 30
-        while len(depots.orders) < crews:
-            assert time.monotonic() < give_up
-            time.sleep(0.05)
-
+        wait_for_orders(depots, crews)
         pressed = time.monotonic()
         process.send_signal(signal.SIGINT)
         report, _ = process.communicate(timeout=30)
@@ -141,9 +146,59 @@ def test_floods_of_strangers():
         assert os.path.getsize("log") < 100_000
 
 
+def look(path, journal):
+    """Returns the report that a journal gives, with no time for any search."""
+    command = hunt_command(PROGRAM, path, Depots({}), deadline="0s") + ["--journal", journal]
+    return subprocess.run(command, capture_output=True, text=True).stdout
+
+
+def test_a_killed_hunt_is_carried_on():
+    path, options = DEMO / "lost.json", ["--journal", "killed.jsonl"]
+    depots = Depots(json.loads((DEMO / "hidden.json").read_text()), seconds_per_minute=0.02)
+
+    # With so slow a poll, it still has all its first searches open when it's killed.
+    command = hunt_command(PROGRAM, path, depots, poll="1h") + options
+    first = subprocess.Popen(command, stdout=subprocess.DEVNULL, stderr=subprocess.DEVNULL)
+    try:
+        wait_for_orders(depots, 6)
+        second = subprocess.run(command, capture_output=True, text=True, timeout=30)
+        assert second.returncode == 2 and "another hunt is using it" in second.stderr
+        assert len(rows(look(path, "killed.jsonl"), "Searches that weren't finished")) == 6
+    finally:
+        first.kill()
+        first.wait()
+
+    assert check_hunt(path, depots, options) >= 30
+
+
+def test_a_journal_that_fills_up():
+    def limit_files():
+        resource.setrlimit(resource.RLIMIT_FSIZE, (1000, 1000))
+
+    depots = Depots({}, seconds_per_minute=0.02)
+    command = hunt_command(PROGRAM, DEMO / "lost.json", depots) + ["--journal", "full.jsonl"]
+    run = subprocess.run(command, capture_output=True, text=True, preexec_fn=limit_files)
+    assert run.returncode == 3 and "the journal couldn't be written" in run.stderr, run.stderr
+
+    lines = [json.loads(line) for line in pathlib.Path("full.jsonl").read_text().splitlines()]
+    assert {f"/searches/{line['id']}" for line in lines} >= set(depots.orders)
+    journaled = look(DEMO / "lost.json", "full.jsonl")
+    assert rows(run.stdout, "Depot minutes") == rows(journaled, "Depot minutes")
+
+
+def test_the_largest_journal():
+    path, _ = write_large_manifest(depot_count=200)
+    depots = LastMomentDepots([f"p{i}" for i in range(6000)])
+    report = interrupt(path, depots, crews=600, options=["--journal", "large.jsonl"])
+    assert look(path, "large.jsonl") == report
+
+
 test_sixty_parcels()
 test_a_hundred_times_as_many()
 test_ctrl_c()
 test_six_hundred_answers_at_the_last_moment()
 test_every_answer_lists_every_parcel()
 test_floods_of_strangers()
+test_a_killed_hunt_is_carried_on()
+test_a_journal_that_fills_up()
+test_the_largest_journal()
