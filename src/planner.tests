@@ -103,17 +103,21 @@ type Event =
   | finds(List<ParcelRow>)
   | is_declined
   | goes_unanswered(is_confirmed: Bool)
+  | outlives_its_run
 
 type MinutesLeft = Int where 0 <= it <= 20
 
-// Says whether NOTES.md and README.md let a search of the place start now.
-fn may_start(hunt: Hunt, id: PlaceId, minutes_left: Int) -> Bool {
+// Says whether NOTES.md and README.md let a search of the place start now. The first
+// `earlier` searches were requested by earlier runs.
+fn may_start(hunt: Hunt, earlier: Size, id: PlaceId, minutes_left: Int) -> Bool {
   wanted = hunt.lost.places[id]
   depot = hunt.lost.depots[wanted.depot]
   at_depot = hunt.searches.filter(search => hunt.lost.places[search.place].depot == wanted.depot)
   is_due = match hunt.searches.last_where(search => search.place == id)?.status {
     none => true
     some(:searched(findings)) => findings.new_finds.size > 0
+    some(:declined | :rejected(_) | :unanswered) =>
+      not hunt.searches[earlier..].any(search => search.place == id)
     some(_) => false
   }
 
@@ -127,21 +131,21 @@ fn may_start(hunt: Hunt, id: PlaceId, minutes_left: Int) -> Bool {
     and at_depot.sum(search => search.minutes) + wanted.search_minutes <= depot.offered_minutes
 }
 
-fn start_all_that_may(edit hunt: Hunt, minutes_left: Int) {
+fn start_all_that_may(edit hunt: Hunt, earlier: Size, minutes_left: Int) {
   while next_place(hunt, 1m * minutes_left, poll: 0s) is some(chosen) {
-    expect may_start(hunt, chosen, minutes_left)
+    expect may_start(hunt, earlier, chosen, minutes_left)
     expect hunt.request(chosen) is not none
   }
 
-  for id: PlaceId, _ in hunt.lost.places { expect not may_start(hunt, id, minutes_left) }
+  for id: PlaceId, _ in hunt.lost.places { expect not may_start(hunt, earlier, id, minutes_left) }
 }
 
 test "only allowed searches start, and no crew is idle while it could start one" (
   sketch: Sketch,
   events: List<(u8, Event, MinutesLeft)>,
 ) {
-  var hunt = Hunt.new(sketch.manifest())
-  start_all_that_may(edit hunt, 20)
+  var hunt = Hunt.new(sketch.manifest()), earlier: Size = 0
+  start_all_that_may(edit hunt, earlier, 20)
   for (pick, event, minutes_left) in events {
     var open = List<SearchId>()
     for id: SearchId, search in hunt.searches {
@@ -162,10 +166,14 @@ test "only allowed searches start, and no crew is idle while it could start one"
         :is_declined => hunt.settle(id, :declined)
         :goes_unanswered(is_confirmed) =>
           hunt.settle(id, if is_confirmed { :no_answer } else { :unconfirmed })
+        :outlives_its_run => {
+          earlier = hunt.searches.size
+          hunt.carry_on()
+        }
       }
     }
 
-    start_all_that_may(edit hunt, minutes_left)
+    start_all_that_may(edit hunt, earlier, minutes_left)
 
     // No minutes are being spent on a place that could explain nothing.
     for search in hunt.searches {
