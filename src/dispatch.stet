@@ -97,6 +97,8 @@ fn order_for(hunt: Hunt, id: SearchId) -> Order {
 // A search that's picked up is never requested again. A new one's depot may have refused us while
 // its line was being saved.
 fn DeskState.may_request(self, id: SearchId) -> Bool {
+  claim if Int(id) < @hunt.carried_over { not result }
+
   Int(id) >= @hunt.carried_over and not @hunt.refusing.has(@hunt.searches[id].depot)
 }
 
@@ -142,6 +144,11 @@ fn DeskState.settle(
 
 // Returns none for a search that may still be running, which the next run will pick up.
 fn end_of(status: Status, take answer: Answer?) -> End? {
+  claim (result is none) == ((old answer) is none and status is not :rejected(_))
+  claim if result is some(:done(names)) {
+    (old answer) is some(:done(finds)) and finds.found == names
+  }
+
   if status is :rejected(http_status) { return :rejected(HttpStatus(http_status)) }
   match try take answer {
     :done(finds) => :done(finds.found)
@@ -211,6 +218,8 @@ pub fn leave_open(past: History) -> Hunt {
 
 // Searches go on ending after a signal, so this stops only once the outbox is closed.
 fn keep_journal(edit file: JournalFile) {
+  claim before Desk.note_saved(_, _) { last JournalFile.save returned _ }
+
   tasks.uncanceled(forever, () => {
     while changed.wait_for_item(() => Desk.take_batch()) is :ok(batch) {
       file.save(batch.lines) catch e {
@@ -239,6 +248,8 @@ fn run_jobs(past: History, service: Service) {
 }
 
 fn run_job(job: Job, lost: Manifest, service: Service) {
+  claim before carry_out(started, _, _) { started == job and Desk.is_saved(job.id) returned true }
+
   // A line that's saved after the deadline is still owed its end line.
   _ = tasks.uncanceled(forever, () => {
     changed.wait_until(() => Desk.is_saved(job.id) or Desk.is_closed())
@@ -257,6 +268,10 @@ fn carry_out(job: Job, lost: Manifest, service: Service) {
   claim Service.search.calls.size == 1
   claim before Service.search(_, id, order, _, _) { id == job.public_id and order == job.order }
   claim before Service.cancel(_, id) { id == job.public_id and Service.search returned none }
+
+  claim before Service.search(_, _, _, is_sent, _) {
+    if is_sent { Desk.may_request(job.id) returned true }
+  }
 
   // Its request counts as acknowledged, unknown or rejected only if the service said so.
   claim before Desk.note_receipt(id, receipt) { id == job.id and was_earned(receipt) }
@@ -277,6 +292,15 @@ fn carry_out(job: Job, lost: Manifest, service: Service) {
         or (any Service.cancel(_, _) returned some(:done(finds)) {
           is_outcome_of(outcome, finds.found, lost)
         })
+    }
+  }
+
+  // The journal is given the same answer as the hunt, under the search's own id.
+  claim before Desk.settle(_, outcome, public_id, word) {
+    public_id == job.public_id and match word {
+      some(:done(finds)) => is_outcome_of(outcome, finds.found, lost)
+      some(_) => outcome is :declined | :no_answer
+      none => outcome is :unconfirmed
     }
   }
 

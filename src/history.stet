@@ -1,7 +1,7 @@
 // Rebuilds a hunt from what its journal says of the earlier runs.
 import ./hunt { Hunt, SearchId }
 import ./journal { End, Entry, PublicId }
-import ./manifest { Manifest }
+import ./manifest { Manifest, PlaceId }
 
 // `open` has the searches with no end line, by their ids at the service.
 pub data History { hunt: Hunt, open: List<(SearchId, PublicId)> = [] }
@@ -13,8 +13,19 @@ pub Overspent is Shown {
 }
 
 pub fn replay(entries: [Entry], lost: Manifest) -> History {
+  // Each request line is charged, in order, and no refusal is carried over.
+  claim if succeeds {
+    result.hunt.lost == lost
+      and result.hunt.searches.map(search => search.place) == places_requested(entries)
+      and result.hunt.carried_over == result.hunt.searches.size
+      and result.hunt.refusing.is_empty()
+  }
+
   var hunt = Hunt.new(lost), open = List<PublicId?>()
-  for entry in entries {
+  for done, entry in entries {
+    invariant hunt.lost == lost and hunt.refusing.is_empty()
+    invariant hunt.searches.map(search => search.place) == places_requested(entries[..done])
+
     match entry {
       :request(public_id, place) => {
         _ = hunt.request(place)
@@ -39,7 +50,14 @@ pub fn replay(entries: [Entry], lost: Manifest) -> History {
   history
 }
 
+spec fn places_requested(entries: [Entry]) -> [PlaceId] {
+  entries.filter_map(entry => if entry is :request(_, place) { place } else { none })
+}
+
 fn replay_end(edit hunt: Hunt, id: SearchId, end: End) {
+  // Only a `done` line changes what the scores are worked out from.
+  claim if end is not :done(_) { identical(hunt.evidence, (old hunt).evidence) }
+
   match end {
     :done(names) => {
       (parcels, strangers) = hunt.lost.identify(names)

@@ -99,6 +99,9 @@ pub type Hunt {
       == @searches.count(search => search.place == place and search.status is :searched(_))
   }
 
+  // Only a new run makes searches count as an earlier one's.
+  claim every method except [carry_on] { @carried_over == old @carried_over }
+
   // Only the end of a search can change what the scores are worked out from.
   claim every method except [settle] { identical(@evidence, old @evidence) }
 
@@ -113,6 +116,8 @@ pub fn Hunt.new(take lost: Manifest) -> Hunt {
 pub fn without_unsent(take hunt: Hunt, sent: Size) -> Hunt {
   require sent <= hunt.searches.size
   require hunt.searches[sent..].all(search => search.status is :requested | :stopping)
+  claim result.searches == (old hunt).searches[..sent]
+  claim identical(result.evidence, (old hunt).evidence)
 
   Hunt { ..hunt, searches: copy hunt.searches[..sent] }
 }
@@ -227,6 +232,11 @@ pub fn Hunt.recall_rejection(edit self, id: SearchId, http_status: u16) {
 
 // Begins a new run, after the searches that have been recorded so far.
 pub fn Hunt.carry_on(edit self) {
+  claim @carried_over == @searches.size and @searches.size == old @searches.size
+  claim every search in @searches {
+    if search.status.is_open() { is_needed(search.place, @lost, @evidence) }
+  }
+
   @carried_over = @searches.size
   @call_off_unneeded()
 }

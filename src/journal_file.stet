@@ -22,6 +22,8 @@ pub fn open(path: Path) -> (JournalFile, List<u8>) {
 
 // Adds the lines, and returns once the whole file is safely on disk. If it fails, it removes them.
 pub fn JournalFile.save(edit self, lines: [Line]) {
+  claim if succeeds { @log.synced_size == @log.size }
+
   if not lines.is_empty() {
     @mend_tail()
     @log.add(lines.map(line => "{line.encode()}\n").join(""))

@@ -46,7 +46,11 @@ claim never uses network except [Service.search, Service.cancel]
 claim never uses Service.search except [dispatch.carry_out]
 claim never uses Service.cancel except [dispatch.carry_out]
 
-// They also cover every receipt and every search's end that's recorded.
+// Nor is any made before the job's request line counts as saved.
+claim never uses dispatch.carry_out except [dispatch.run_job]
+claim never uses dispatch.Desk.note_saved except [dispatch.keep_journal]
+
+// The claims of `carry_out` also cover every receipt, and every search's end in this run.
 claim never uses dispatch.Desk.note_receipt except [dispatch.carry_out]
 claim never uses dispatch.Desk.settle except [dispatch.carry_out]
 claim never uses Hunt.settle except [dispatch.DeskState.settle, history.replay]
@@ -90,6 +94,8 @@ fn main() -> u8 {
 
 // With no time, it only reads the file, which a hunt may be using.
 fn load_journal(path: Path, lost: Manifest, deadline: Duration) -> (History, JournalFile?) {
+  claim if deadline == 0s { journal_file.open never called }
+
   if deadline == 0s {
     contents = io.read(path) catch io.Error { reason: :missing, .. } { [] }
     return (history.replay(journal.parse(contents, lost), lost), none)
