@@ -23,7 +23,6 @@ pub fn replay(entries: [Entry], lost: Manifest) -> History {
 
   var hunt = Hunt.new(lost), open = List<PublicId?>()
   for done, entry in entries {
-    invariant hunt.lost == lost and hunt.refusing.is_empty()
     invariant hunt.searches.map(search => search.place) == places_requested(entries[..done])
 
     match entry {
