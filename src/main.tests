@@ -1032,6 +1032,19 @@ test "a second hunt is kept out, a look is let in, and neither disturbs the firs
   })
 }
 
+test "a line that's typed in during a hunt is kept, and ends the hunt before it spends more" {
+  with_depots(() => {
+    set_up_two_bags(offer: 10)
+    process = start_with_journal()
+    wait(1s)
+    so_far = read_file("hunt.jsonl") else panic("it has a request line")
+    edited = "{so_far}{request_line("phone-1", "bag-2")}\n"
+    write_file("hunt.jsonl", edited)
+    expect process.wait_for_exit(6m) == 3 and Peers.timeline() == ["00 bag-1"]
+    expect read_file("hunt.jsonl") == edited
+  })
+}
+
 test "with no time, a missing journal counts as empty and isn't created" {
   with_depots(() => {
     expect carry_on("0s") == hunt_for("0s") and read_file("hunt.jsonl") is none
