@@ -69,4 +69,5 @@ None.
   couldn't be written, no later one is, so the next run picks up the searches that were canceled.
 - If a depot refuses us while another of its request lines is being saved, that search stays charged.
   It isn't sent, but is asked about like one that's picked up.
+- The deadline counts from when the manifest and the journal have been read.
 - Adding to a journal or replacing it while a hunt is using it ends that hunt at its next line, with exit 3.

@@ -63,6 +63,8 @@ fn DeskState.next_step(edit self, time_left: Duration) -> Step? {
 
   id = @hunt.request(place) else panic("the planner only chooses searches that are allowed")
   @under_way += 1
+
+  // allow(slow-guard): it reads about 40 bytes, once for each search
   public_id: PublicId = "{@run_id}-{Int(id)}"
   order = order_for(@hunt, id)
   if edit @outbox is some(outbox) {
