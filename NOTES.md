@@ -19,8 +19,8 @@ None.
 7. A crew gets no other work while its request is open and has never been acknowledged.
 8. A depot whose request got 401, 403, 404 or 405 gets no new search afterwards in that run.
 9. A search reads exactly `found nothing` only if its answer named no parcel.
-10. With the same manifest, carrying on starts from exactly the finds, scores and minutes of the last
-    run's report, unless that run couldn't write a line.
+10. With the same manifest, carrying on starts from exactly the finds, scores and minutes of the
+    last run's report, unless that run couldn't write a line.
 
 ## Other rules
 
@@ -67,7 +67,8 @@ None.
   journal.
 - A search whose request line couldn't be written isn't sent, charged or listed. After a line
   couldn't be written, no later one is, so the next run picks up the searches that were canceled.
-- If a depot refuses us while another of its request lines is being saved, that search stays charged.
-  It isn't sent, but is asked about like one that's picked up.
+- If a depot refuses us while another of its request lines is being saved, that search stays
+  charged. It isn't sent, but is asked about like one that's picked up.
 - The deadline counts from when the manifest and the journal have been read.
-- Adding to a journal or replacing it while a hunt is using it ends that hunt at its next line, with exit 3.
+- Adding to a journal or replacing it while a hunt is using it ends that hunt at its next line, with
+  exit 3.
