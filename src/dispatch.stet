@@ -151,7 +151,7 @@ fn end_of(status: Status, take answer: Answer?) -> End? {
     (old answer) is some(:done(finds)) and finds.found == names
   }
 
-  if status is :rejected(http_status) { return :rejected(HttpStatus(http_status)) }
+  if status is :rejected(http_status) { return :rejected(HttpStatus(http_status), true) }
   match try take answer {
     :done(finds) => :done(finds.found)
     :declined => :declined

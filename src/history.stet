@@ -1,6 +1,6 @@
 // Rebuilds a hunt from what its journal says of the earlier runs.
 import ./hunt { Hunt, SearchId }
-import ./journal { End, Entry, PublicId }
+import ./journal { End, Entry, HttpStatus, PublicId }
 import ./manifest { Manifest, PlaceId }
 
 // `open` has the searches with no end line, by their ids at the service.
@@ -13,7 +13,7 @@ pub Overspent is Shown {
 }
 
 pub fn replay(entries: [Entry], lost: Manifest) -> History {
-  // Each request line is charged, in order, and no refusal is carried over.
+  // Each request line has its search, in order, and no refusal is carried over.
   claim if succeeds {
     result.hunt.lost == lost
       and result.hunt.searches.map(search => search.place) == places_requested(entries)
@@ -21,14 +21,20 @@ pub fn replay(entries: [Entry], lost: Manifest) -> History {
       and result.hunt.refusing.is_empty()
   }
 
+  // Minutes that came back don't count even until their end line, since the offer may be lower now.
+  uncharged = uncharged_rejections(entries)
   var hunt = Hunt.new(lost), open = List<PublicId?>()
   for done, entry in entries {
     invariant hunt.searches.map(search => search.place) == places_requested(entries[..done])
 
     match entry {
       :request(public_id, place) => {
-        _ = hunt.request(place)
-          else fail Overspent { depot: lost.depots[lost.places[place].depot].name }
+        if uncharged.get(hunt.searches.size) is some(http_status) {
+          hunt.recall_uncharged(place, http_status)
+        } else if hunt.request(place) is none {
+          fail Overspent { depot: lost.depots[lost.places[place].depot].name }
+        }
+
         open.push(public_id)
       }
       :end(row, end) => {
@@ -53,6 +59,16 @@ spec fn places_requested(entries: [Entry]) -> [PlaceId] {
   entries.filter_map(entry => if entry is :request(_, place) { place } else { none })
 }
 
+// Returns the status of each search whose minutes came back, by its row.
+fn uncharged_rejections(entries: [Entry]) -> Map<Size, HttpStatus> {
+  var statuses = Map<Size, HttpStatus>()
+  for entry in entries {
+    if entry is :end(row, :rejected(http_status, false)) { statuses[row] = http_status }
+  }
+
+  statuses
+}
+
 fn replay_end(edit hunt: Hunt, id: SearchId, end: End) {
   // Only a `done` line changes what the scores are worked out from.
   claim if end is not :done(_) { identical(hunt.evidence, (old hunt).evidence) }
@@ -67,6 +83,6 @@ fn replay_end(edit hunt: Hunt, id: SearchId, end: End) {
       hunt.call_off_unneeded()
       hunt.settle(id, if end is :declined { :declined } else { :no_answer })
     }
-    :rejected(http_status) => hunt.recall_rejection(id, http_status)
+    :rejected(http_status, _) => hunt.recall_rejection(id, http_status)
   }
 }

@@ -32,7 +32,8 @@ test "a declined or canceled search was unneeded only if it was so by its end li
   find: Entry = :end(1, :done(["A"]))
   expect replay(requests + [:end(0, end), find], lost).words()[0] == words
   expect replay(requests + [find, :end(0, end)], lost).words()[0] == "no longer needed"
-  expect replay(requests + [find, :end(0, :rejected(422))], lost).words()[0] == "rejected (422)"
+  expect replay(requests + [find, :end(0, :rejected(422, true))], lost).words()[0]
+    == "rejected (422)"
 }
 
 test "a search for a parcel that has left the manifest was never needed" {
@@ -48,16 +49,30 @@ test "a search with no end line is open, and holds its crew" {
   expect history.words() == ["no answer"] and history.next_place() is none
 }
 
-test "every request is charged, however it ended" {
-  end = each(End.done([]), :declined, :canceled, :rejected(403))
+test "every request is charged, unless its end line says otherwise" {
+  end = each(End.done([]), :declined, :canceled, :rejected(403, true))
   entries: List<Entry> = [request(two_bags(0), 0), :end(0, end), request(two_bags(0), 1)]
   expect replay(entries, two_bags(10)).hunt.searches.size == 2
   expect replay(entries, two_bags(9)) fails Overspent { depot: "Leeds" }
 }
 
+test "minutes that came back need no room in the offer, even before their end line" {
+  lost = two_bags(5)
+  (first, second, back) = (request(lost, 0), request(lost, 1), End.rejected(422, false))
+  entries: List<Entry> = each(
+    [first, :end(0, back), second],
+    [first, second, :end(0, back)],
+    [second, first, :end(1, back)],
+  )
+  history = replay(entries, lost)
+  expect history.words().sorted() == ["no answer", "rejected (422)"] and history.open.size == 1
+  expect history.hunt.minutes_left(lost.places[0].depot) == 0
+  expect replay(entries, two_bags(4)) fails Overspent { depot: "Leeds" }
+}
+
 test "a place gets one more try in a new run, unless its search was finished" {
   lost = bags(30, ["Leeds bag-1 5 A"])
-  end = each(End.declined, :canceled, :rejected(403), :done([]))
+  end = each(End.declined, :canceled, :rejected(403, true), :rejected(403, false), :done([]))
   var history = replay([request(lost, 0), :end(0, end)], lost)
   expect history.next_place() == if end is :done(_) { none } else { "bag-1" }
 

@@ -39,7 +39,17 @@ table when_unneeded(status: Status) -> Status {
   else                   => status
 }
 
-pub data Search { place: PlaceId, depot: DepotId, minutes: Positive, status: Status }
+pub data Search {
+  place: PlaceId,
+  depot: DepotId,
+  minutes: Positive,
+  status: Status,
+  is_charged: Bool = true,  // false once its minutes have gone back to its depot
+}
+
+pub fn Search.minutes_charged(self) -> Int {
+  if @is_charged { @minutes } else { 0 }
+}
 
 // How the wait for a search ended. `strangers` counts the names that aren't in the manifest.
 pub type Outcome =
@@ -55,11 +65,15 @@ pub type Hunt {
   pub readonly refusing: Set<DepotId>,  // the depots that won't take our requests
   pub readonly carried_over: Size = 0,  // how many of the searches were requested by earlier runs
 }
-  // No depot is asked for more than it offered, whatever became of the searches.
+  // No depot is charged more than it offered.
   claim every row, depot in @lost.depots {
-    @searches.sum(search => if Int(search.depot) == row { search.minutes } else { 0 })
-      <= depot.offered_minutes
+    @searches.sum(search => {
+      if Int(search.depot) == row and search.is_charged { search.minutes } else { 0 }
+    }) <= depot.offered_minutes
   }
+
+  // Only a rejected search is ever free of charge.
+  claim every search in @searches { search.is_charged or search.status is :rejected(_) }
 
   // Each search is charged to its place's own depot, at that place's minutes.
   claim every search in @searches {
@@ -123,13 +137,18 @@ pub fn without_unsent(take hunt: Hunt, sent: Size) -> Hunt {
 }
 
 pub spec fn minutes_requested(searches: [Search], depot: DepotId) -> Int {
-  searches.sum(search => if search.depot == depot { search.minutes } else { 0 })
+  searches.sum(search => if search.depot == depot and search.is_charged {
+    search.minutes
+  } else {
+    0
+  })
 }
 
 pub fn Hunt.minutes_left(self, depot: DepotId) -> Int {
   claim result == @lost.depots[depot].offered_minutes - minutes_requested(@searches, depot)
 
-  requested = @searches.sum(search => if search.depot == depot { search.minutes } else { 0 })
+  requested =
+    @searches.sum(search => if search.depot == depot { search.minutes_charged() } else { 0 })
   @lost.depots[depot].offered_minutes - requested
 }
 
@@ -154,8 +173,8 @@ pub fn Hunt.sought_at(self, place: PlaceId) -> List<ParcelId> {
   sought
 }
 
-// Adds a search of the place, and spends its minutes for good. Returns none if the depot has too
-// few left, or has refused us.
+// Adds a search of the place, and charges its minutes. Returns none if the depot has too few left,
+// or has refused us.
 pub fn Hunt.request(edit self, place: PlaceId) -> SearchId? {
   claim if result is none { @searches == old @searches }
 
@@ -230,6 +249,19 @@ pub fn Hunt.recall_rejection(edit self, id: SearchId, http_status: u16) {
   @searches[id].status = :rejected(http_status)
 }
 
+// Adds an earlier run's search whose minutes came back, which needs no room in today's offer.
+pub fn Hunt.recall_uncharged(edit self, place: PlaceId, http_status: u16) {
+  require @refusing.is_empty()
+
+  @searches.push(Search {
+    place,
+    depot: @lost.places[place].depot,
+    minutes: @lost.places[place].search_minutes,
+    status: :rejected(http_status),
+    is_charged: false,
+  })
+}
+
 // Begins a new run, after the searches that have been recorded so far.
 pub fn Hunt.carry_on(edit self) {
   claim @carried_over == @searches.size and @searches.size == old @searches.size
@@ -262,7 +294,7 @@ spec fn ended(was: Status, how: Status) -> Status {
 
 // Records how a search ended. A depot may finish one just as it's called off, and that counts too.
 pub fn Hunt.settle(edit self, id: SearchId, outcome: Outcome) {
-  require @searches[id].status is not :searched(_)
+  require @searches[id].status is not :searched(_) and @searches[id].is_charged
 
   // Only a finished search changes what the scores are worked out from.
   claim if outcome is not :searched(_, _) { identical(@evidence, old @evidence) }

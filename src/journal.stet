@@ -8,7 +8,11 @@ pub type PublicId = Text
 
 pub type HttpStatus = u16 where 100 <= it <= 599
 
-pub type End = done(found: List<Text>) | declined | canceled | rejected(HttpStatus)
+pub type End =
+  | done(found: List<Text>)
+  | declined
+  | canceled
+  | rejected(code: HttpStatus, is_charged: Bool)
 
 pub type Line =
   | request(id: PublicId, depot: Text, place: Text, minutes: Int)
@@ -23,6 +27,7 @@ data Written {
   status: Word? = none,
   found: List<Text>? = none,
   code: HttpStatus? = none,
+  charged: Bool? = none,  // either false or left out
 }
 
 type Word = done | declined | canceled | rejected
@@ -39,23 +44,25 @@ pub fn Line.encode(self) -> Text {
     :end(id, :done(found)) => Written { id, status: :done, found }
     :end(id, :declined) => Written { id, status: :declined }
     :end(id, :canceled) => Written { id, status: :canceled }
-    :end(id, :rejected(code)) => Written { id, status: :rejected, code }
+    :end(id, :rejected(code, true)) => Written { id, status: :rejected, code }
+    :end(id, :rejected(code, false)) => Written { id, status: :rejected, code, charged: false }
   })
 }
 
 fn decode(text: [u8]) -> Line? {
   written = json.decode_strict<Written>(text) catch _ { return none }
-  Written { id, depot, place, minutes, status, found, code } = take written
-  if status is none and found is none and code is none {
+  Written { id, depot, place, minutes, status, found, code, charged } = take written
+  if status is none and found is none and code is none and charged is none {
     return :request(id, try depot, try place, try minutes)
   }
 
   if depot is not none or place is not none or minutes is not none { return none }
-  match (try status, found, code) {
-    (:done, some(names), none) => :end(id, :done(names))
-    (:declined, none, none) => :end(id, :declined)
-    (:canceled, none, none) => :end(id, :canceled)
-    (:rejected, none, some(number)) => :end(id, :rejected(number))
+  match (try status, found, code, charged) {
+    (:done, some(names), none, none) => :end(id, :done(names))
+    (:declined, none, none, none) => :end(id, :declined)
+    (:canceled, none, none, none) => :end(id, :canceled)
+    (:rejected, none, some(number), none) => :end(id, :rejected(number, is_charged: true))
+    (:rejected, none, some(number), some(false)) => :end(id, :rejected(number, is_charged: false))
     else => none
   }
 }

@@ -13,7 +13,8 @@ test "each kind of line is written and read in the ticket's form" {
     (:done([]), `{"id":"s1","status":"done","found":[]}`),
     (:declined, `{"id":"s1","status":"declined"}`),
     (:canceled, `{"id":"s1","status":"canceled"}`),
-    (:rejected(403), `{"id":"s1","status":"rejected","code":403}`),
+    (:rejected(403, true), `{"id":"s1","status":"rejected","code":403}`),
+    (:rejected(403, false), `{"id":"s1","status":"rejected","code":403,"charged":false}`),
   )
   expect Line.request("s1", "York", "bag-1", 5).encode() == request
   expect Line.end("s1", end).encode() == text
@@ -60,6 +61,15 @@ test "whole JSON of any other form is refused, with or without its newline" {
     `{"id":"s1","status":"canceled","code":403}`,
     `{"id":"s1","status":"rejected"}`,
     `{"id":"s1","status":"rejected","code":4030}`,
+    `{"id":"s1","status":"rejected","charged":false}`,
+    `{"id":"s1","status":"rejected","code":403,"charged":true}`,
+    `{"id":"s1","status":"rejected","code":403,"charged":null}`,
+    `{"id":"s1","status":"rejected","code":403,"charged":0}`,
+    `{"id":"s1","status":"rejected","code":403,"charged":"false"}`,
+    `{"id":"s1","status":"done","found":[],"charged":false}`,
+    `{"id":"s1","status":"declined","charged":false}`,
+    `{"id":"s1","status":"canceled","charged":false}`,
+    `{"id":"s2","depot":"York","place":"bag-1","minutes":5,"charged":false}`,
   )
   expect entries_in("{request}\n\n{wrong}{each("", "\n")}") fails BadLine {
     number: 3,

@@ -795,6 +795,10 @@ fn done_line(id: Str, found: List<Text>) -> Text {
 
 fn rejected_line(id: Str) -> Text { "\{\"id\":\"{id}\",\"status\":\"rejected\",\"code\":403}" }
 
+fn uncharged_line(id: Str, code: Int) -> Text {
+  "\{\"id\":\"{id}\",\"status\":\"rejected\",\"code\":{code},\"charged\":false}"
+}
+
 // Leeds has one crew, and each of its bags held and hides a parcel of its own.
 fn set_up_two_bags(offer: Int, crews: Int = 1) {
   write_file("lost.json", manifest_json(offer, ["Leeds bag-1 5 A", "Leeds bag-2 5 B"], crews))
@@ -1342,6 +1346,219 @@ test "a journal that ends a search twice, or has the wrong minutes, is refused" 
     lines = [request_line("s1", "bag-1"), done_line("s1", [])] + rest
     expect run_idle(bag_and_truck(offer: 30), lines, deadline)
       == CommandResult { exit_code: 2, stderr: "parcel-hunt: hunt.jsonl: line 3: {why}\n" }
+  })
+}
+
+// ## Journals with minutes that came back
+
+fn leeds_and_york(leeds_offer: Int, york_offer: Int) -> Text {
+  lost = manifest_json(offer: 0, ["Leeds bag-1 5 A", "Leeds bag-2 5 B", "York truck-1 20 A B"])
+  offering(offering(lost, "Leeds", leeds_offer), "York", york_offer)
+}
+
+test "a rejected search keeps its charge unless its line says otherwise" {
+  with_depots(() => {
+    lines: List<Text> = [
+      request_line("s1", "bag-1"),
+      request_line("s2", "truck-1", 20, "York"),
+      uncharged_line("s1", 403),
+      rejected_line("s2"),
+    ]
+    stdout = """
+      Found 0 of 2 parcels.
+
+      Parcels found: none
+
+      Places checked: none
+
+      Searches that weren't finished
+        place    depot  minutes  reason
+        bag-1    Leeds        0  rejected (403)
+        truck-1  York        20  rejected (403)
+
+      Best remaining leads
+        place    depot  score  last search      could hold
+        truck-1  York    1.00  rejected (403)   A, B
+        bag-1    Leeds   0.25  rejected (403)   A
+        bag-2    Leeds   0.25  never requested  B
+
+      Still missing
+        parcel  held by
+        A       bag-1, truck-1
+        B       bag-2, truck-1
+
+      Depot minutes
+        depot  offered  requested  left
+        Leeds       10          0    10
+        York        20         20     0
+
+      """
+    expect run_idle(leeds_and_york(10, 20), lines, "0s") == CommandResult { exit_code: 1, stdout }
+  })
+}
+
+test "minutes that came back can be spent again, however often they do" {
+  with_depots(() => {
+    lines: List<Text> = [
+      request_line("s1", "bag-1"),
+      uncharged_line("s1", 404),
+      request_line("s2", "bag-1"),
+      uncharged_line("s2", 401),
+      request_line("s3", "bag-1"),
+      done_line("s3", ["A"]),
+      request_line("s4", "bag-2"),
+      done_line("s4", ["B"]),
+    ]
+    stdout = """
+      Found 2 of 2 parcels.
+
+      Parcels found
+        parcel  place  depot
+        A       bag-1  Leeds
+        B       bag-2  Leeds
+
+      Places checked
+        place  depot  minutes  result
+        bag-1  Leeds        5  found A
+        bag-2  Leeds        5  found B
+
+      Searches that weren't finished
+        place  depot  minutes  reason
+        bag-1  Leeds        0  rejected (404)
+        bag-1  Leeds        0  rejected (401)
+
+      Best remaining leads: none
+
+      Still missing: none
+
+      Depot minutes
+        depot  offered  requested  left
+        Leeds       10         10     0
+        York        20          0    20
+
+      """
+    expect run_idle(leeds_and_york(10, 20), lines, "0s") == CommandResult { stdout }
+  })
+}
+
+test "an offer can be lowered to nothing if all its minutes came back" {
+  with_depots(() => {
+    lines: List<Text> = [
+      request_line("s1", "truck-1", 20, "York"),
+      request_line("s2", "bag-1"),
+      uncharged_line("s1", 404),
+      done_line("s2", []),
+      request_line("s3", "bag-2"),
+      end_line("s3", "declined"),
+    ]
+    stdout = """
+      Found 0 of 2 parcels.
+
+      Parcels found: none
+
+      Places checked
+        place  depot  minutes  result
+        bag-1  Leeds        5  found nothing
+
+      Searches that weren't finished
+        place    depot  minutes  reason
+        truck-1  York         0  rejected (404)
+        bag-2    Leeds        5  declined
+
+      Best remaining leads
+        place    depot  score  last search     could hold
+        truck-1  York    1.12  rejected (404)  A, B
+        bag-2    Leeds   0.25  declined        B
+        bag-1    Leeds   0.08  found nothing   A
+
+      Still missing
+        parcel  held by
+        A       bag-1, truck-1
+        B       bag-2, truck-1
+
+      Depot minutes
+        depot  offered  requested  left
+        Leeds       10         10     0
+        York         0          0     0
+
+      """
+    expect run_idle(leeds_and_york(10, 0), lines, "0s") == CommandResult { exit_code: 1, stdout }
+  })
+}
+
+test "an offer can be lowered to what's requested, though more was once open" {
+  with_depots(() => {
+    lines: List<Text> = [
+      request_line("s1", "bag-1"),
+      request_line("s2", "bag-2"),
+      done_line("s2", ["B"]),
+      uncharged_line("s1", 422),
+    ]
+    stdout = """
+      Found 1 of 2 parcels.
+
+      Parcels found
+        parcel  place  depot
+        B       bag-2  Leeds
+
+      Places checked
+        place  depot  minutes  result
+        bag-2  Leeds        5  found B
+
+      Searches that weren't finished
+        place  depot  minutes  reason
+        bag-1  Leeds        0  rejected (422)
+
+      Best remaining leads
+        place    depot  score  last search      could hold
+        bag-1    Leeds   0.33  rejected (422)   A
+        truck-1  York    0.33  never requested  A
+
+      Still missing
+        parcel  held by
+        A       bag-1, truck-1
+
+      Depot minutes
+        depot  offered  requested  left
+        Leeds        5          5     0
+        York        20          0    20
+
+      """
+    expect run_idle(leeds_and_york(5, 20), lines, "0s") == CommandResult { exit_code: 1, stdout }
+  })
+}
+
+test "a rejected search that kept its charge still counts against the offer" {
+  with_depots(() => {
+    lines: List<Text> = [
+      request_line("s1", "bag-1"),
+      uncharged_line("s1", 403),
+      request_line("s2", "bag-1"),
+      rejected_line("s2"),
+      request_line("s3", "bag-2"),
+      done_line("s3", ["B"]),
+    ]
+    stderr = "parcel-hunt: hunt.jsonl: it has more minutes for Leeds than the manifest offers\n"
+    expect run_idle(leeds_and_york(5, 20), lines, "0s") == CommandResult { exit_code: 2, stderr }
+  })
+}
+
+test "only a rejected line may have `charged`, and only as false" {
+  with_depots(() => {
+    (rest, number): (List<Text>, Int) = each(
+      ([`{"id":"s1","status":"declined","charged":false}`], 2),
+      (
+        [
+          request_line("s2", "truck-1", 20, "York"),
+          uncharged_line("s1", 403),
+          `{"id":"s2","status":"rejected","code":403,"charged":true}`,
+        ],
+        4,
+      ),
+    )
+    stderr = "parcel-hunt: hunt.jsonl: line {number}: it isn't a search's request or end\n"
+    expect run_idle(leeds_and_york(10, 20), [request_line("s1", "bag-1")] + rest, "0s")
+      == CommandResult { exit_code: 2, stderr }
   })
 }
 

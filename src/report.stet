@@ -89,7 +89,7 @@ fn finds(hunt: Hunt) -> List<Row> {
 fn searches(hunt: Hunt, is_wanted: fn(Status) -> Bool) -> List<Row> {
   hunt.searches.filter(search => is_wanted(search.status)).map(search => {
     place_and_depot(hunt.lost, search.place)
-      + ["{search.minutes}", describe(search.status, hunt.lost)]
+      + ["{search.minutes_charged()}", describe(search.status, hunt.lost)]
   })
 }
 
