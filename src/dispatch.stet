@@ -112,7 +112,7 @@ fn DeskState.note_receipt(edit self, id: SearchId, receipt: Receipt) {
   match receipt {
     :acknowledged => @hunt.acknowledge(id)
     :unknown => @hunt.withdraw(id)
-    :rejected(http_status) => @hunt.reject(id, http_status)
+    :rejected(http_status, _) => @hunt.reject(id, http_status)
   }
 
   changed.wake_all()

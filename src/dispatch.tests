@@ -11,6 +11,6 @@ test "a search isn't sent if its depot refused us while its line was being saved
   desk.note_saved(requests: 2, ends: 0)
   expect desk.is_saved(york.id) and not desk.is_saved(also_york.id)
 
-  desk.note_receipt(york.id, :rejected(403))
+  desk.note_receipt(york.id, :rejected(403, false))
   expect desk.may_request(leeds.id) and not desk.may_request(also_york.id)
 }

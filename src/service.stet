@@ -33,8 +33,8 @@ pub Answer is Json { tag = :member("status") }
 // What became of a request.
 pub type Receipt =
   | acknowledged  // the service has answered `searching`
-  | unknown       // it can't be repeated, and the service has no record of it
-  | rejected(http_status: u16)
+  | unknown  // it can't be repeated, and the service has no record of it
+  | rejected(http_status: u16, is_in_doubt: Bool)  // in doubt if its depot may have got it anyway
 
 type Stage =
   | requesting
@@ -65,6 +65,7 @@ pub fn Service.search(
 
   body = json.encode(order)
   var stage = if may_request { Stage.requesting } else { Stage.only_asking }, has_warned = false
+  var is_in_doubt = false
   loop {
     // Every try has the same id, so the depot sees one search however many of them arrive.
     call = if stage is :requesting {
@@ -75,9 +76,12 @@ pub fn Service.search(
 
     result = @api.send("/searches/{id}", call)
 
+    // A rejection says nothing of the tries before it, whose replies may have been lost.
+    if may_have_reached_depot(result) { is_in_doubt = true }
+
     // This comes first, since a rejection counts even if it arrives as the task is canceled.
     if stage is :requesting and is_rejection(result) and result.status() is some(status) {
-      on_receipt(:rejected(status))
+      on_receipt(:rejected(status, is_in_doubt))
     }
 
     if answer_in(result) is some(answer) {
@@ -156,7 +160,7 @@ pub spec fn was_earned(receipt: Receipt) -> Bool {
   match receipt {
     :acknowledged => was_received(:searching)
     :unknown => was_told(404)
-    :rejected(status) => any web.Client.send(_, _, call) returned reply {
+    :rejected(status, _) => any web.Client.send(_, _, call) returned reply {
       call.method == "PUT" and reply.status() == status
     }
   }
@@ -177,6 +181,15 @@ fn answer_in(result: web.SendResult) -> Answer? {
 fn is_rejection(result: web.SendResult) -> Bool {
   if result is :invalid(_) { return true }
   result.status() is some(status) and 400 <= status < 500 and status != 408 and status != 429
+}
+
+// The service doesn't pass on a request that it answers with a 4xx. After a 5xx, it may have.
+fn may_have_reached_depot(result: web.SendResult) -> Bool {
+  match result {
+    :not_sent(_) | :invalid(_) => false
+    :response(response) if response.maybe_duplicate => true
+    else => result.status() is not some(400..=499)
+  }
 }
 
 fn trouble(result: web.SendResult) -> Text {

@@ -86,7 +86,23 @@ test "a depot may decline, and a rejected call isn't repeated" {
   reply = each(web.reply(400), web.reply(403), web.SendResult.invalid("bad address"))
   (answer, methods, receipts) = search_with([reply])
   expect answer is none and methods == ["PUT"]
-  expect receipts == if reply.status() is some(status) { [:rejected(status)] } else { [] }
+  expect receipts == if reply.status() is some(status) { [:rejected(status, false)] } else { [] }
+}
+
+test "a rejection is in doubt just if an earlier try may have reached the depot" {
+  (earlier, is_in_doubt): (web.SendResult, Bool) = each(
+    (:not_sent(:timed_out), false),
+    (web.reply(408), false),
+    (web.reply(429), false),
+    (:timed_out, true),
+    (web.reply(302), true),
+    (web.reply(500), true),
+    (web.reply(503), true),
+    (web.reply(200, "<html>"), true),
+  )
+  between: List<web.SendResult> = each([], [web.reply(429)])
+  replies: List<web.SendResult> = [earlier]
+  expect search_with(replies + between + [web.reply(403)]).2 == [:rejected(403, is_in_doubt)]
 }
 
 test "a rejected poll isn't taken for a rejected request" {
