@@ -38,7 +38,14 @@ shared port Desk = DeskState {
 
 // `under_way` counts the jobs that haven't been settled, including those being canceled.
 // A line goes in the outbox in the same step as its change to the hunt, so both have one order.
-type DeskState { hunt: Hunt, poll: Duration, run_id: Text, outbox: Outbox?, under_way: Int = 0 }
+type DeskState {
+  hunt: Hunt,
+  poll: Duration,
+  run_id: Text,
+  outbox: Outbox?,
+  under_way: Int = 0,
+  turned_away: Set<SearchId> = Set(),  // the rejected requests that no depot can have got
+}
 
 data Job { id: SearchId, public_id: PublicId, order: Order }
 type Step = start(Job) | finish
@@ -68,7 +75,7 @@ fn DeskState.next_step(edit self, time_left: Duration) -> Step? {
   public_id: PublicId = "{@run_id}-{Int(id)}"
   order = order_for(@hunt, id)
   if edit @outbox is some(outbox) {
-    outbox.post(:request(public_id, order.depot, order.place, order.minutes))
+    outbox.post(id, :request(public_id, order.depot, order.place, order.minutes))
     changed.wake_all()
   }
 
@@ -112,7 +119,10 @@ fn DeskState.note_receipt(edit self, id: SearchId, receipt: Receipt) {
   match receipt {
     :acknowledged => @hunt.acknowledge(id)
     :unknown => @hunt.withdraw(id)
-    :rejected(http_status, _) => @hunt.reject(id, http_status)
+    :rejected(http_status, is_in_doubt) => {
+      @hunt.reject(id, http_status)
+      if not is_in_doubt { @turned_away.add(id) }
+    }
   }
 
   changed.wake_all()
@@ -135,8 +145,13 @@ fn DeskState.settle(
   claim before Hunt.settle(_, settled, how) { settled == id and how == outcome }
 
   @hunt.settle(id, outcome)
-  if edit @outbox is some(outbox) and end_of(@hunt.searches[id].status, answer) is some(end) {
-    outbox.post(:end(public_id, end))
+  is_owed = @is_owed(id)
+  if edit @outbox is some(outbox) {
+    if end_of(@hunt.searches[id].status, answer, is_owed) is some(end) {
+      outbox.post(id, :end(public_id, end))
+    }
+  } else if is_owed {
+    @hunt.give_back(id)
   }
 
   @under_way -= 1
@@ -144,14 +159,22 @@ fn DeskState.settle(
   report.describe(@hunt.searches[id].status, @hunt.lost)
 }
 
+// Says whether a search has ended in a way that gives its minutes back.
+fn DeskState.is_owed(self, id: SearchId) -> Bool {
+  @hunt.searches[id].status is :rejected(_) and @turned_away.has(id)
+}
+
 // Returns none for a search that may still be running, which the next run will pick up.
-fn end_of(status: Status, take answer: Answer?) -> End? {
+fn end_of(status: Status, take answer: Answer?, is_owed: Bool) -> End? {
   claim (result is none) == ((old answer) is none and status is not :rejected(_))
   claim if result is some(:done(names)) {
     (old answer) is some(:done(finds)) and finds.found == names
   }
 
-  if status is :rejected(http_status) { return :rejected(HttpStatus(http_status), true) }
+  if status is :rejected(http_status) {
+    return :rejected(HttpStatus(http_status), is_charged: not is_owed)
+  }
+
   match try take answer {
     :done(finds) => :done(finds.found)
     :declined => :declined
@@ -170,8 +193,14 @@ fn DeskState.take_batch(edit self) -> Batch? {
   if edit @outbox is some(outbox) { outbox.take_batch() } else { none }
 }
 
+// Minutes come back only once the journal says so, or the report could show fewer than it charges.
 fn DeskState.note_saved(edit self, requests: Size, ends: Size) {
-  if edit @outbox is some(outbox) { outbox.note_saved(requests, ends) }
+  edit outbox = @outbox else return
+  ended = outbox.note_saved(requests, ends)
+  for id in ended {
+    if @is_owed(id) { @hunt.give_back(id) }
+  }
+
   changed.wake_all()
 }
 

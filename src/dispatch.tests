@@ -14,3 +14,18 @@ test "a search isn't sent if its depot refused us while its line was being saved
   desk.note_receipt(york.id, :rejected(403, false))
   expect desk.may_request(leeds.id) and not desk.may_request(also_york.id)
 }
+
+test "each search's minutes come back when its own end line is saved" {
+  var desk = DeskState { hunt: Hunt.new(small()), poll: 5s, run_id: "r", outbox: Outbox.new(0) }
+  jobs = [desk.start(), desk.start(), desk.start()]
+  desk.note_saved(requests: 3, ends: 0)
+  for job in reverse jobs {
+    desk.note_receipt(job.id, :rejected(422, false))
+    _ = desk.settle(job.id, :no_answer, job.public_id, :canceled)
+  }
+
+  desk.note_saved(requests: 0, ends: 1)
+  expect desk.hunt.searches.map(search => search.minutes_charged()) == [10, 5, 0]
+  desk.note_saved(requests: 0, ends: 2)
+  expect desk.hunt.searches.map(search => search.minutes_charged()) == [0, 0, 0]
+}

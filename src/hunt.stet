@@ -82,13 +82,20 @@ pub type Hunt {
       and search.minutes == place.search_minutes
   }
 
-  // The offers never change, and a search's record is never dropped or changed, but for its status.
+  // The offers never change, and a search's record is never dropped or changed, but for its status
+  // and its charge.
   claim every method {
     @lost == old @lost
       and @searches.size >= old @searches.size
       and every row, was in old @searches {
-        @searches[row] == Search { ..was, status: @searches[row].status }
+        now = @searches[row]
+        now == Search { ..was, status: now.status, is_charged: now.is_charged }
       }
+  }
+
+  // A charge is dropped only by giving it back.
+  claim every method except [give_back] {
+    every row, was in old @searches { @searches.get(row)?.is_charged == was.is_charged }
   }
 
   // Once a depot has refused us, it never gets a new search.
@@ -240,6 +247,13 @@ pub fn Hunt.reject(edit self, id: SearchId, http_status: u16) {
   if @searches[id].status is :requested | :stopping {
     @searches[id].status = :withdrawing(http_status)
   }
+}
+
+// Returns a rejected search's minutes to its depot.
+pub fn Hunt.give_back(edit self, id: SearchId) {
+  require @searches[id].status is :rejected(_)
+
+  @searches[id].is_charged = false
 }
 
 // Records that an earlier run's request was rejected, which doesn't stop its depot in this one.

@@ -20,11 +20,22 @@ test "a depot's last minute can be requested, and no more" {
   expect hunt.request(place("bag-1")) is not none  // This one is at another depot.
 }
 
-test "minutes don't come back, however a search ends" {
+test "minutes don't come back when a search is finished, declined or unanswered" {
   var hunt = Hunt.new(small())
   truck = hunt.begin("truck-1")
   hunt.settle(truck, each(finding([]), Outcome.declined, Outcome.no_answer))
   expect hunt.request(place("truck-1")) is none
+}
+
+test "a rejected search gives back its own minutes, once" {
+  var hunt = Hunt.new(small())
+  _ = hunt.begin("bag-1")
+  truck = hunt.ask("truck-1")
+  hunt.reject(truck, 422)
+  hunt.settle(truck, :no_answer)
+  for _ in 0..each(1, 2) { hunt.give_back(truck) }
+  expect hunt.minutes_left(hunt.searches[truck].depot) == 25
+    and hunt.status(truck) == :rejected(422)
 }
 
 test "silence and refusals leave every score as it was" {

@@ -536,7 +536,7 @@ test "a depot that refuses us gets no new search, and the report says why" {
     run = hunt_for("1h")
     expect Peers.requests.count((_, request) => request.order.depot == "Leeds") == 1
     expect Peers.first_request_for("bag-1").calls.map(call => call.method) == ["PUT", "DELETE"]
-    expect has_row(run, "bag-1 Leeds 5 rejected ({status})") and has_row(run, "Leeds 30 5 25")
+    expect has_row(run, "bag-1 Leeds 0 rejected ({status})") and has_row(run, "Leeds 30 0 30")
     expect has_row(run, "bag-1 Leeds 0.50 rejected ({status}) A")
     expect has_row(run, "bag-2 Leeds 0.50 never requested B")
     expect run.stderr.contains("Leeds: bag-1: rejected ({status})\n")
@@ -547,10 +547,10 @@ test "a depot that refuses us gets no new search, and the report says why" {
 test "after any other rejection, only that search is dropped" {
   with_depots(() => {
     set_up_four_bags()
-    (method, status, reason) = each(("PUT", 422, "rejected (422)"), ("GET", 403, "no answer"))
+    (method, status, row) = each(("PUT", 422, "0 rejected (422)"), ("GET", 403, "5 no answer"))
     Peers.rejects[(method, "bag-1")] = status
     run = hunt_for("1h")
-    expect has_row(run, "bag-1 Leeds 5 {reason}") and has_row(run, "B bag-2 Leeds")
+    expect has_row(run, "bag-1 Leeds {row}") and has_row(run, "B bag-2 Leeds")
     expect run.stdout.starts_with("Found 3 of 4 parcels.\n")
   })
 }
@@ -566,7 +566,7 @@ test "a depot gets no new search while the one that it refused is still being ca
     Peers.hide("bag-2", ["A"])
     run = hunt_for("1h")
     expect has_row(run, "A bag-2 Leeds") and Peers.requests.size == 2
-    expect has_row(run, "bag-1 Leeds 5 rejected (403)")
+    expect has_row(run, "bag-1 Leeds 0 rejected (403)")
   })
 }
 
@@ -846,17 +846,18 @@ test "each end has its line, with the depot's whole list" {
   })
 }
 
-test "a refusal stops a depot for one run only" {
+test "a refusal stops a depot for one run only, and costs it no minutes" {
   with_depots(() => {
-    set_up_two_bags(offer: 15)
+    set_up_two_bags(offer: 10)
     set_peer("depots", :status(403))
-    expect carry_on().exit_code == 1
-    expect journal_lines() == [request_line("s1", "bag-1"), rejected_line("s1")]
+    first = carry_on()
+    expect first.exit_code == 1 and has_row(first, "Leeds 10 0 10")
+    expect journal_lines() == [request_line("s1", "bag-1"), uncharged_line("s1", 403)]
 
     set_peer("depots", :ok)
     run = carry_on()
     expect run.exit_code == 0 and results(run) == ["bag-1: found A", "bag-2: found B"]
-    expect has_row(run, "bag-1 Leeds 5 rejected (403)") and has_row(run, "Leeds 15 15 0")
+    expect has_row(run, "bag-1 Leeds 0 rejected (403)") and has_row(run, "Leeds 10 10 0")
   })
 }
 
@@ -1062,6 +1063,95 @@ test "a journal that can't be opened is refused" {
     run = hunt_for("{deadline} --journal {path}")
     expect run.exit_code == 2 and run.stdout == "" and run.stderr.contains(path)
     expect Peers.calls.is_empty()
+  })
+}
+
+// ## Giving minutes back
+
+test "a rejected search's minutes go to the next place, with or without a journal" {
+  with_depots(() => {
+    set_up_two_bags(offer: 5)
+    Peers.rejects[("PUT", "bag-1")] = 422
+    run = hunt_for(each("1h", "1h --journal hunt.jsonl"))
+    expect Peers.first_request_for("bag-1").calls.map(call => call.status) == [422, 404]
+    expect Peers.requests.size == 2 and has_row(run, "B bag-2 Leeds")
+    expect rows_under(run, "Best remaining leads").map(row => row.join(" "))
+      == ["bag-1 Leeds 0.50 rejected (422) A"]
+    expect has_row(run, "Leeds 5 5 0") and run.exit_code == 1
+  })
+}
+
+test "a declined search keeps its minutes" {
+  with_depots(() => {
+    set_up_two_bags(offer: 5)
+    Peers.declines.add("bag-1")
+    run = hunt_for("1h")
+    expect Peers.requests.size == 1 and has_row(run, "Leeds 5 5 0") and run.exit_code == 1
+  })
+}
+
+test "a request that reached its depot keeps its minutes, though its repeat is rejected" {
+  with_depots(() => {
+    set_up_two_bags(offer: 5)
+    Peers.back_at = Clock.monotonic() + 10s
+    Peers.works_while_out = true
+    Peers.rejects[("PUT", "bag-1")] = 422
+    if each(none, some(403), some(404)) is some(status) {
+      Peers.rejects[("DELETE", "bag-1")] = status
+    }
+
+    run = carry_on()
+    expect Peers.requests.size == 1 and has_row(run, "bag-1 Leeds 5 rejected (422)")
+    expect run.stderr.contains("bag-1: an earlier try may have reached the depot")
+    expect journal_lines()
+      == [request_line("s1", "bag-1"), rejected_line("s1").replace("403", "422")]
+  })
+}
+
+test "the minutes come back if the earlier tries were turned away too, or never connected" {
+  with_depots(() => {
+    set_up_two_bags(offer: 5)
+    Peers.rejects[("PUT", "bag-1")] = 422
+    set_peer("depots", each(scenarios.PeerResponse.down, :status(429), :status(408)))
+    process = start_with_journal()
+    wait(1m)
+    set_peer("depots", :ok)
+    expect process.wait_for_exit(1h) == 1 and process.stderr().contains("bag-1: still trying")
+    expect journal_lines() == [
+      request_line("s1", "bag-1"),
+      uncharged_line("s1", 422),
+      request_line("s2", "bag-2"),
+      done_line("s2", ["B"]),
+    ]
+  })
+}
+
+test "a rejected search that's canceled at a signal still gives its minutes back" {
+  with_depots(() => {
+    set_up_two_bags(offer: 5)
+    Peers.rejects[("PUT", "bag-1")] = 422
+    Peers.rejects[("DELETE", "bag-1")] = 503
+    process = start_with_journal()
+    wait(10s)
+    process.signal(:int)
+    expect process.wait_for_exit(5s) == 130 and process.stderr().contains("may still be searching")
+    expect has_row(CommandResult { stdout: process.stdout() }, "Leeds 5 0 5")
+    expect journal_lines() == [request_line("s1", "bag-1"), uncharged_line("s1", 422)]
+  })
+}
+
+test "a rejected search stays charged if its end line can't be written, as it does in the journal" {
+  with_depots(() => {
+    set_up_two_bags(offer: 5)
+    Peers.rejects[("PUT", "bag-1")] = 422
+    Peers.rejects[("DELETE", "bag-1")] = 503
+    process = start_with_journal()
+    wait(10s)
+    set_disk_fault(:full)
+    expect process.wait_for_exit(1m) == 3 and Peers.requests.size == 1
+    run = CommandResult { stdout: process.stdout() }
+    expect has_row(run, "bag-1 Leeds 5 rejected (422)") and has_row(run, "Leeds 5 5 0")
+    expect has_row(carry_on("0s"), "Leeds 5 5 0")
   })
 }
 
@@ -1782,6 +1872,15 @@ fn FakeRequest.rejection(self) -> Call? {
   @calls.filter(call => call.method == "PUT" and is_rejection(call.status)).first()
 }
 
+// Every try was rejected, so none was passed on.
+fn FakeRequest.was_turned_away(self) -> Bool {
+  @calls.all(call => call.method != "PUT" or is_rejection(call.status))
+}
+
+fn FakeRequest.charge(self) -> Int {
+  if @was_turned_away() { 0 } else { @order.minutes }
+}
+
 // A depot that has refused us is asked for nothing more. Given time, any other is asked for all
 // that fits its offer.
 fn check_only_refusals_stop_a_depot(lost: Manifest) {
@@ -1794,7 +1893,7 @@ fn check_only_refusals_stop_a_depot(lost: Manifest) {
       continue
     }
 
-    left = depot.offered_minutes - requests.sum(request => request.order.minutes)
+    left = depot.offered_minutes - requests.sum(request => request.charge())
     for place in lost.places.filter(each => lost.depots[each.depot].name == depot.name) {
       if place.search_minutes > left or parcels_held_by(place.name, lost).is_empty() { continue }
       expect requests.any(request => request.order.place == place.name)
@@ -1813,7 +1912,7 @@ fn check_ends_are_worded(run: CommandResult) {
     }
 
     order = request.order
-    expect has_row(run, "{order.place} {order.depot} {order.minutes} {words}")
+    expect has_row(run, "{order.place} {order.depot} {request.charge()} {words}")
     expect run.stderr.contains("{order.depot}: {order.place}: {words}\n")
     expect request.rejection() is none or request.calls.any(call => call.method == "DELETE")
   }
@@ -2070,14 +2169,14 @@ test "the rules hold whichever call fails, and whenever the program is stopped" 
 
 // ## The rules across the runs that share a journal
 
-// This counts every request that the service heard, whether or not a depot began the search.
+// This counts every request that the service heard and didn't turn away, whether or not a depot
+// began the search.
 fn check_requests_are_journaled(lost: Manifest) {
   contents = scenarios.read_file_bytes("hunt.jsonl") else []
   for id, _ in Peers.requests { expect contents.contains("\"id\":\"{id}\",\"depot\"") }
   for depot in lost.depots {
-    orders = Peers.requests.values().map(request => request.order)
-    expect orders.filter(order => order.depot == depot.name).sum(order => order.minutes)
-      <= depot.offered_minutes
+    requests = Peers.requests.values().filter(request => request.order.depot == depot.name)
+    expect requests.sum(request => request.charge()) <= depot.offered_minutes
   }
 }
 

@@ -1,22 +1,23 @@
 // The journal's lines on their way to the disk. They're saved in batches, so that hundreds of
 // searches that end at the deadline don't each wait for a sync.
+import ./hunt { SearchId }
 import ./journal { Line }
 
 pub type Outbox {
   lines: List<Line> = [],
-  unsaved_ends: Int = 0,
+  unsaved_ends: List<SearchId> = [],  // in the order of their lines
   pub readonly saved_searches: Size,  // the hunt's first searches, whose request lines are on disk
   pub readonly is_closed: Bool = false,
 }
 
 pub fn Outbox.new(saved_searches: Size) -> Outbox { Outbox { saved_searches } }
 
-pub fn Outbox.post(edit self, take line: Line) {
-  if line is :end(_, _) { @unsaved_ends += 1 }
+pub fn Outbox.post(edit self, id: SearchId, take line: Line) {
+  if line is :end(_, _) { @unsaved_ends.push(id) }
   @lines.push(line)
 }
 
-pub fn Outbox.has_unsaved_end(self) -> Bool { @unsaved_ends > 0 }
+pub fn Outbox.has_unsaved_end(self) -> Bool { not @unsaved_ends.is_empty() }
 
 // The last batch comes once the outbox is closed, and may be empty.
 pub data Batch { lines: List<Line>, is_last: Bool }
@@ -26,9 +27,11 @@ pub fn Outbox.take_batch(edit self) -> Batch? {
   Batch { lines: replace(edit @lines, []), is_last: @is_closed }
 }
 
-pub fn Outbox.note_saved(edit self, requests: Size, ends: Size) {
+// Returns the searches whose end lines those were.
+pub fn Outbox.note_saved(edit self, requests: Size, ends: Size) -> List<SearchId> {
   @saved_searches += requests
-  @unsaved_ends -= ends
+  still_unsaved = @unsaved_ends.split_off(ends)
+  replace(edit @unsaved_ends, still_unsaved)
 }
 
 pub fn Outbox.close(edit self) { @is_closed = true }

@@ -82,6 +82,9 @@ pub fn Service.search(
     // This comes first, since a rejection counts even if it arrives as the task is canceled.
     if stage is :requesting and is_rejection(result) and result.status() is some(status) {
       on_receipt(:rejected(status, is_in_doubt))
+      if is_in_doubt {
+        order.log("an earlier try may have reached the depot, so it stays charged")
+      }
     }
 
     if answer_in(result) is some(answer) {
