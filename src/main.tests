@@ -38,6 +38,7 @@ shared type Depots {
   works_while_out: Bool = false,            // a PUT that gets that 503 takes effect anyway
   declines_when_busy: Bool = false,         // each depot runs only one search at a time
   rejects: Map<(Text, Text), Int> = Map(),  // the status that a method gets about a place
+  rejects_repeats: Bool = false,            // a PUT gets a 422 if its search has already begun
   reports: Map<Text, List<Text>> = Map(),   // the places that always give this list, true or not
   requests: Map<Text, FakeRequest> = Map(),
   searches: Map<Text, FakeSearch> = Map(),
@@ -77,6 +78,10 @@ fn Depots.handle(edit self, method: Str, id: Str, now: MonotonicTime) -> FakeRes
   if @requests.get(id) is some(heard)
       and @rejects.get((method, heard.order.place)) is some(status) {
     return FakeResponse { status }
+  }
+
+  if @rejects_repeats and method == "PUT" and @searches.has(id) {
+    return FakeResponse { status: 422 }
   }
 
   if @canceled_early.has(id) { return FakeResponse { body: `{"status":"canceled"}` } }
@@ -1684,6 +1689,7 @@ fn check_rules(lost: Manifest, minutes: Int, hunt: fn(Str) -> CommandResult) {
   if run.stdout.contains("Depot minutes") {
     check_places_were_checked(run)
     check_leads_follow_from_answers(lost, run)
+    check_only_rejections_are_free(lost, run)
   }
 
   was_report_lost = run.stderr.contains("the report was lost")
@@ -1762,6 +1768,21 @@ fn check_places_were_checked(run: CommandResult) {
   told_done = Peers.told_done.values()
   for place in checked {
     expect checked.count(each => each == place) <= told_done.count(each => each == place)
+  }
+}
+
+// Each search shows its place's minutes, or 0 if it reads `rejected`, and a depot's add up.
+fn check_only_rejections_are_free(lost: Manifest, run: CommandResult) {
+  rows = rows_under(run, "Places checked") + rows_under(run, "Searches that weren't finished")
+  for row in rows {
+    place = lost.places.first_where(each => each.name == row[0]) else panic("no such place")
+    expect row[2] == "{place.search_minutes}" or (row[2] == "0" and row[3] == "rejected")
+  }
+
+  for depot in lost.depots {
+    charges = rows.filter(row => row[1] == depot.name).filter_map(row => row[2].to_int())
+    offered = depot.offered_minutes
+    expect has_row(run, "{depot.name} {offered} {charges.sum()} {offered - charges.sum()}")
   }
 }
 
@@ -2203,6 +2224,19 @@ fn check_journal_matches(run: CommandResult) {
   }
 }
 
+// The journal still opens with each offer lowered to what the run showed as requested.
+fn check_offers_can_be_lowered(sketch: Sketch, run: CommandResult) {
+  var lowered = copy sketch
+  for depot, row in rows_under(run, "Depot minutes") {
+    lowered.depots[depot].0 = row[2].to_int() else panic("it's a number")
+  }
+
+  write_file("lost.json", lowered.json())
+  look = carry_on("0s")
+  expect look.exit_code is 0 | 1 and rows_under(look, "Depot minutes").all(row => row[3] == "0")
+  write_file("lost.json", sketch.json())
+}
+
 type Stop = deadline | signal | kill | power_cut | full_disk
 type Seconds = Int where 0 <= it <= 1200
 
@@ -2252,6 +2286,10 @@ test "the offers are kept and each report is carried on from, however the runs e
       if result.stdout != "" { cut_the_power() }
       check_requests_are_journaled(sketch.manifest())
       check_journal_matches(result)
+      if result.stdout != "" {
+        check_only_rejections_are_free(sketch.manifest(), result)
+        check_offers_can_be_lowered(sketch, result)
+      }
     }
   })
 }
@@ -2277,5 +2315,29 @@ test "a journal keeps its rules whichever call or write fails, and whenever the 
     cut_the_power()
     check_requests_are_journaled(manifest.parse(lost))
     if tail is not none { expect Peers.requests.size <= 2 }
+  })
+}
+
+test "minutes that come back never let a depot be asked for too many, whatever fails" {
+  set_time_limit(120s)
+  with_depots(() => {
+    // The one minute goes to bag-1 and comes back. If bag-2's reply is lost, its repeat is
+    // rejected.
+    lost = manifest_json(offer: 1, ["Leeds bag-1 1 A", "Leeds bag-2 1 B", "Leeds bag-3 1 C"])
+    write_file("lost.json", lost)
+    Peers.rejects[("PUT", "bag-1")] = 422
+    Peers.rejects_repeats = true
+
+    run = simulate(() => carry_on("3m"))
+    cut_the_power()
+    check_journal_matches(run)
+    if run.stdout.contains("Depot minutes") {
+      check_only_rejections_are_free(manifest.parse(lost), run)
+      check_leads_follow_from_answers(manifest.parse(lost), run)
+    }
+
+    expect carry_on("3m").exit_code == 1
+    check_offers_are_kept(manifest.parse(lost))
+    check_requests_are_journaled(manifest.parse(lost))
   })
 }

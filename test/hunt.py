@@ -186,6 +186,43 @@ def test_a_journal_that_fills_up():
     assert rows(run.stdout, "Depot minutes") == rows(journaled, "Depot minutes")
 
 
+class RejectingDepots(Depots):
+    """Every call gets the same status, as it would at a wrong address."""
+
+    def __init__(self, status):
+        super().__init__({})
+        self.status = status
+
+    def respond(self, method, search, body):
+        return self.status, {}
+
+
+def check_all_rejected(path, status, journal):
+    """Runs a hunt that has to cost nothing, and returns how many searches it lists."""
+    command = hunt_command(PROGRAM, path, RejectingDepots(status)) + ["--journal", journal]
+    run = subprocess.run(command, capture_output=True, text=True)
+    assert run.returncode == 1, run.stderr
+
+    searches = rows(run.stdout, "Searches that weren't finished")
+    assert all(row[2:] == ["0", "rejected", f"({status})"] for row in searches), searches
+    assert all(row[2] == "0" for row in rows(run.stdout, "Depot minutes"))
+    assert look(path, journal) == run.stdout
+    return len(searches)
+
+
+def test_a_wrong_address_costs_nothing():
+    path = DEMO / "lost.json"
+    assert check_all_rejected(path, 404, "wrong.jsonl") > 0
+    depots = Depots(json.loads((DEMO / "hidden.json").read_text()), seconds_per_minute=0.02)
+    assert check_hunt(path, depots, ["--journal", "wrong.jsonl"]) >= 30
+
+
+def test_every_place_is_rejected_in_turn():
+    path, _ = write_large_manifest(depot_count=40)
+    held = {name for parcel in json.loads(path.read_text())["parcels"] for name in parcel["held_by"]}
+    assert check_all_rejected(path, 422, "rejected.jsonl") == len(held)
+
+
 def test_the_largest_journal():
     path, _ = write_large_manifest(depot_count=200)
     depots = LastMomentDepots([f"p{i}" for i in range(6000)])
@@ -201,4 +238,6 @@ test_every_answer_lists_every_parcel()
 test_floods_of_strangers()
 test_a_killed_hunt_is_carried_on()
 test_a_journal_that_fills_up()
+test_a_wrong_address_costs_nothing()
+test_every_place_is_rejected_in_turn()
 test_the_largest_journal()
