@@ -46,6 +46,7 @@ type DeskState {
   under_way: Int = 0,
   turned_away: Set<SearchId> = Set(),  // the rejected requests that no depot can have got
 }
+  claim every method except [note_receipt] { identical(@turned_away, old @turned_away) }
 
 data Job { id: SearchId, public_id: PublicId, order: Order }
 type Step = start(Job) | finish
@@ -116,6 +117,11 @@ fn DeskState.awaits_receipt(self, id: SearchId) -> Bool { @hunt.searches[id].sta
 fn DeskState.is_called_off(self, id: SearchId) -> Bool { @hunt.searches[id].status.is_called_off() }
 
 fn DeskState.note_receipt(edit self, id: SearchId, receipt: Receipt) {
+  claim every each: SearchId {
+    @turned_away.has(each)
+      == ((old @turned_away).has(each) or (each == id and receipt is :rejected(_, false)))
+  }
+
   match receipt {
     :acknowledged => @hunt.acknowledge(id)
     :unknown => @hunt.withdraw(id)
@@ -143,6 +149,7 @@ fn DeskState.settle(
 ) -> Text {
   claim Hunt.settle.calls.size == 1
   claim before Hunt.settle(_, settled, how) { settled == id and how == outcome }
+  claim before Hunt.give_back(_, owed) { owed == id and (old @turned_away).has(id) }
 
   @hunt.settle(id, outcome)
   is_owed = @is_owed(id)
@@ -167,6 +174,7 @@ fn DeskState.is_owed(self, id: SearchId) -> Bool {
 // Returns none for a search that may still be running, which the next run will pick up.
 fn end_of(status: Status, take answer: Answer?, is_owed: Bool) -> End? {
   claim (result is none) == ((old answer) is none and status is not :rejected(_))
+  claim (result is some(:rejected(_, false))) == (status is :rejected(_) and is_owed)
   claim if result is some(:done(names)) {
     (old answer) is some(:done(finds)) and finds.found == names
   }
@@ -195,6 +203,8 @@ fn DeskState.take_batch(edit self) -> Batch? {
 
 // Minutes come back only once the journal says so, or the report could show fewer than it charges.
 fn DeskState.note_saved(edit self, requests: Size, ends: Size) {
+  claim before Hunt.give_back(_, owed) { (old @turned_away).has(owed) }
+
   edit outbox = @outbox else return
   ended = outbox.note_saved(requests, ends)
   for id in ended {

@@ -21,11 +21,17 @@ pub fn replay(entries: [Entry], lost: Manifest) -> History {
       and result.hunt.refusing.is_empty()
   }
 
+  // Each is charged, unless an end line says that its minutes came back.
+  claim if succeeds {
+    every row, search in result.hunt.searches { search.is_charged == not came_back(row, entries) }
+  }
+
   // Minutes that came back don't count even until their end line, since the offer may be lower now.
   uncharged = uncharged_rejections(entries)
   var hunt = Hunt.new(lost), open = List<PublicId?>()
   for done, entry in entries {
     invariant hunt.searches.map(search => search.place) == places_requested(entries[..done])
+    invariant every row, search in hunt.searches { search.is_charged == not uncharged.has(row) }
 
     match entry {
       :request(public_id, place) => {
@@ -59,10 +65,18 @@ spec fn places_requested(entries: [Entry]) -> [PlaceId] {
   entries.filter_map(entry => if entry is :request(_, place) { place } else { none })
 }
 
+spec fn came_back(row: Int, entries: [Entry]) -> Bool {
+  any entry in entries { entry is :end(ended, :rejected(_, false)) and ended == row }
+}
+
 // Returns the status of each search whose minutes came back, by its row.
 fn uncharged_rejections(entries: [Entry]) -> Map<Size, HttpStatus> {
+  claim every row: Size { result.has(row) == came_back(row, entries) }
+
   var statuses = Map<Size, HttpStatus>()
-  for entry in entries {
+  for done, entry in entries {
+    invariant every row: Size { statuses.has(row) == came_back(row, entries[..done]) }
+
     if entry is :end(row, :rejected(http_status, false)) { statuses[row] = http_status }
   }
 

@@ -253,6 +253,18 @@ pub fn Hunt.reject(edit self, id: SearchId, http_status: u16) {
 pub fn Hunt.give_back(edit self, id: SearchId) {
   require @searches[id].status is :rejected(_)
 
+  // Its own depot gets just its own minutes, and only the first time.
+  claim every depot: DepotId {
+    was = (old self).searches[id]
+    refund = if was.is_charged and was.depot == depot { was.minutes } else { 0 }
+    minutes_requested(@searches, depot) == minutes_requested(old @searches, depot) - refund
+  }
+
+  claim @searches.size == old @searches.size
+  claim every row, was in old @searches {
+    @searches[row] == Search { ..was, is_charged: was.is_charged and row != Int(id) }
+  }
+
   @searches[id].is_charged = false
 }
 

@@ -55,6 +55,10 @@ claim never uses dispatch.Desk.note_receipt except [dispatch.carry_out]
 claim never uses dispatch.Desk.settle except [dispatch.carry_out]
 claim never uses Hunt.settle except [dispatch.DeskState.settle, history.replay]
 
+// Minutes come back in only these ways, each of which has its own claim.
+claim never uses Hunt.give_back except [dispatch.DeskState.settle, dispatch.DeskState.note_saved]
+claim never uses Hunt.recall_uncharged except [history.replay]
+
 fn complain(exit_code: u8, message: Str) -> u8 {
   io.report(exit_code, "parcel-hunt: {system.unquoted_line(message)}")
 }

@@ -163,9 +163,20 @@ pub spec fn was_earned(receipt: Receipt) -> Bool {
   match receipt {
     :acknowledged => was_received(:searching)
     :unknown => was_told(404)
-    :rejected(status, _) => any web.Client.send(_, _, call) returned reply {
-      call.method == "PUT" and reply.status() == status
+    :rejected(status, is_in_doubt) => {
+      was_rejected = any web.Client.send(_, _, call) returned reply {
+        call.method == "PUT" and reply.status() == status
+      }
+
+      was_rejected and (is_in_doubt or was_always_turned_away())
     }
+  }
+}
+
+// Every call so far was left unsent, or got a 4xx.
+spec fn was_always_turned_away() -> Bool {
+  every web.Client.send(_, _, _) returned reply {
+    reply is :not_sent(_) | :invalid(_) or (reply.status() is some(status) and 400 <= status < 500)
   }
 }
 
