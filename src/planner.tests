@@ -104,6 +104,7 @@ type Event =
   | is_declined
   | goes_unanswered(is_confirmed: Bool)
   | outlives_its_run
+  | is_turned_away
 
 type MinutesLeft = Int where 0 <= it <= 20
 
@@ -113,6 +114,7 @@ fn may_start(hunt: Hunt, earlier: Size, id: PlaceId, minutes_left: Int) -> Bool 
   wanted = hunt.lost.places[id]
   depot = hunt.lost.depots[wanted.depot]
   at_depot = hunt.searches.filter(search => hunt.lost.places[search.place].depot == wanted.depot)
+  spent = at_depot.filter(search => search.is_charged).sum(search => search.minutes)
   is_due = match hunt.searches.last_where(search => search.place == id)?.status {
     none => true
     some(:searched(findings)) => findings.new_finds.size > 0
@@ -128,7 +130,7 @@ fn may_start(hunt: Hunt, earlier: Size, id: PlaceId, minutes_left: Int) -> Bool 
     and at_depot.count(
       search => search.status is :requested | :running | :stopping | :withdrawing(_)
     ) < depot.crews
-    and at_depot.sum(search => search.minutes) + wanted.search_minutes <= depot.offered_minutes
+    and spent + wanted.search_minutes <= depot.offered_minutes
 }
 
 fn start_all_that_may(edit hunt: Hunt, earlier: Size, minutes_left: Int) {
@@ -169,6 +171,11 @@ test "only allowed searches start, and no crew is idle while it could start one"
         :outlives_its_run => {
           earlier = hunt.searches.size
           hunt.carry_on()
+        }
+        :is_turned_away => {
+          hunt.reject(id, 422)
+          hunt.settle(id, :no_answer)
+          if hunt.searches[id].status is :rejected(_) { hunt.give_back(id) }
         }
       }
     }
