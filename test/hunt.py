@@ -219,7 +219,8 @@ def test_a_wrong_address_costs_nothing():
 
 def test_every_place_is_rejected_in_turn():
     path, _ = write_large_manifest(depot_count=40)
-    held = {name for parcel in json.loads(path.read_text())["parcels"] for name in parcel["held_by"]}
+    parcels = json.loads(path.read_text())["parcels"]
+    held = {name for parcel in parcels for name in parcel["held_by"]}
     assert check_all_rejected(path, 422, "rejected.jsonl") == len(held)
 
 
