@@ -40,6 +40,7 @@ shared type Depots {
   rejects: Map<(Text, Text), Int> = Map(),  // the status that a method gets about a place
   rejects_repeats: Bool = false,            // a PUT gets a 422 if its search has already begun
   reports: Map<Text, List<Text>> = Map(),   // the places that always give this list, true or not
+  scripts: Map<(Text, Text), List<FakeResponse>> = Map(),
   requests: Map<Text, FakeRequest> = Map(),
   searches: Map<Text, FakeSearch> = Map(),
   told_found: Map<Text, MonotonicTime> = Map(),  // when each find was first put in an answer
@@ -80,6 +81,12 @@ fn Depots.handle(edit self, method: Str, id: Str, now: MonotonicTime) -> FakeRes
     return FakeResponse { status }
   }
 
+  if @requests.get(id)?.order.place is some(place)
+      and @next_in_script(method, place) is some(reply) {
+    if method == "PUT" { @accept(id, now) }
+    return reply
+  }
+
   if @rejects_repeats and method == "PUT" and @searches.has(id) {
     return FakeResponse { status: 422 }
   }
@@ -109,6 +116,21 @@ fn Depots.handle(edit self, method: Str, id: Str, now: MonotonicTime) -> FakeRes
 
   FakeResponse { body: json.encode(answer) }
 }
+
+// A method's calls about the place get these replies in turn, and then the last one for ever.
+// Whatever a PUT gets, its search begins.
+fn Depots.script(edit self, method: Str, place: Str, take replies: List<FakeResponse>) {
+  @scripts[(method, place)] = replies
+}
+
+fn Depots.next_in_script(edit self, method: Str, place: Str) -> FakeResponse? {
+  edit replies = @scripts.get((method, place)) else return none
+  if replies.size > 1 { replies.remove(0) } else { replies.first() }
+}
+
+fn bare(status: Int) -> FakeResponse { FakeResponse { status } }
+
+fn saying(answer: service.Answer) -> FakeResponse { FakeResponse { body: json.encode(answer) } }
 
 fn Depots.accept(edit self, id: Str, now: MonotonicTime) {
   if @searches.has(id) { return }
@@ -1157,6 +1179,78 @@ test "a rejected search stays charged if its end line can't be written, as it do
     run = CommandResult { stdout: process.stdout() }
     expect has_row(run, "bag-1 Leeds 5 rejected (422)") and has_row(run, "Leeds 5 5 0")
     expect has_row(carry_on("0s"), "Leeds 5 5 0")
+  })
+}
+
+// ## Searches that are cut short
+
+const warning = "Leeds: bag-1: the cancellation wasn't confirmed"
+
+fn set_up_one_bag() {
+  write_file("lost.json", manifest_json(offer: 5, ["Leeds bag-1 5 A"]))
+  Peers.hide("bag-1", ["A"])
+}
+
+fn result_within(time: Duration, process: scenarios.HostProcess) -> CommandResult {
+  exit_code = process.wait_for_exit(time) else panic("the report is late")
+  CommandResult { exit_code, stdout: process.stdout(), stderr: process.stderr() }
+}
+
+fn press_ctrl_c(process: scenarios.HostProcess) -> CommandResult {
+  process.signal(:int)
+  result_within(5s, process)
+}
+
+fn interrupt_after(time: Duration) -> CommandResult {
+  process = start_with_journal()
+  wait(time)
+  press_ctrl_c(process)
+}
+
+// The run has left bag-1's search open and charged, and the next one gets its find with no PUT.
+fn check_find_is_picked_up(run: CommandResult) {
+  expect run.stderr.contains(warning) and has_row(run, "Leeds 5 5 0")
+  expect journal_lines() == [request_line("s1", "bag-1")]
+
+  Peers.scripts.clear()
+  calls = Peers.calls.size
+  next = carry_on()
+  expect next.exit_code == 0 and has_row(next, "A bag-1 Leeds") and has_row(next, "Leeds 5 5 0")
+  expect Peers.calls[calls..].all(((method, _)) => method == "GET")
+}
+
+test "a rejected search that's said to be searching stays charged, and is picked up" {
+  with_depots(() => {
+    set_up_one_bag()
+    Peers.script("PUT", "bag-1", [bare(409)])
+    Peers.script("DELETE", "bag-1", [saying(:searching)])
+    run = interrupt_after(3s)
+    expect has_row(run, "bag-1 Leeds 5 rejected (409)")
+    check_find_is_picked_up(run)
+  })
+}
+
+test "a rejected search that was said to be searching stays charged once it's canceled" {
+  with_depots(() => {
+    set_up_one_bag()
+    Peers.script("PUT", "bag-1", [bare(409)])
+    Peers.script("DELETE", "bag-1", [saying(:searching), each(saying(:canceled), bare(404))])
+    run = interrupt_after(each(500ms, 3s))
+    expect has_row(run, "bag-1 Leeds 5 rejected (409)") and not run.stderr.contains(warning)
+    expect run.stderr.count("so it stays charged") == 1
+    expect journal_lines()
+      == [request_line("s1", "bag-1"), rejected_line("s1").replace("403", "409")]
+  })
+}
+
+test "a search that's rejected after a 502, and can't be canceled, is picked up" {
+  with_depots(() => {
+    set_up_one_bag()
+    Peers.script("PUT", "bag-1", [bare(502), bare(403)])
+    for method in ["GET", "DELETE"] { Peers.script(method, "bag-1", [bare(403)]) }
+    run = carry_on()
+    expect run.exit_code == 1 and has_row(run, "bag-1 Leeds 5 rejected (403)")
+    check_find_is_picked_up(run)
   })
 }
 
