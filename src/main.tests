@@ -2435,3 +2435,65 @@ test "minutes that come back never let a depot be asked for too many, whatever f
     check_requests_are_journaled(manifest.parse(lost))
   })
 }
+
+// ## One search, whatever the service says about it
+
+type Reply = searching | done | declined | canceled | garbled | dropped | failure(FailureStatus)
+type FailureStatus = Int where 403 <= it <= 404 or it == 409 or it == 429 or it == 503
+type Script = List<Reply> where it.size > 0
+type FewSeconds = Int where 0 <= it <= 100
+
+fn Reply.response(self) -> FakeResponse {
+  match self {
+    :searching => saying(:searching)
+    :done => saying(:done(service.Finds { found: ["A"] }))
+    :declined => saying(:declined)
+    :canceled => saying(:canceled)
+    :garbled => FakeResponse { body: "<html>" }
+    :dropped => bare(0)
+    :failure(status) => bare(status)
+  }
+}
+
+fn Call.tells_of_an_end(self) -> Bool {
+  @answer is some(:done(_) | :declined | :canceled) or (@method != "PUT" and @status == 404)
+}
+
+// The service passed on a try of it, for all that we know, or said that a depot had it.
+fn FakeRequest.may_have_reached_depot(self) -> Bool {
+  @calls.any(call => {
+    (call.method == "PUT" and call.status is not 400..=499)
+      or call.answer is some(:searching | :done(_) | :declined)
+  })
+}
+
+// bag-1's search is charged and left open for just as long as its depot may be working on it.
+fn check_search_is_accounted_for(run: CommandResult) {
+  request = Peers.first_request_for("bag-1")
+  is_turned_away = request.rejection() is not none and not request.may_have_reached_depot()
+  expect has_row(run, if is_turned_away { "Leeds 5 0 5" } else { "Leeds 5 5 0" })
+
+  is_over = request.calls.last() is some(last) and last.tells_of_an_end()
+  expect journal_lines().size == if is_over or is_turned_away { 2 } else { 1 }
+  expect run.stderr.contains(warning) == not is_over
+  expect has_row(run, "A bag-1 Leeds") == request.calls.any(call => call.answer is some(:done(_)))
+  check_journal_matches(run)
+}
+
+test "a search is only written off or closed on the service's word, whatever it says" (
+  put: Script,
+  get: Script,
+  delete: Script,
+  seconds: FewSeconds,
+) {
+  set_time_limit(120s)
+  with_depots(() => {
+    set_up_one_bag()
+    for (method, script) in [("PUT", put), ("GET", get), ("DELETE", delete)] {
+      Peers.script(method, "bag-1", script.map(reply => reply.response()))
+    }
+
+    // The half second keeps the signal apart from any call, whose reply it could cut off.
+    check_search_is_accounted_for(interrupt_after(1s * seconds + 500ms))
+  })
+}
