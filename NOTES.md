@@ -1,19 +1,11 @@
 # Notes
 
-## Open questions about the spec
-
-- Should a rejected search get its minutes back if an earlier try of its request may have reached
-  the depot? The ticket says that every rejected search does. But a PUT that timed out or got a 5xx
-  may have started a crew before its repeat was rejected, and spending those minutes again would
-  break rule 1. So that search keeps its charge. It does so even if its DELETE gets a 404, which a
-  wrong address or a service that has lost its records would also give. If the carrier promises that
-  such a 404 means that no depot was asked, those minutes could come back too.
-
 ## Rules that must always hold
 
 1. A depot is never asked for more minutes, in all, than it offered. That covers all the runs that
    share a journal, however they end, even by a kill or a power cut. A request that the service
-   turned away at every try never reached the depot, and doesn't count.
+   turned away at every try, and never said was `searching`, didn't reach the depot, and doesn't
+   count.
 2. A search that gets no answer never makes a place less likely.
 3. Finding a parcel never cancels a search that another missing parcel needs, and does cancel those
    that none needs.
@@ -27,13 +19,17 @@
 9. A search reads exactly `found nothing` only if its answer named no parcel.
 10. With the same manifest, carrying on starts from exactly the finds, scores and minutes of the
     last run's report, unless that run couldn't write a line.
-11. Only a search that reads `rejected` ever gives minutes back, and it gives exactly its own, once.
+11. Minutes come back only from a search that reads `rejected`, and that can't have reached its
+    depot. It gives exactly its own, once.
 12. Giving minutes back changes no find and no score.
+13. A search that may have reached its depot gets an end line only once the service has said how it
+    ended, or answered 404.
 
 ## Other rules
 
 - A search that ends as `rejected` gives its minutes back, if every try of its request got a 4xx or
-  couldn't be sent. Otherwise it stays charged, and a progress line says why.
+  couldn't be sent, and the service never said `searching` about it. Otherwise it stays charged,
+  even if its DELETE gets a 404, and a progress line says why.
 - The minutes come back when the search ends, after its cancellation. With a journal, that's once
   its end line is on disk. If a kill or a failed write loses that line, the search stays charged, so
   an offer can always be lowered to what the report shows as requested.

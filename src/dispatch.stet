@@ -10,7 +10,7 @@ import ./manifest { Manifest }
 import ./outbox { Batch, Outbox }
 import ./planner
 import ./report
-import ./service { Answer, Order, Receipt, Service, was_earned }
+import ./service { Answer, Order, Reach, Receipt, Service, was_earned, was_kept_from_depot }
 
 // A search is overdue once this many times its minutes have passed since it was acknowledged.
 const patience = 2
@@ -44,9 +44,9 @@ type DeskState {
   run_id: Text,
   outbox: Outbox?,
   under_way: Int = 0,
-  turned_away: Set<SearchId> = Set(),  // the rejected requests that no depot can have got
+  owed: Set<SearchId> = Set(),  // the searches that ended in a way that gives their minutes back
 }
-  claim every method except [note_receipt] { identical(@turned_away, old @turned_away) }
+  claim every method except [settle] { identical(@owed, old @owed) }
 
 data Job { id: SearchId, public_id: PublicId, order: Order }
 type Step = start(Job) | finish
@@ -117,18 +117,10 @@ fn DeskState.awaits_receipt(self, id: SearchId) -> Bool { @hunt.searches[id].sta
 fn DeskState.is_called_off(self, id: SearchId) -> Bool { @hunt.searches[id].status.is_called_off() }
 
 fn DeskState.note_receipt(edit self, id: SearchId, receipt: Receipt) {
-  claim every each: SearchId {
-    @turned_away.has(each)
-      == ((old @turned_away).has(each) or (each == id and receipt is :rejected(_, false)))
-  }
-
   match receipt {
     :acknowledged => @hunt.acknowledge(id)
     :unknown => @hunt.withdraw(id)
-    :rejected(http_status, is_in_doubt) => {
-      @hunt.reject(id, http_status)
-      if not is_in_doubt { @turned_away.add(id) }
-    }
+    :rejected(http_status) => @hunt.reject(id, http_status)
   }
 
   changed.wake_all()
@@ -146,13 +138,22 @@ fn DeskState.settle(
   outcome: Outcome,
   public_id: PublicId,
   take answer: Answer?,
+  reach: Reach,
 ) -> Text {
   claim Hunt.settle.calls.size == 1
   claim before Hunt.settle(_, settled, how) { settled == id and how == outcome }
-  claim before Hunt.give_back(_, owed) { owed == id and (old @turned_away).has(id) }
+
+  // A search that may have reached its depot keeps its minutes, and without the service's word it
+  // gets no end line.
+  claim before Hunt.give_back(_, given) { given == id and reach is not :depot }
+  claim before Outbox.post(_, _, _) { (old answer) is not none or reach is not :depot }
+  claim every each in @owed {
+    (old @owed).has(each) or (each == id and reach is not :depot)
+  }
 
   @hunt.settle(id, outcome)
-  is_owed = @is_owed(id)
+  is_owed = @hunt.searches[id].status is :rejected(_) and reach is not :depot
+  if is_owed { @owed.add(id) }
   if edit @outbox is some(outbox) {
     if end_of(@hunt.searches[id].status, answer, is_owed) is some(end) {
       outbox.post(id, :end(public_id, end))
@@ -166,20 +167,15 @@ fn DeskState.settle(
   report.describe(@hunt.searches[id].status, @hunt.lost)
 }
 
-// Says whether a search has ended in a way that gives its minutes back.
-fn DeskState.is_owed(self, id: SearchId) -> Bool {
-  @hunt.searches[id].status is :rejected(_) and @turned_away.has(id)
-}
-
 // Returns none for a search that may still be running, which the next run will pick up.
 fn end_of(status: Status, take answer: Answer?, is_owed: Bool) -> End? {
-  claim (result is none) == ((old answer) is none and status is not :rejected(_))
+  claim (result is none) == ((old answer) is none and not (status is :rejected(_) and is_owed))
   claim (result is some(:rejected(_, false))) == (status is :rejected(_) and is_owed)
   claim if result is some(:done(names)) {
     (old answer) is some(:done(finds)) and finds.found == names
   }
 
-  if status is :rejected(http_status) {
+  if status is :rejected(http_status) and (is_owed or answer is not none) {
     return :rejected(HttpStatus(http_status), is_charged: not is_owed)
   }
 
@@ -203,12 +199,12 @@ fn DeskState.take_batch(edit self) -> Batch? {
 
 // Minutes come back only once the journal says so, or the report could show fewer than it charges.
 fn DeskState.note_saved(edit self, requests: Size, ends: Size) {
-  claim before Hunt.give_back(_, owed) { (old @turned_away).has(owed) }
+  claim before Hunt.give_back(_, given) { (old @owed).has(given) }
 
   edit outbox = @outbox else return
   ended = outbox.note_saved(requests, ends)
   for id in ended {
-    if @is_owed(id) { @hunt.give_back(id) }
+    if @owed.has(id) { @hunt.give_back(id) }
   }
 
   changed.wake_all()
@@ -307,10 +303,10 @@ fn next_job() -> tasks.Next<Job> {
 fn carry_out(job: Job, lost: Manifest, service: Service) {
   // The job's order is placed once, and canceled only if the wait for it ends with no answer.
   claim Service.search.calls.size == 1
-  claim before Service.search(_, id, order, _, _) { id == job.public_id and order == job.order }
-  claim before Service.cancel(_, id) { id == job.public_id and Service.search returned none }
+  claim before Service.search(_, id, order, _, _, _) { id == job.public_id and order == job.order }
+  claim before Service.cancel(_, id, _, _) { id == job.public_id and Service.search returned none }
 
-  claim before Service.search(_, _, _, is_sent, _) {
+  claim before Service.search(_, _, _, _, is_sent, _) {
     if is_sent { Desk.may_request(job.id) returned true }
   }
 
@@ -319,25 +315,25 @@ fn carry_out(job: Job, lost: Manifest, service: Service) {
 
   // It's recorded as searched just if its depot said that it's done.
   claim Desk.settle.calls.size == 1
-  claim before Desk.settle(id, outcome, _, _) {
+  claim before Desk.settle(id, outcome, _, _, _) {
     is_done = Service.search returned some(:done(_)) or Service.cancel returned some(:done(_))
     id == job.id and (outcome is :searched(_, _)) == is_done
   }
 
   // Its finds are the ones that the answer names.
-  claim before Desk.settle(_, outcome, _, _) {
+  claim before Desk.settle(_, outcome, _, _, _) {
     if outcome is :searched(_, _) {
-      (any Service.search(_, _, _, _, _) returned some(:done(finds)) {
+      (any Service.search(_, _, _, _, _, _) returned some(:done(finds)) {
         is_outcome_of(outcome, finds.found, lost)
       })
-        or (any Service.cancel(_, _) returned some(:done(finds)) {
+        or (any Service.cancel(_, _, _, _) returned some(:done(finds)) {
           is_outcome_of(outcome, finds.found, lost)
         })
     }
   }
 
   // The journal is given the same answer as the hunt, under the search's own id.
-  claim before Desk.settle(_, outcome, public_id, word) {
+  claim before Desk.settle(_, outcome, public_id, word, _) {
     public_id == job.public_id and match word {
       some(:done(finds)) => is_outcome_of(outcome, finds.found, lost)
       some(_) => outcome is :declined | :no_answer
@@ -346,8 +342,19 @@ fn carry_out(job: Job, lost: Manifest, service: Service) {
   }
 
   // By then the search is known to be over, or the user has been warned.
-  claim before Desk.settle(_, _, _, _) {
-    Service.search returned some(_) or Service.cancel returned some(_) or warn_unconfirmed called
+  claim before Desk.settle(_, _, _, word, _) {
+    if word is none {
+      warn_unconfirmed called
+    } else {
+      Service.search returned some(_) or Service.cancel returned some(_)
+    }
+  }
+
+  // It counts as having reached no depot only if it's new, and every reply bears that out.
+  claim before Desk.settle(_, _, _, _, how_far) {
+    if how_far is not :depot {
+      Desk.may_request(job.id) returned true and was_kept_from_depot()
+    }
   }
 
   order = job.order
@@ -358,8 +365,9 @@ fn carry_out(job: Job, lost: Manifest, service: Service) {
     order.log("asking about search {job.public_id}")
   }
 
+  var reach = if may_request { Reach.service } else { Reach.depot }
   answer = tasks.cancel_when(
-    () => service.search(job.public_id, order, may_request, receipt => {
+    () => service.search(job.public_id, order, edit reach, may_request, receipt => {
       Desk.note_receipt(job.id, receipt)
     }),
     () => watch(job),
@@ -369,7 +377,7 @@ fn carry_out(job: Job, lost: Manifest, service: Service) {
   last_word: Answer? = match take answer {
     some(:done(finds)) => :done(finds)
     some(_) => :declined
-    none => service.cancel(job.public_id)
+    none => service.cancel(job.public_id, order, edit reach)
   }
 
   outcome: Outcome = match last_word {
@@ -382,7 +390,7 @@ fn carry_out(job: Job, lost: Manifest, service: Service) {
     }
   }
 
-  order.log(Desk.settle(job.id, outcome, job.public_id, last_word))
+  order.log(Desk.settle(job.id, outcome, job.public_id, last_word, reach))
 }
 
 fn warn_unconfirmed(order: Order) {

@@ -11,7 +11,7 @@ test "a search isn't sent if its depot refused us while its line was being saved
   desk.note_saved(requests: 2, ends: 0)
   expect desk.is_saved(york.id) and not desk.is_saved(also_york.id)
 
-  desk.note_receipt(york.id, :rejected(403, false))
+  desk.note_receipt(york.id, :rejected(403))
   expect desk.may_request(leeds.id) and not desk.may_request(also_york.id)
 }
 
@@ -20,8 +20,8 @@ test "each search's minutes come back when its own end line is saved" {
   jobs = [desk.start(), desk.start(), desk.start()]
   desk.note_saved(requests: 3, ends: 0)
   for job in reverse jobs {
-    desk.note_receipt(job.id, :rejected(422, false))
-    _ = desk.settle(job.id, :no_answer, job.public_id, :canceled)
+    desk.note_receipt(job.id, :rejected(422))
+    _ = desk.settle(job.id, :no_answer, job.public_id, :canceled, :service)
   }
 
   desk.note_saved(requests: 0, ends: 1)

@@ -1123,15 +1123,19 @@ test "a request that reached its depot keeps its minutes, though its repeat is r
     Peers.back_at = Clock.monotonic() + 10s
     Peers.works_while_out = true
     Peers.rejects[("PUT", "bag-1")] = 422
-    if each(none, some(403), some(404)) is some(status) {
-      Peers.rejects[("DELETE", "bag-1")] = status
-    }
+    to_delete = each(none, some(403), some(404))
+    if to_delete is some(status) { Peers.rejects[("DELETE", "bag-1")] = status }
 
     run = carry_on()
     expect Peers.requests.size == 1 and has_row(run, "bag-1 Leeds 5 rejected (422)")
     expect run.stderr.contains("bag-1: an earlier try may have reached the depot")
-    expect journal_lines()
-      == [request_line("s1", "bag-1"), rejected_line("s1").replace("403", "422")]
+    end: List<Text> = if to_delete == 403 {
+      []
+    } else {
+      [rejected_line("s1").replace("403", "422")]
+    }
+
+    expect journal_lines() == [request_line("s1", "bag-1")] + end
   })
 }
 

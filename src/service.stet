@@ -33,8 +33,11 @@ pub Answer is Json { tag = :member("status") }
 // What became of a request.
 pub type Receipt =
   | acknowledged  // the service has answered `searching`
-  | unknown  // it can't be repeated, and the service has no record of it
-  | rejected(http_status: u16, is_in_doubt: Bool)  // in doubt if its depot may have got it anyway
+  | unknown       // it can't be repeated, and the service has no record of it
+  | rejected(http_status: u16)
+
+// How far a request may have got. Any call about its search can show that it got further.
+pub type Reach = service | depot
 
 type Stage =
   | requesting
@@ -49,6 +52,7 @@ pub fn Service.search(
   self,
   id: Str,
   order: Order,
+  edit reach: Reach,
   may_request: Bool = true,
   on_receipt: fn(Receipt),
 ) -> Answer? {
@@ -62,10 +66,10 @@ pub fn Service.search(
   }
 
   claim if result is some(answer) { answer is not :searching and was_received(answer) }
+  claim if reach is not :depot { (old reach) is not :depot and was_kept_from_depot() }
 
   body = json.encode(order)
   var stage = if may_request { Stage.requesting } else { Stage.only_asking }, has_warned = false
-  var is_in_doubt = false
   loop {
     // Every try has the same id, so the depot sees one search however many of them arrive.
     call = if stage is :requesting {
@@ -77,12 +81,12 @@ pub fn Service.search(
     result = @api.send("/searches/{id}", call)
 
     // A rejection says nothing of the tries before it, whose replies may have been lost.
-    if may_have_reached_depot(result) { is_in_doubt = true }
+    if may_have_reached_depot(result) { reach = :depot }
 
     // This comes first, since a rejection counts even if it arrives as the task is canceled.
     if stage is :requesting and is_rejection(result) and result.status() is some(status) {
-      on_receipt(:rejected(status, is_in_doubt))
-      if is_in_doubt {
+      on_receipt(:rejected(status))
+      if reach is :depot {
         order.log("an earlier try may have reached the depot, so it stays charged")
       }
     }
@@ -112,36 +116,48 @@ pub fn Service.search(
 
 // Cancels a search, even if the task is past its deadline. The answer is `:done` if the depot had
 // already finished it, and none if the service never confirmed that it has stopped.
-pub fn Service.cancel(self, id: Str) -> Answer? {
+pub fn Service.cancel(self, id: Str, order: Order, edit reach: Reach) -> Answer? {
   claim before web.Client.send(_, _, call) {
     call.method == "DELETE" or (call.method == "GET" and was_told(204))
   }
 
   claim web.Client.send called
   claim if result is some(answer) { confirms_stop(answer) }
+  claim if reach is not :depot { (old reach) is not :depot and was_kept_from_depot() }
 
-  answer = @cancel_within(cancel_time_limit, id)
+  answer = tasks.limit_waits(cancel_time_limit, () => @keep_canceling(id, order, edit reach))
   if answer is not none or not tasks.is_canceled() { return answer }
-  as_cleanup(() => @cancel_within(last_cancel_time_limit, id))
+  as_cleanup(() => {
+    tasks.limit_waits(last_cancel_time_limit, () => @keep_canceling(id, order, edit reach))
+  })
 }
 
-fn Service.cancel_within(self, time_limit: Duration, id: Str) -> Answer? {
-  tasks.limit_waits(time_limit, () => {
-    var is_stopped = false
-    loop {
-      // A 204 doesn't say whether the search had finished first, so that has to be asked.
-      method = if is_stopped { "GET" } else { "DELETE" }
-      result = @api.send("/searches/{id}", web.Request { method, max_body: max_answer_bytes })
-      if answer_in(result) is some(answer) and answer is not :searching { return answer }
-      if result.status() is some(404) { return Answer.canceled }
-      if result.status() is some(204) {
-        if is_stopped { return Answer.canceled }
-        is_stopped = true
-      } else if is_rejection(result) or tasks.sleep(cancel_pause) is not :woke {
-        return if is_stopped { Answer.canceled } else { none }
+// Goes on until the service confirms or rejects the cancellation, or the task's time runs out.
+fn Service.keep_canceling(self, id: Str, order: Order, edit reach: Reach) -> Answer? {
+  var is_stopped = false
+  loop {
+    invariant if reach is not :depot { (old reach) is not :depot and was_kept_from_depot() }
+
+    // A 204 doesn't say whether the search had finished first, so that has to be asked.
+    method = if is_stopped { "GET" } else { "DELETE" }
+    result = @api.send("/searches/{id}", web.Request { method, max_body: max_answer_bytes })
+    if answer_in(result) is some(answer) {
+      if answer is not :searching { return answer }
+      if reach is not :depot {
+        order.log("the service says it's searching, so it stays charged")
       }
+
+      reach = :depot
     }
-  })
+
+    if result.status() is some(404) { return Answer.canceled }
+    if result.status() is some(204) {
+      if is_stopped { return Answer.canceled }
+      is_stopped = true
+    } else if is_rejection(result) or tasks.sleep(cancel_pause) is not :woke {
+      return if is_stopped { Answer.canceled } else { none }
+    }
+  }
 }
 
 // The service gave this answer, with a status that means success.
@@ -163,21 +179,21 @@ pub spec fn was_earned(receipt: Receipt) -> Bool {
   match receipt {
     :acknowledged => was_received(:searching)
     :unknown => was_told(404)
-    :rejected(status, is_in_doubt) => {
-      was_rejected = any web.Client.send(_, _, call) returned reply {
-        call.method == "PUT" and reply.status() == status
-      }
-
-      was_rejected and (is_in_doubt or was_always_turned_away())
+    :rejected(status) => any web.Client.send(_, _, call) returned reply {
+      call.method == "PUT" and reply.status() == status
     }
   }
 }
 
-// Every call so far was left unsent, or got a 4xx.
-spec fn was_always_turned_away() -> Bool {
-  every web.Client.send(_, _, _) returned reply {
-    reply is :not_sent(_) | :invalid(_) or (reply.status() is some(status) and 400 <= status < 500)
+// Every try of the request was left unsent or got a 4xx, and no call was told `searching`.
+pub spec fn was_kept_from_depot() -> Bool {
+  was_always_turned_away = every web.Client.send(_, _, call) returned reply {
+    call.method != "PUT"
+      or reply is :not_sent(_) | :invalid(_)
+      or (reply.status() is some(status) and 400 <= status < 500)
   }
+
+  was_always_turned_away and not was_received(:searching)
 }
 
 // The service said that the search is over, or that it has no such search.

@@ -8,27 +8,36 @@ fn service() -> Service {
   Service { api: web.Client { site: web.site("https://carrier.example") }, poll: 5s }
 }
 
-// Returns the answer to a search that gets these replies, the method of each call it made, and the
-// receipts that it gave.
-fn search_with(replies: [web.SendResult]) -> (Answer?, List<Text>, List<Receipt>) {
+fn order() -> Order {
+  Order { depot: "York", place: "bag-1", kind: :bag, minutes: 5, parcels: ["A", "B"] }
+}
+
+// Returns the answer to a search that gets these replies, the method of each call it made, the
+// receipts that it gave, and how far its request may have got.
+fn search_with(replies: [web.SendResult]) -> (Answer?, List<Text>, List<Receipt>, Reach) {
   var http = web.FakeHttp { replies: copy replies }, receipts = List<Receipt>()
-  order = Order { depot: "York", place: "bag-1", kind: :bag, minutes: 5, parcels: ["A", "B"] }
+  var reach = Reach.service
   answer = with Http = edit http {
-    service().search("s1", order, receipt => receipts.push(receipt))
+    service().search("s1", order(), edit reach, receipt => receipts.push(receipt))
   }
 
   expect http.sent[0].body.utf8()
     == `{"depot":"York","place":"bag-1","kind":"bag","minutes":5,"parcels":["A","B"]}`
   expect http.sent.all(call => call.url == "https://carrier.example/searches/s1")
-  (answer, http.sent.map(call => call.method), receipts)
+  (answer, http.sent.map(call => call.method), receipts, reach)
+}
+
+fn cancel() -> Answer? {
+  var reach = Reach.depot
+  service().cancel("s1", order(), edit reach)
 }
 
 fn cancel_with(replies: [web.SendResult]) -> Answer? {
-  with Http = web.FakeHttp { replies: copy replies } { service().cancel("s1") }
+  with Http = web.FakeHttp { replies: copy replies } { cancel() }
 }
 
 test "a search is requested until it's accepted, and then polled until it's done" {
-  (answer, methods, receipts) = search_with([
+  (answer, methods, receipts, _) = search_with([
     :timed_out,
     web.reply(each(408, 429)),
     web.reply(202, searching),
@@ -47,14 +56,14 @@ test "a request that no longer fits isn't repeated, but still counts if it did a
     web.reply(200, searching),
     web.reply(200, found_a),
   ]
-  (answer, methods, receipts) = tasks.limit_waits(5m + 7s, () => search_with(replies))
+  (answer, methods, receipts, _) = tasks.limit_waits(5m + 7s, () => search_with(replies))
   expect answer == :done(Finds { found: ["A"] })
   expect methods == ["PUT", "PUT", "GET", "GET"] and receipts == [:acknowledged]
 }
 
 test "a request that no longer fits is given up if the service doesn't know of it" {
   replies: List<web.SendResult> = [:timed_out, :timed_out, web.reply(503), web.reply(404)]
-  (answer, methods, receipts) = tasks.limit_waits(5m + 7s, () => search_with(replies))
+  (answer, methods, receipts, _) = tasks.limit_waits(5m + 7s, () => search_with(replies))
   expect answer is none and methods == ["PUT", "PUT", "GET", "GET"] and receipts == [:unknown]
 }
 
@@ -84,9 +93,9 @@ test "an answer of over 1 MiB is no answer, to any call" {
 test "a depot may decline, and a rejected call isn't repeated" {
   expect search_with([web.reply(200, `{"status":"declined"}`)]).0 == :declined
   reply = each(web.reply(400), web.reply(403), web.SendResult.invalid("bad address"))
-  (answer, methods, receipts) = search_with([reply])
+  (answer, methods, receipts, _) = search_with([reply])
   expect answer is none and methods == ["PUT"]
-  expect receipts == if reply.status() is some(status) { [:rejected(status, false)] } else { [] }
+  expect receipts == if reply.status() is some(status) { [:rejected(status)] } else { [] }
 }
 
 test "a rejection is in doubt just if an earlier try may have reached the depot" {
@@ -102,11 +111,12 @@ test "a rejection is in doubt just if an earlier try may have reached the depot"
   )
   between: List<web.SendResult> = each([], [web.reply(429)])
   replies: List<web.SendResult> = [earlier]
-  expect search_with(replies + between + [web.reply(403)]).2 == [:rejected(403, is_in_doubt)]
+  (_, _, receipts, reach) = search_with(replies + between + [web.reply(403)])
+  expect receipts == [:rejected(403)] and (reach is :depot) == is_in_doubt
 }
 
 test "a rejected poll isn't taken for a rejected request" {
-  (answer, _, receipts) = search_with([web.reply(202, searching), web.reply(each(403, 404))])
+  (answer, _, receipts, _) = search_with([web.reply(202, searching), web.reply(each(403, 404))])
   expect answer is none and receipts == [:acknowledged]
 }
 
@@ -120,7 +130,7 @@ test "a cancellation is repeated until it's confirmed, and brings back a finishe
 
 test "after a 204 it asks how the search ended, and the cancellation stands if nobody says" {
   var http = web.FakeHttp { replies: [web.reply(204), web.reply(503), web.reply(200, found_a)] }
-  answer = with Http = edit http { service().cancel("s1") }
+  answer = with Http = edit http { cancel() }
   expect answer == :done(Finds { found: ["A"] })
   expect http.sent.map(call => call.method) == ["DELETE", "GET", "GET"]
 
