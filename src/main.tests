@@ -1258,6 +1258,36 @@ test "a search that's rejected after a 502, and can't be canceled, is picked up"
   })
 }
 
+test "a find counts if Ctrl-C comes while it's being fetched after a 204" {
+  with_depots(() => {
+    write_file("lost.json", manifest_json(offer: 5, ["Leeds bag-1 5 A B", "York bag-2 5 A"]))
+
+    // The first polls are at 20 s, and bag-1's is slower, so that bag-2's doesn't see the find.
+    found_b = FakeResponse { ..saying(:done(service.Finds { found: ["B"] })), delay_ms: 1000 }
+    found_a = FakeResponse { ..saying(:done(service.Finds { found: ["A"] })), delay_ms: 1000 }
+    Peers.script("GET", "bag-1", [found_a])
+    Peers.script("GET", "bag-2", [saying(:searching), found_b])
+    Peers.script("DELETE", "bag-2", [bare(204)])
+    process = start_with_journal()
+    wait(21300ms)
+    expect Peers.first_request_for("bag-2").calls.map(call => call.method)
+      == ["PUT", "GET", "DELETE", "GET"]
+
+    run = press_ctrl_c(process)
+    expect run.stdout.starts_with("Found 2 of 2 parcels.\n")
+    expect has_row(run, "bag-2 York 5 found B") and journal_lines().last() == done_line("s2", ["B"])
+  })
+}
+
+test "a 204 doesn't confirm a cancellation if no GET says how the search ended" {
+  with_depots(() => {
+    set_up_one_bag()
+    Peers.script("DELETE", "bag-1", [bare(204)])
+    Peers.script("GET", "bag-1", [each(bare(503), saying(:searching))])
+    check_find_is_picked_up(interrupt_after(3s))
+  })
+}
+
 // ## Journals that lead to no call
 
 // Runs a hunt that has to call nobody, and leave its journal as it was.
