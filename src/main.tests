@@ -2472,7 +2472,16 @@ test "minutes that come back never let a depot be asked for too many, whatever f
 
 // ## One search, whatever the service says about it
 
-type Reply = searching | done | declined | canceled | garbled | dropped | failure(FailureStatus)
+type Reply =
+  | searching
+  | done
+  | declined
+  | canceled
+  | no_content
+  | garbled
+  | dropped
+  | failure(FailureStatus)
+
 type FailureStatus = Int where 403 <= it <= 404 or it == 409 or it == 429 or it == 503
 type Script = List<Reply> where it.size > 0
 type FewSeconds = Int where 0 <= it <= 100
@@ -2485,6 +2494,7 @@ fn Reply.response(self) -> FakeResponse {
     :canceled => saying(:canceled)
     :garbled => FakeResponse { body: "<html>" }
     :dropped => bare(0)
+    :no_content => bare(204)
     :failure(status) => bare(status)
   }
 }

@@ -198,8 +198,7 @@ pub spec fn was_kept_from_depot() -> Bool {
 
 // The service said that the search is over, or that it has no such search.
 spec fn confirms_stop(answer: Answer) -> Bool {
-  is_gone = was_told(204) or was_told(404)
-  (answer is not :searching and was_received(answer)) or (answer is :canceled and is_gone)
+  (answer is not :searching and was_received(answer)) or (answer is :canceled and was_told(404))
 }
 
 fn answer_in(result: web.SendResult) -> Answer? {
