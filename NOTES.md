@@ -60,7 +60,8 @@
   it, the first stands. A parcel that isn't in the manifest is only logged: by name for the first
   100 in an answer, and after that as a count.
 - If a search's only find is a parcel named `nothing`, it reads `found "nothing"`, to keep rule 9.
-- A cancellation is tried for a minute, or for four seconds after the deadline or a signal.
+- A cancellation is tried for a minute, or for four seconds after the deadline or a signal. That
+  includes the GETs after a 204. Any 4xx but 404, 408 or 429 ends it sooner, unconfirmed.
 - SIGINT, SIGTERM and SIGHUP end the hunt as the deadline does, and then the program ends by that
   signal.
 - Between equal places, the earlier in the manifest comes first. Scores are compared to about ten

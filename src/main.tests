@@ -1283,7 +1283,7 @@ test "a 204 doesn't confirm a cancellation if no GET says how the search ended" 
   with_depots(() => {
     set_up_one_bag()
     Peers.script("DELETE", "bag-1", [bare(204)])
-    Peers.script("GET", "bag-1", [each(bare(503), saying(:searching))])
+    Peers.script("GET", "bag-1", [each(bare(503), saying(:searching), bare(204))])
     check_find_is_picked_up(interrupt_after(3s))
   })
 }

@@ -115,7 +115,7 @@ pub fn Service.search(
 }
 
 // Cancels a search, even if the task is past its deadline. The answer is `:done` if the depot had
-// already finished it, and none if the service never confirmed that it has stopped.
+// already finished it, and none if the service never said how it ended.
 pub fn Service.cancel(self, id: Str, order: Order, edit reach: Reach) -> Answer? {
   claim before web.Client.send(_, _, call) {
     call.method == "DELETE" or (call.method == "GET" and was_told(204))
@@ -125,21 +125,34 @@ pub fn Service.cancel(self, id: Str, order: Order, edit reach: Reach) -> Answer?
   claim if result is some(answer) { confirms_stop(answer) }
   claim if reach is not :depot { (old reach) is not :depot and was_kept_from_depot() }
 
-  answer = tasks.limit_waits(cancel_time_limit, () => @keep_canceling(id, order, edit reach))
+  var is_accepted = false
+  answer = tasks.limit_waits(
+    cancel_time_limit,
+    () => @keep_canceling(id, order, edit reach, edit is_accepted),
+  )
   if answer is not none or not tasks.is_canceled() { return answer }
   as_cleanup(() => {
-    tasks.limit_waits(last_cancel_time_limit, () => @keep_canceling(id, order, edit reach))
+    tasks.limit_waits(
+      last_cancel_time_limit,
+      () => @keep_canceling(id, order, edit reach, edit is_accepted),
+    )
   })
 }
 
 // Goes on until the service confirms or rejects the cancellation, or the task's time runs out.
-fn Service.keep_canceling(self, id: Str, order: Order, edit reach: Reach) -> Answer? {
-  var is_stopped = false
+// `is_accepted` says whether a DELETE has got a 204.
+fn Service.keep_canceling(
+  self,
+  id: Str,
+  order: Order,
+  edit reach: Reach,
+  edit is_accepted: Bool,
+) -> Answer? {
   loop {
     invariant if reach is not :depot { (old reach) is not :depot and was_kept_from_depot() }
 
-    // A 204 doesn't say whether the search had finished first, so that has to be asked.
-    method = if is_stopped { "GET" } else { "DELETE" }
+    // A 204 doesn't say whether the search has stopped, or had finished, so that has to be asked.
+    method = if is_accepted { "GET" } else { "DELETE" }
     result = @api.send("/searches/{id}", web.Request { method, max_body: max_answer_bytes })
     if answer_in(result) is some(answer) {
       if answer is not :searching { return answer }
@@ -151,11 +164,10 @@ fn Service.keep_canceling(self, id: Str, order: Order, edit reach: Reach) -> Ans
     }
 
     if result.status() is some(404) { return Answer.canceled }
-    if result.status() is some(204) {
-      if is_stopped { return Answer.canceled }
-      is_stopped = true
+    if result.status() is some(204) and not is_accepted {
+      is_accepted = true
     } else if is_rejection(result) or tasks.sleep(cancel_pause) is not :woke {
-      return if is_stopped { Answer.canceled } else { none }
+      return none
     }
   }
 }

@@ -2,6 +2,7 @@ import sim
 import tasks
 
 const searching = `{"status":"searching"}`
+const canceled = `{"status":"canceled"}`
 const found_a = `{"status":"done","found":["A"]}`
 
 fn service() -> Service {
@@ -121,27 +122,34 @@ test "a rejected poll isn't taken for a rejected request" {
 }
 
 test "a cancellation is repeated until it's confirmed, and brings back a finished search" {
-  expect cancel_with([web.reply(503), web.reply(each(204, 404))]) == :canceled
+  expect cancel_with([web.reply(503), each(web.reply(200, canceled), web.reply(404))]) == :canceled
   expect cancel_with([web.reply(200, searching), web.reply(200, found_a)])
     == :done(Finds { found: ["A"] })
   expect cancel_with([web.reply(403)]) is none
   expect cancel_with(List.filled(100, web.reply(503))) is none
 }
 
-test "after a 204 it asks how the search ended, and the cancellation stands if nobody says" {
+test "after a 204 it asks how the search ended, and the cancellation is unconfirmed if nobody says" {
   var http = web.FakeHttp { replies: [web.reply(204), web.reply(503), web.reply(200, found_a)] }
   answer = with Http = edit http { cancel() }
   expect answer == :done(Finds { found: ["A"] })
   expect http.sent.map(call => call.method) == ["DELETE", "GET", "GET"]
 
-  later = each(web.reply(204), web.reply(403), web.reply(404), web.reply(503))
-  expect cancel_with(List.filled(1, web.reply(204)) + List.filled(100, later)) == :canceled
+  (later, word): (web.SendResult, Answer?) = each(
+    (web.reply(200, canceled), some(:canceled)),
+    (web.reply(404), some(:canceled)),
+    (web.reply(200, searching), none),
+    (web.reply(204), none),
+    (web.reply(403), none),
+    (web.reply(503), none),
+  )
+  expect cancel_with(List.filled(1, web.reply(204)) + List.filled(100, later)) == word
 }
 
 test "a cancellation is tried every second for a minute" {
   sim.set_max_delay(0ms)
   started = Clock.monotonic()
-  expect cancel_with(List.filled(100, web.reply(503))) is none
+  expect cancel_with(List.filled(100, web.reply(each(503, 204)))) is none
   expect Clock.monotonic() - started == 1m
-  expect cancel_with(List.filled(59, web.reply(503)) + [web.reply(204)]) == :canceled
+  expect cancel_with(List.filled(59, web.reply(503)) + [web.reply(404)]) == :canceled
 }
