@@ -1288,6 +1288,32 @@ test "a 204 doesn't confirm a cancellation if no GET says how the search ended" 
   })
 }
 
+// Two crews search a one-minute bag each, with ten seconds to spare.
+fn start_short_hunt() -> scenarios.HostProcess {
+  bags: List<Str> = ["Leeds bag-1 1 A", "Leeds bag-2 1 B"]
+  write_file("lost.json", manifest_json(offer: 2, bags, crews: 2))
+  Peers.hide("bag-1", ["A"])
+  Peers.hide("bag-2", ["B"])
+  start_command(arguments("70s"))
+}
+
+fn pause(process: scenarios.HostProcess, time: Duration) {
+  process.signal(:stop)
+  wait(time)
+  process.signal(:cont)
+}
+
+test "a hunt that's paused past its deadline still gets its finds" {
+  with_depots(() => {
+    process = start_short_hunt()
+    wait(3s)
+    pause(process, 77s)
+    run = result_within(5s, process)
+    expect run.exit_code == 0 and run.stdout.starts_with("Found 2 of 2 parcels.\n")
+    expect run.stderr.lines().all(line => line.contains(": searching") or line.contains(": found"))
+  })
+}
+
 // ## Journals that lead to no call
 
 // Runs a hunt that has to call nobody, and leave its journal as it was.
