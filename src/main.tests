@@ -1288,26 +1288,22 @@ test "a 204 doesn't confirm a cancellation if no GET says how the search ended" 
   })
 }
 
-// Two crews search a one-minute bag each, with ten seconds to spare.
-fn start_short_hunt() -> scenarios.HostProcess {
+// Two crews search a one-minute bag each.
+fn start_short_hunt(deadline: Str) -> scenarios.HostProcess {
   bags: List<Str> = ["Leeds bag-1 1 A", "Leeds bag-2 1 B"]
   write_file("lost.json", manifest_json(offer: 2, bags, crews: 2))
   Peers.hide("bag-1", ["A"])
   Peers.hide("bag-2", ["B"])
-  start_command(arguments("70s"))
-}
-
-fn pause(process: scenarios.HostProcess, time: Duration) {
-  process.signal(:stop)
-  wait(time)
-  process.signal(:cont)
+  start_command(arguments(deadline))
 }
 
 test "a hunt that's paused past its deadline still gets its finds" {
   with_depots(() => {
-    process = start_short_hunt()
+    process = start_short_hunt("70s")
     wait(3s)
-    pause(process, 77s)
+    process.signal(:stop)
+    wait(77s)
+    process.signal(:cont)
     run = result_within(5s, process)
     expect run.exit_code == 0 and run.stdout.starts_with("Found 2 of 2 parcels.\n")
     expect run.stderr.lines().all(line => line.contains(": searching") or line.contains(": found"))
@@ -2565,5 +2561,55 @@ test "a search is only written off or closed on the service's word, whatever it 
 
     // The half second keeps the signal apart from any call, whose reply it could cut off.
     check_search_is_accounted_for(interrupt_after(1s * seconds + 500ms))
+  })
+}
+
+// ## Pauses
+
+type SecondsFromEnd = Int where -8 <= it <= 3
+type PauseSeconds = Int where 2 <= it <= 90
+type Lag = quick | slow | slow_and_terse | hung
+
+test "the cancellations get four seconds and the report takes five, whenever the hunt is paused" (
+  is_interrupted: Bool,
+  begins: SecondsFromEnd,
+  lasts: PauseSeconds,
+  lag: Lag,
+) {
+  set_time_limit(120s)
+  with_depots(() => {
+    for place in ["bag-1", "bag-2"] { Peers.hides_end_from_polls.add(place) }
+    end = Clock.monotonic() + 70s
+    process = start_short_hunt(if is_interrupted { "1h" } else { "70s" })
+    wait(61s)
+
+    // A slow service needs nearly all of the four seconds, for one call or for two.
+    Peers.cancels_tersely = lag is :slow_and_terse
+    set_peer(
+      "depots",
+      response: match lag {
+        :quick => :ok
+        :slow => :slow(3600ms)
+        :slow_and_terse => :slow(1800ms)
+        :hung => :stall
+      },
+      optional: true,
+    )
+
+    paused = end + 1s * begins + 250ms
+    steps: List<(MonotonicTime, unix.SignalKind)> = [
+      (paused, :stop),
+      (paused + 1s * lasts, :cont),
+      (end, :int),
+    ]
+    for (at, signal) in steps.sorted_by(step => step.0) {
+      wait(at - Clock.monotonic())
+      if is_interrupted or signal is not :int { process.signal(signal) }
+    }
+
+    run = result_within(5s, process)
+    (found, warnings) = if lag is :hung { (0, 2) } else { (2, 0) }
+    expect run.stdout.starts_with("Found {found} of 2 parcels.\n")
+    expect run.stderr.count("wasn't confirmed") == warnings
   })
 }
