@@ -11,7 +11,8 @@
    that none needs.
 4. A parcel is listed as found only if a depot or the journal said so, and then it stays found.
 5. The report comes within five seconds of the deadline, however slow or broken the depots are, so
-   long as standard error is being read and the journal's disk responds.
+   long as standard error is being read and the journal's disk responds. If the hunt is paused then,
+   the report comes within five seconds of resuming.
 6. When the hunt ends, every open search is canceled, or else the user is told that its depot may
    still be searching.
 7. A crew gets no other work while its request is open and has never been acknowledged.
@@ -62,8 +63,10 @@
 - If a search's only find is a parcel named `nothing`, it reads `found "nothing"`, to keep rule 9.
 - A cancellation is tried for a minute, or for four seconds after the deadline or a signal. That
   includes the GETs after a 204. Any 4xx but 404, 408 or 429 ends it sooner, unconfirmed.
+- If the program is paused for a second or more, as by Ctrl-Z or Ctrl-S, each cancellation that's
+  under way gets its whole time again.
 - SIGINT, SIGTERM and SIGHUP end the hunt as the deadline does, and then the program ends by that
-  signal.
+  signal. If its output or its disk is blocked, it waits. A second Ctrl-C ends it at once.
 - Between equal places, the earlier in the manifest comes first. Scores are compared to about ten
   digits.
 - A manifest with an unknown field, a repeated name or a name that refers to nothing is refused.

@@ -38,8 +38,8 @@ const exit_some_missing: u8 = 1
 const exit_bad_input: u8 = 2
 const exit_output_lost: u8 = 3
 
-// After a signal, this leaves time to cancel the searches and then to report.
-const signal_grace = 10s
+// The cancellations have their own time limit. One here would run out if the program were paused.
+const signal_grace = forever
 
 // Every call to the service is made for a job, so the claims of `carry_out` cover them all.
 claim never uses network except [Service.search, Service.cancel]

@@ -4,9 +4,10 @@ import system
 import tasks
 import web
 import ./manifest { Kind }
+import ./pause
 
-// How long to keep trying to cancel a search, during a hunt and after it. The second has to be less
-// than the five seconds that a cleanup is allowed.
+// How long to keep trying to cancel a search, during a hunt and after it. The second has to leave
+// time for the report, which is due in five seconds.
 const cancel_time_limit = 1m
 const last_cancel_time_limit = 4s
 
@@ -126,20 +127,35 @@ pub fn Service.cancel(self, id: Str, order: Order, edit reach: Reach) -> Answer?
   claim if reach is not :depot { (old reach) is not :depot and was_kept_from_depot() }
 
   var is_accepted = false
-  answer = tasks.limit_waits(
-    cancel_time_limit,
-    () => @keep_canceling(id, order, edit reach, edit is_accepted),
-  )
+  answer = @cancel_within(cancel_time_limit, id, order, edit reach, edit is_accepted)
   if answer is not none or not tasks.is_canceled() { return answer }
-  as_cleanup(() => {
-    tasks.limit_waits(
-      last_cancel_time_limit,
-      () => @keep_canceling(id, order, edit reach, edit is_accepted),
-    )
+  tasks.uncanceled(forever, () => {
+    @cancel_within(last_cancel_time_limit, id, order, edit reach, edit is_accepted)
   })
 }
 
-// Goes on until the service confirms or rejects the cancellation, or the task's time runs out.
+// No call gets through while the program is paused, so the time starts again after a pause.
+fn Service.cancel_within(
+  self,
+  time_limit: Duration,
+  id: Str,
+  order: Order,
+  edit reach: Reach,
+  edit is_accepted: Bool,
+) -> Answer? {
+  loop {
+    invariant if reach is not :depot { (old reach) is not :depot and was_kept_from_depot() }
+
+    (answer, was_paused) = tasks.race(
+      () => @keep_canceling(id, order, edit reach, edit is_accepted),
+      () => pause.comes_within(time_limit),
+    )
+
+    if answer is not none or not was_paused { return answer }
+  }
+}
+
+// Goes on until the service confirms or rejects the cancellation, or the task is canceled.
 // `is_accepted` says whether a DELETE has got a 204.
 fn Service.keep_canceling(
   self,

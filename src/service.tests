@@ -1,5 +1,8 @@
 import sim
 import tasks
+import unix { FakeProcess, Process }
+
+with Process = FakeProcess {}
 
 const searching = `{"status":"searching"}`
 const canceled = `{"status":"canceled"}`
