@@ -1310,6 +1310,66 @@ test "a hunt that's paused past its deadline still gets its finds" {
   })
 }
 
+// ## Requests that are never sent
+
+test "a request that never connects costs nothing, and the next run makes it again" {
+  with_depots(() => {
+    set_up_one_bag()
+    set_peer("depots", :down)
+    first = interrupt_after(3s)
+    expect has_row(first, "bag-1 Leeds 0 not sent") and has_row(first, "Leeds 5 0 5")
+    expect not first.stderr.contains(warning)
+
+    set_peer("depots", :ok)
+    run = carry_on()
+    expect run.exit_code == 0 and has_row(run, "Leeds 5 5 0")
+    expect has_row(run, "bag-1 Leeds 0 not sent")
+    expect journal_lines() == [
+      request_line("s1", "bag-1"),
+      end_line("s1", "unsent"),
+      request_line("s2", "bag-1"),
+      done_line("s2", ["A"]),
+    ]
+  })
+}
+
+test "a search that was picked up, or sent once, isn't taken for unsent when nothing listens" {
+  with_depots(() => {
+    set_up_one_bag()
+    to_first_try = each(none, some(503), some(429))
+    if to_first_try is some(status) {
+      Peers.script("PUT", "bag-1", [bare(status)])
+    } else {
+      write_file("hunt.jsonl", "{request_line("s1", "bag-1")}\n")
+      set_peer("depots", :down)
+    }
+
+    process = start_with_journal()
+    wait(1s)
+    set_peer("depots", :down)
+    wait(1m)
+    run = press_ctrl_c(process)
+    expect has_row(run, "bag-1 Leeds 5 no answer") and run.stderr.contains(warning)
+    expect journal_lines() == [request_line("s1", "bag-1")]
+  })
+}
+
+test "a refusal that comes while request lines are being saved costs nothing" {
+  set_time_limit(120s)
+  with_depots(() => {
+    bags = List.filled_by(10, row => "Leeds bag-{row} 5 parcel{row}")
+    write_file("lost.json", manifest_json(offer: 50, bags.map(bag => bag[..]), crews: 10))
+    set_peer("depots", :status(404))
+    set_disk_fault(:slow(each(0ms, 1ms, 5ms, 50ms)), optional: true)
+    run = carry_on()
+    for row in rows_under(run, "Searches that weren't finished") {
+      expect row[2..].join(" ") is "0 rejected (404)" | "0 not sent"
+    }
+
+    expect has_row(run, "Leeds 50 0 50") and carry_on("0s").stdout == run.stdout
+  })
+}
+
 // ## Journals that lead to no call
 
 // Runs a hunt that has to call nobody, and leave its journal as it was.

@@ -204,7 +204,10 @@ def check_all_rejected(path, status, journal):
     assert run.returncode == 1, run.stderr
 
     searches = rows(run.stdout, "Searches that weren't finished")
-    assert all(row[2:] == ["0", "rejected", f"({status})"] for row in searches), searches
+    free = [["0", "rejected", f"({status})"]]
+    if status == 404:  # A refusal also stops the requests whose lines are still being saved.
+        free.append(["0", "not", "sent"])
+    assert all(row[2:] in free for row in searches), searches
     assert all(row[2] == "0" for row in rows(run.stdout, "Depot minutes"))
     assert look(path, journal) == run.stdout
     return len(searches)
@@ -215,6 +218,11 @@ def test_a_wrong_address_costs_nothing():
     assert check_all_rejected(path, 404, "wrong.jsonl") > 0
     depots = Depots(json.loads((DEMO / "hidden.json").read_text()), seconds_per_minute=0.02)
     assert check_hunt(path, depots, ["--journal", "wrong.jsonl"]) >= 30
+
+
+def test_refusals_that_cross_request_lines_cost_nothing():
+    path, _ = write_large_manifest(depot_count=200)
+    assert check_all_rejected(path, 404, "refused.jsonl") >= 200
 
 
 def test_every_place_is_rejected_in_turn():
@@ -240,5 +248,6 @@ test_floods_of_strangers()
 test_a_killed_hunt_is_carried_on()
 test_a_journal_that_fills_up()
 test_a_wrong_address_costs_nothing()
+test_refusals_that_cross_request_lines_cost_nothing()
 test_every_place_is_rejected_in_turn()
 test_the_largest_journal()
