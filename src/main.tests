@@ -2673,3 +2673,57 @@ test "the cancellations get four seconds and the report takes five, whenever the
     expect run.stderr.count("wasn't confirmed") == warnings
   })
 }
+
+// ## Only what's sent is charged
+
+test "a search is unsent and free just if the service never got a try of it" (
+  sketch: Sketch,
+  troubles: [Trouble?; 5],
+  down_for: Seconds,
+  ctrl_c_after: Seconds?,
+  minutes: HuntMinutes,
+) {
+  set_time_limit(120s)
+  with_depots(() => {
+    write_file("lost.json", sketch.json())
+    for row in 0..5 {
+      if troubles[row] is some(trouble) { Peers.cause(trouble, "place{row}") }
+    }
+
+    // The fractions keep the signal apart from any call, which it could cut off as it's sent.
+    if down_for > 0 { set_peer("depots", :down, optional: true) }
+    process = start_command(arguments("{minutes}m --journal hunt.jsonl"))
+    if down_for > 0 { wait(1s * down_for + 250ms) }
+    if ctrl_c_after != 0 { set_peer("depots", :ok) }
+    if ctrl_c_after is some(seconds) {
+      wait(1s * seconds + 500ms)
+      process.signal(:int)
+    }
+
+    run = result_within(1m * minutes + 5s, process)
+    check_only_sent_requests_are_charged(run)
+    check_journal_matches(run)
+  })
+}
+
+fn check_only_sent_requests_are_charged(run: CommandResult) {
+  lines = (read_file("hunt.jsonl") else panic("it has a journal")).lines()
+  unfinished = rows_under(run, "Searches that weren't finished").map(row => row.join(" "))
+  for line in lines.filter(line => line.contains(`"depot"`)) {
+    fields = json.parse(line)
+    (id, depot, place) =
+      (fields.at("id").text(), fields.at("depot").text(), fields.at("place").text())
+    is_unsent = not Peers.requests.has(id)
+    expect lines.has(end_line(id, "unsent")) == is_unsent
+    expect unfinished.has("{place} {depot} 0 not sent") == is_unsent
+    if is_unsent {
+      expect Peers.methods_for(id).is_empty()
+      expect not run.stderr.contains("{place}: the cancellation")
+    }
+  }
+
+  for row in rows_under(run, "Depot minutes") {
+    requests = Peers.requests.values().filter(request => request.order.depot == row[0])
+    expect row[2] == "{requests.sum(request => request.charge())}"
+  }
+}
