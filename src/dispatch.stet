@@ -3,7 +3,7 @@ import io
 import tasks
 import uuid
 import ./history { History }
-import ./hunt { Hunt, Outcome, SearchId, Status, without_unsent }
+import ./hunt { Hunt, Outcome, SearchId, Status, without_unsaved }
 import ./journal { End, HttpStatus, PublicId }
 import ./journal_file { JournalFile }
 import ./manifest { Manifest }
@@ -216,7 +216,7 @@ fn DeskState.close(edit self) {
 }
 
 fn DeskState.snapshot(self) -> Hunt {
-  if @outbox is some(outbox) { without_unsent(@hunt, outbox.saved_searches) } else { @hunt }
+  if @outbox is some(outbox) { without_unsaved(@hunt, outbox.saved_searches) } else { @hunt }
 }
 
 // Searches until the deadline, until nothing more can be tried, or until a line can't be written,

@@ -1,6 +1,6 @@
 // Rebuilds a hunt from what its journal says of the earlier runs.
-import ./hunt { Hunt, SearchId }
-import ./journal { End, Entry, HttpStatus, PublicId }
+import ./hunt { Hunt, SearchId, Status }
+import ./journal { End, Entry, PublicId }
 import ./manifest { Manifest, PlaceId }
 
 // `open` has the searches with no end line, by their ids at the service.
@@ -27,7 +27,7 @@ pub fn replay(entries: [Entry], lost: Manifest) -> History {
   }
 
   // Minutes that came back don't count even until their end line, since the offer may be lower now.
-  uncharged = uncharged_rejections(entries)
+  uncharged = uncharged_searches(entries)
   var hunt = Hunt.new(lost), open = List<PublicId?>()
   for done, entry in entries {
     invariant hunt.searches.map(search => search.place) == places_requested(entries[..done])
@@ -35,8 +35,8 @@ pub fn replay(entries: [Entry], lost: Manifest) -> History {
 
     match entry {
       :request(public_id, place) => {
-        if uncharged.get(hunt.searches.size) is some(http_status) {
-          hunt.recall_uncharged(place, http_status)
+        if uncharged.get(hunt.searches.size) is some(status) {
+          hunt.recall_uncharged(place, status)
         } else if hunt.request(place) is none {
           fail Overspent { depot: lost.depots[lost.places[place].depot].name }
         }
@@ -66,18 +66,21 @@ spec fn places_requested(entries: [Entry]) -> [PlaceId] {
 }
 
 spec fn came_back(row: Int, entries: [Entry]) -> Bool {
-  any entry in entries { entry is :end(ended, :rejected(_, false)) and ended == row }
+  any entry in entries {
+    entry is :end(ended, :rejected(_, false) | :unsent) and ended == row
+  }
 }
 
 // Returns the status of each search whose minutes came back, by its row.
-fn uncharged_rejections(entries: [Entry]) -> Map<Size, HttpStatus> {
+fn uncharged_searches(entries: [Entry]) -> Map<Size, Status> {
   claim every row: Size { result.has(row) == came_back(row, entries) }
 
-  var statuses = Map<Size, HttpStatus>()
+  var statuses = Map<Size, Status>()
   for done, entry in entries {
     invariant every row: Size { statuses.has(row) == came_back(row, entries[..done]) }
 
-    if entry is :end(row, :rejected(http_status, false)) { statuses[row] = http_status }
+    if entry is :end(row, :rejected(http_status, false)) { statuses[row] = :rejected(http_status) }
+    if entry is :end(row, :unsent) { statuses[row] = :unsent }
   }
 
   statuses
@@ -98,5 +101,6 @@ fn replay_end(edit hunt: Hunt, id: SearchId, end: End) {
       hunt.settle(id, if end is :declined { :declined } else { :no_answer })
     }
     :rejected(http_status, _) => hunt.recall_rejection(id, http_status)
+    :unsent => {}  // It was recalled as unsent at its request line.
   }
 }

@@ -58,21 +58,29 @@ test "every request is charged, unless its end line says otherwise" {
 
 test "minutes that came back need no room in the offer, even before their end line" {
   lost = two_bags(5)
-  (first, second, back) = (request(lost, 0), request(lost, 1), End.rejected(422, false))
+  (first, second) = (request(lost, 0), request(lost, 1))
+  (back, words) = each((End.rejected(422, false), "rejected (422)"), (:unsent, "not sent"))
   entries: List<Entry> = each(
     [first, :end(0, back), second],
     [first, second, :end(0, back)],
     [second, first, :end(1, back)],
   )
   history = replay(entries, lost)
-  expect history.words().sorted() == ["no answer", "rejected (422)"] and history.open.size == 1
+  expect history.words().sorted() == ["no answer", words] and history.open.size == 1
   expect history.hunt.minutes_left(lost.places[0].depot) == 0
   expect replay(entries, two_bags(4)) fails Overspent { depot: "Leeds" }
 }
 
 test "a place gets one more try in a new run, unless its search was finished" {
   lost = bags(30, ["Leeds bag-1 5 A"])
-  end = each(End.declined, :canceled, :rejected(403, true), :rejected(403, false), :done([]))
+  end = each(
+    End.declined,
+    :canceled,
+    :rejected(403, true),
+    :rejected(403, false),
+    :unsent,
+    :done([]),
+  )
   var history = replay([request(lost, 0), :end(0, end)], lost)
   expect history.next_place() == if end is :done(_) { none } else { "bag-1" }
 

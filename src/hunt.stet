@@ -14,6 +14,7 @@ pub type Status =
   | called_off  // no missing parcel needed it any more
   | withdrawing(rejection: u16?)  // its request failed, and its crew is busy until it's canceled
   | rejected(http_status: u16)
+  | unsent  // no try of its request was sent
   | unanswered
   | unconfirmed  // unanswered, and its depot may still be searching
 
@@ -31,6 +32,9 @@ pub fn Status.holds_crew(self) -> Bool {
 }
 
 pub fn Status.is_called_off(self) -> Bool { self is :stopping | :called_off }
+
+// A search's minutes can come back only if it ended in one of these ways.
+pub fn Status.may_be_free(self) -> Bool { self is :rejected(_) | :unsent }
 
 // What becomes of a search that no missing parcel needs.
 table when_unneeded(status: Status) -> Status {
@@ -72,8 +76,8 @@ pub type Hunt {
     }) <= depot.offered_minutes
   }
 
-  // Only a rejected search is ever free of charge.
-  claim every search in @searches { search.is_charged or search.status is :rejected(_) }
+  // Only a rejected or unsent search is ever free of charge.
+  claim every search in @searches { search.is_charged or search.status is :rejected(_) | :unsent }
 
   // Each search is charged to its place's own depot, at that place's minutes.
   claim every search in @searches {
@@ -134,7 +138,7 @@ pub fn Hunt.new(take lost: Manifest) -> Hunt {
 }
 
 // Leaves out the last searches, which were never sent because their lines couldn't be written.
-pub fn without_unsent(take hunt: Hunt, sent: Size) -> Hunt {
+pub fn without_unsaved(take hunt: Hunt, sent: Size) -> Hunt {
   require sent <= hunt.searches.size
   require hunt.searches[sent..].all(search => search.status is :requested | :stopping)
   claim result.searches == (old hunt).searches[..sent]
@@ -249,9 +253,9 @@ pub fn Hunt.reject(edit self, id: SearchId, http_status: u16) {
   }
 }
 
-// Returns a rejected search's minutes to its depot.
+// Returns a rejected or unsent search's minutes to its depot.
 pub fn Hunt.give_back(edit self, id: SearchId) {
-  require @searches[id].status is :rejected(_)
+  require @searches[id].status.may_be_free()
 
   // Its own depot gets just its own minutes, and only the first time.
   claim every depot: DepotId {
@@ -276,14 +280,14 @@ pub fn Hunt.recall_rejection(edit self, id: SearchId, http_status: u16) {
 }
 
 // Adds an earlier run's search whose minutes came back, which needs no room in today's offer.
-pub fn Hunt.recall_uncharged(edit self, place: PlaceId, http_status: u16) {
-  require @refusing.is_empty()
+pub fn Hunt.recall_uncharged(edit self, place: PlaceId, take status: Status) {
+  require @refusing.is_empty() and status.may_be_free()
 
   @searches.push(Search {
     place,
     depot: @lost.places[place].depot,
     minutes: @lost.places[place].search_minutes,
-    status: :rejected(http_status),
+    status,
     is_charged: false,
   })
 }

@@ -13,6 +13,7 @@ pub type End =
   | declined
   | canceled
   | rejected(code: HttpStatus, is_charged: Bool)
+  | unsent
 
 pub type Line =
   | request(id: PublicId, depot: Text, place: Text, minutes: Int)
@@ -30,7 +31,7 @@ data Written {
   charged: Bool? = none,  // either false or left out
 }
 
-type Word = done | declined | canceled | rejected
+type Word = done | declined | canceled | rejected | unsent
 
 Written is Json {
   is_saved = true
@@ -46,6 +47,7 @@ pub fn Line.encode(self) -> Text {
     :end(id, :canceled) => Written { id, status: :canceled }
     :end(id, :rejected(code, true)) => Written { id, status: :rejected, code }
     :end(id, :rejected(code, false)) => Written { id, status: :rejected, code, charged: false }
+    :end(id, :unsent) => Written { id, status: :unsent }
   })
 }
 
@@ -63,6 +65,7 @@ fn decode(text: [u8]) -> Line? {
     (:canceled, none, none, none) => :end(id, :canceled)
     (:rejected, none, some(number), none) => :end(id, :rejected(number, is_charged: true))
     (:rejected, none, some(number), some(false)) => :end(id, :rejected(number, is_charged: false))
+    (:unsent, none, none, none) => :end(id, :unsent)
     else => none
   }
 }

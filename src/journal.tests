@@ -15,6 +15,7 @@ test "each kind of line is written and read in the ticket's form" {
     (:canceled, `{"id":"s1","status":"canceled"}`),
     (:rejected(403, true), `{"id":"s1","status":"rejected","code":403}`),
     (:rejected(403, false), `{"id":"s1","status":"rejected","code":403,"charged":false}`),
+    (:unsent, `{"id":"s1","status":"unsent"}`),
   )
   expect Line.request("s1", "York", "bag-1", 5).encode() == request
   expect Line.end("s1", end).encode() == text
@@ -69,6 +70,9 @@ test "whole JSON of any other form is refused, with or without its newline" {
     `{"id":"s1","status":"done","found":[],"charged":false}`,
     `{"id":"s1","status":"declined","charged":false}`,
     `{"id":"s1","status":"canceled","charged":false}`,
+    `{"id":"s1","status":"unsent","charged":false}`,
+    `{"id":"s1","status":"unsent","code":403}`,
+    `{"id":"s1","status":"unsent","found":[]}`,
     `{"id":"s2","depot":"York","place":"bag-1","minutes":5,"charged":false}`,
   )
   expect entries_in("{request}\n\n{wrong}{each("", "\n")}") fails BadLine {

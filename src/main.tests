@@ -1852,6 +1852,7 @@ test "only a rejected line may have `charged`, and only as false" {
   with_depots(() => {
     (rest, number): (List<Text>, Int) = each(
       ([`{"id":"s1","status":"declined","charged":false}`], 2),
+      ([`{"id":"s1","status":"unsent","charged":false}`], 2),
       (
         [
           request_line("s2", "truck-1", 20, "York"),
@@ -1864,6 +1865,134 @@ test "only a rejected line may have `charged`, and only as false" {
     stderr = "parcel-hunt: hunt.jsonl: line {number}: it isn't a search's request or end\n"
     expect run_idle(leeds_and_york(10, 20), [request_line("s1", "bag-1")] + rest, "0s")
       == CommandResult { exit_code: 2, stderr }
+  })
+}
+
+// ## Journals with searches that weren't sent
+
+test "an unsent search is free, and a canceled one isn't" {
+  with_depots(() => {
+    lines: List<Text> = [
+      request_line("s1", "bag-1"),
+      request_line("s2", "truck-1", 20, "York"),
+      end_line("s1", "unsent"),
+      end_line("s2", "canceled"),
+    ]
+    stdout = """
+      Found 0 of 2 parcels.
+
+      Parcels found: none
+
+      Places checked: none
+
+      Searches that weren't finished
+        place    depot  minutes  reason
+        bag-1    Leeds        0  not sent
+        truck-1  York        20  no answer
+
+      Best remaining leads
+        place    depot  score  last search      could hold
+        truck-1  York    1.00  no answer        A, B
+        bag-1    Leeds   0.25  not sent         A
+        bag-2    Leeds   0.25  never requested  B
+
+      Still missing
+        parcel  held by
+        A       bag-1, truck-1
+        B       bag-2, truck-1
+
+      Depot minutes
+        depot  offered  requested  left
+        Leeds       10          0    10
+        York        20         20     0
+
+      """
+    expect run_idle(leeds_and_york(10, 20), lines, "0s") == CommandResult { exit_code: 1, stdout }
+  })
+}
+
+test "an unsent search's minutes can be spent again, and it reads so even if it wasn't needed" {
+  with_depots(() => {
+    lines: List<Text> = [
+      request_line("s1", "bag-1"),
+      end_line("s1", "unsent"),
+      request_line("s2", "bag-1"),
+      request_line("s3", "truck-1", 20, "York"),
+      request_line("s4", "bag-2"),
+      done_line("s2", ["A"]),
+      done_line("s4", ["B"]),
+      end_line("s3", "unsent"),
+    ]
+    stdout = """
+      Found 2 of 2 parcels.
+
+      Parcels found
+        parcel  place  depot
+        A       bag-1  Leeds
+        B       bag-2  Leeds
+
+      Places checked
+        place  depot  minutes  result
+        bag-1  Leeds        5  found A
+        bag-2  Leeds        5  found B
+
+      Searches that weren't finished
+        place    depot  minutes  reason
+        bag-1    Leeds        0  not sent
+        truck-1  York         0  not sent
+
+      Best remaining leads: none
+
+      Still missing: none
+
+      Depot minutes
+        depot  offered  requested  left
+        Leeds       10         10     0
+        York        20          0    20
+
+      """
+    expect run_idle(leeds_and_york(10, 20), lines, "0s") == CommandResult { stdout }
+  })
+}
+
+test "unsent searches need no room in an offer, and aren't picked up" {
+  with_depots(() => {
+    lines: List<Text> = [
+      request_line("s1", "truck-1", 20, "York"),
+      request_line("s2", "bag-2"),
+      end_line("s2", "unsent"),
+      end_line("s1", "unsent"),
+    ]
+    stdout = """
+      Found 0 of 2 parcels.
+
+      Parcels found: none
+
+      Places checked: none
+
+      Searches that weren't finished
+        place    depot  minutes  reason
+        truck-1  York         0  not sent
+        bag-2    Leeds        0  not sent
+
+      Best remaining leads
+        place    depot  score  last search      could hold
+        truck-1  York    1.00  not sent         A, B
+        bag-1    Leeds   0.25  never requested  A
+        bag-2    Leeds   0.25  not sent         B
+
+      Still missing
+        parcel  held by
+        A       bag-1, truck-1
+        B       bag-2, truck-1
+
+      Depot minutes
+        depot  offered  requested  left
+        Leeds        0          0     0
+        York         0          0     0
+
+      """
+    expect run_idle(leeds_and_york(0, 0), lines, "2h") == CommandResult { exit_code: 1, stdout }
   })
 }
 

@@ -48,6 +48,7 @@ pub fn describe(status: Status, lost: Manifest) -> Text {
     :declined => "declined"
     :stopping | :called_off => "no longer needed"
     :withdrawing(some(http_status)) | :rejected(http_status) => "rejected ({http_status})"
+    :unsent => "not sent"
     :requested | :running | :overdue | :withdrawing(none) | :unanswered | :unconfirmed =>
       "no answer"
   }
