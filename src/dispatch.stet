@@ -10,7 +10,9 @@ import ./manifest { Manifest }
 import ./outbox { Batch, Outbox }
 import ./planner
 import ./report
-import ./service { Answer, Order, Reach, Receipt, Service, was_earned, was_kept_from_depot }
+import ./service {
+  Answer, Order, Reach, Receipt, Service, was_earned, was_kept_from_depot, was_never_sent,
+}
 
 // A search is overdue once this many times its minutes have passed since it was acknowledged.
 const patience = 2
@@ -22,6 +24,7 @@ const changed = tasks.Notify.new()
 
 shared port Desk = DeskState {
   next_step,
+  is_picked_up,
   may_request,
   awaits_receipt,
   is_called_off,
@@ -104,12 +107,14 @@ fn order_for(hunt: Hunt, id: SearchId) -> Order {
   }
 }
 
+fn DeskState.is_picked_up(self, id: SearchId) -> Bool { Int(id) < @hunt.carried_over }
+
 // A search that's picked up is never requested again. A new one's depot may have refused us while
 // its line was being saved.
 fn DeskState.may_request(self, id: SearchId) -> Bool {
   claim if Int(id) < @hunt.carried_over { not result }
 
-  Int(id) >= @hunt.carried_over and not @hunt.refusing.has(@hunt.searches[id].depot)
+  not @is_picked_up(id) and not @hunt.refusing.has(@hunt.searches[id].depot)
 }
 
 fn DeskState.awaits_receipt(self, id: SearchId) -> Bool { @hunt.searches[id].status is :requested }
@@ -152,7 +157,7 @@ fn DeskState.settle(
   }
 
   @hunt.settle(id, outcome)
-  is_owed = @hunt.searches[id].status is :rejected(_) and reach is not :depot
+  is_owed = @hunt.searches[id].status.may_be_free() and reach is not :depot
   if is_owed { @owed.add(id) }
   if edit @outbox is some(outbox) {
     if end_of(@hunt.searches[id].status, answer, is_owed) is some(end) {
@@ -169,12 +174,14 @@ fn DeskState.settle(
 
 // Returns none for a search that may still be running, which the next run will pick up.
 fn end_of(status: Status, take answer: Answer?, is_owed: Bool) -> End? {
-  claim (result is none) == ((old answer) is none and not (status is :rejected(_) and is_owed))
+  claim (result is none) == ((old answer) is none and not (status.may_be_free() and is_owed))
   claim (result is some(:rejected(_, false))) == (status is :rejected(_) and is_owed)
+  claim (result is some(:unsent)) == (status is :unsent and is_owed)
   claim if result is some(:done(names)) {
     (old answer) is some(:done(finds)) and finds.found == names
   }
 
+  if status is :unsent and is_owed { return :unsent }
   if status is :rejected(http_status) and (is_owed or answer is not none) {
     return :rejected(HttpStatus(http_status), is_charged: not is_owed)
   }
@@ -337,14 +344,14 @@ fn carry_out(job: Job, lost: Manifest, service: Service) {
     public_id == job.public_id and match word {
       some(:done(finds)) => is_outcome_of(outcome, finds.found, lost)
       some(_) => outcome is :declined | :no_answer
-      none => outcome is :unconfirmed
+      none => outcome is :unconfirmed | :unsent
     }
   }
 
-  // By then the search is known to be over, or the user has been warned.
-  claim before Desk.settle(_, _, _, word, _) {
+  // By then the search is known to be over or never to have begun, or the user has been warned.
+  claim before Desk.settle(_, outcome, _, word, _) {
     if word is none {
-      warn_unconfirmed called
+      outcome is :unsent or warn_unconfirmed called
     } else {
       Service.search returned some(_) or Service.cancel returned some(_)
     }
@@ -353,19 +360,29 @@ fn carry_out(job: Job, lost: Manifest, service: Service) {
   // It counts as having reached no depot only if it's new, and every reply bears that out.
   claim before Desk.settle(_, _, _, _, how_far) {
     if how_far is not :depot {
-      Desk.may_request(job.id) returned true and was_kept_from_depot()
+      Desk.is_picked_up(job.id) returned false and was_kept_from_depot()
+    }
+  }
+
+  // It counts as unsent just if it's new and no call was sent, and then it isn't canceled.
+  claim before Desk.settle(_, outcome, _, _, _) {
+    if outcome is :unsent {
+      Desk.is_picked_up(job.id) returned false and was_never_sent() and Service.cancel never called
+    } else {
+      Desk.is_picked_up(job.id) returned true or not was_never_sent()
     }
   }
 
   order = job.order
+  is_picked_up = Desk.is_picked_up(job.id)
   may_request = Desk.may_request(job.id)
   if may_request {
     order.log("searching {order.minutes} min for {order.parcels.join(", ")}")
-  } else {
+  } else if is_picked_up {
     order.log("asking about search {job.public_id}")
   }
 
-  var reach = if may_request { Reach.service } else { Reach.depot }
+  var reach = if is_picked_up { Reach.depot } else { Reach.nowhere }
   answer = tasks.cancel_when(
     () => service.search(job.public_id, order, edit reach, may_request, receipt => {
       Desk.note_receipt(job.id, receipt)
@@ -373,10 +390,13 @@ fn carry_out(job: Job, lost: Manifest, service: Service) {
     () => watch(job),
   )
 
+  is_unsent = reach is :nowhere
+
   // A search that's canceled before we ask was dropped by its depot.
   last_word: Answer? = match take answer {
     some(:done(finds)) => :done(finds)
     some(_) => :declined
+    none if is_unsent => none
     none => service.cancel(job.public_id, order, edit reach)
   }
 
@@ -384,6 +404,7 @@ fn carry_out(job: Job, lost: Manifest, service: Service) {
     some(:done(finds)) => recognize(finds.found, order, lost)
     some(:declined) => :declined
     some(_) => :no_answer
+    none if is_unsent => :unsent
     none => {
       warn_unconfirmed(order)
       :unconfirmed

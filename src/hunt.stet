@@ -61,6 +61,7 @@ pub type Outcome =
   | declined
   | no_answer
   | unconfirmed  // nor was its cancellation confirmed
+  | unsent
 
 pub type Hunt {
   pub readonly lost: Manifest,
@@ -344,6 +345,7 @@ pub fn Hunt.settle(edit self, id: SearchId, outcome: Outcome) {
     :declined => @searches[id].status == ended((old self).searches[id].status, :declined)
     :no_answer => @searches[id].status == ended((old self).searches[id].status, :unanswered)
     :unconfirmed => @searches[id].status == ended((old self).searches[id].status, :unconfirmed)
+    :unsent => @searches[id].status is :unsent
   }
 
   // A parcel stays where it was first found, and is newly found just if this answer lists it.
@@ -385,6 +387,7 @@ pub fn Hunt.settle(edit self, id: SearchId, outcome: Outcome) {
       @searches[id].status = :rejected(http_status)
     :no_answer => if is_pending { @searches[id].status = :unanswered }
     :unconfirmed => if is_pending { @searches[id].status = :unconfirmed }
+    :unsent => @searches[id].status = :unsent
   }
 }
 

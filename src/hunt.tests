@@ -38,6 +38,16 @@ test "a rejected search gives back its own minutes, once" {
     and hunt.status(truck) == :rejected(422)
 }
 
+test "a search that's called off before it's sent ends as unsent, and gives its minutes back" {
+  var hunt = Hunt.new(small())
+  cage = hunt.begin("cage-1")
+  bag = hunt.ask("bag-1")
+  hunt.settle(cage, finding(["A", "B"]))
+  hunt.settle(bag, :unsent)
+  hunt.give_back(bag)
+  expect hunt.status(bag) == :unsent and hunt.minutes_left(hunt.searches[bag].depot) == 30
+}
+
 test "silence and refusals leave every score as it was" {
   var hunt = Hunt.new(small())
   before = scores.score_places(hunt.lost, hunt.evidence)

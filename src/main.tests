@@ -477,11 +477,19 @@ test "a broken service changes no score, and doesn't delay the report" {
     run = hunt_for("30m")
     expect run.exit_code == 1 and Clock.monotonic() - started < 30m + 5s
     expect has_row(run, "Places checked: none")
-    reason = if failure is :status(403) { "rejected (403)" } else { "no answer" }
+    reason = match failure {
+      :down => "not sent"
+      :status(403) => "rejected (403)"
+      else => "no answer"
+    }
+
     expect has_row(run, "cage-1 Leeds 1.50 {reason} A, B, C")
-    expect has_row(run, "bag-2 Leeds 0.25 never requested D")
+
+    // An unsent search frees its crew as soon as it no longer fits, and bag-2's is shorter.
+    is_unsent = failure is :down
+    expect has_row(run, "bag-2 Leeds 0.25 {if is_unsent { reason } else { "never requested" }} D")
     for search in ["Leeds: cage-1", "York: bag-1", "York: truck-1"] {
-      expect run.stderr.contains("{search}: the cancellation wasn't confirmed")
+      expect run.stderr.contains("{search}: the cancellation wasn't confirmed") == not is_unsent
     }
 
     expect run.stderr.lines().all(line => line.starts_with("Leeds: ") or line.starts_with("York: "))
@@ -2028,7 +2036,7 @@ fn check_rules(lost: Manifest, minutes: Int, hunt: fn(Str) -> CommandResult) {
   if run.stdout.contains("Depot minutes") {
     check_places_were_checked(run)
     check_leads_follow_from_answers(lost, run)
-    check_only_rejections_are_free(lost, run)
+    check_which_searches_are_free(lost, run)
   }
 
   was_report_lost = run.stderr.contains("the report was lost")
@@ -2110,12 +2118,14 @@ fn check_places_were_checked(run: CommandResult) {
   }
 }
 
-// Each search shows its place's minutes, or 0 if it reads `rejected`, and a depot's add up.
-fn check_only_rejections_are_free(lost: Manifest, run: CommandResult) {
+// Each search shows its place's minutes, or 0 if it reads `rejected` or `not sent`, and a depot's
+// add up.
+fn check_which_searches_are_free(lost: Manifest, run: CommandResult) {
   rows = rows_under(run, "Places checked") + rows_under(run, "Searches that weren't finished")
   for row in rows {
     place = lost.places.first_where(each => each.name == row[0]) else panic("no such place")
-    expect row[2] == "{place.search_minutes}" or (row[2] == "0" and row[3] == "rejected")
+    may_be_free = row[3] == "rejected" or row[3..].join(" ") == "not sent"
+    expect row[2] == "{place.search_minutes}" or (row[2] == "0" and may_be_free)
   }
 
   for depot in lost.depots {
@@ -2626,7 +2636,7 @@ test "the offers are kept and each report is carried on from, however the runs e
       check_requests_are_journaled(sketch.manifest())
       check_journal_matches(result)
       if result.stdout != "" {
-        check_only_rejections_are_free(sketch.manifest(), result)
+        check_which_searches_are_free(sketch.manifest(), result)
         check_offers_can_be_lowered(sketch, result)
       }
     }
@@ -2671,7 +2681,7 @@ test "minutes that come back never let a depot be asked for too many, whatever f
     cut_the_power()
     check_journal_matches(run)
     if run.stdout.contains("Depot minutes") {
-      check_only_rejections_are_free(manifest.parse(lost), run)
+      check_which_searches_are_free(manifest.parse(lost), run)
       check_leads_follow_from_answers(manifest.parse(lost), run)
     }
 

@@ -105,6 +105,7 @@ type Event =
   | goes_unanswered(is_confirmed: Bool)
   | outlives_its_run
   | is_turned_away
+  | is_never_sent
 
 type MinutesLeft = Int where 0 <= it <= 20
 
@@ -118,7 +119,7 @@ fn may_start(hunt: Hunt, earlier: Size, id: PlaceId, minutes_left: Int) -> Bool 
   is_due = match hunt.searches.last_where(search => search.place == id)?.status {
     none => true
     some(:searched(findings)) => findings.new_finds.size > 0
-    some(:declined | :rejected(_) | :unanswered) =>
+    some(:declined | :rejected(_) | :unsent | :unanswered) =>
       not hunt.searches[earlier..].any(search => search.place == id)
     some(_) => false
   }
@@ -176,6 +177,10 @@ test "only allowed searches start, and no crew is idle while it could start one"
           hunt.reject(id, 422)
           hunt.settle(id, :no_answer)
           if hunt.searches[id].status is :rejected(_) { hunt.give_back(id) }
+        }
+        :is_never_sent => {
+          hunt.settle(id, :unsent)
+          hunt.give_back(id)
         }
       }
     }

@@ -38,7 +38,7 @@ pub type Receipt =
   | rejected(http_status: u16)
 
 // How far a request may have got. Any call about its search can show that it got further.
-pub type Reach = service | depot
+pub type Reach = nowhere | service | depot
 
 type Stage =
   | requesting
@@ -48,7 +48,7 @@ type Stage =
 // Requests a search, and waits until its depot has finished or dropped it. Returns none if the
 // service rejects a call or the task is canceled, in which case the search may still be running.
 // `on_receipt` is called at most once, as soon as there's one to give. Unless
-// `may_request`, it only asks about the search.
+// `may_request`, it only asks about the search. It never asks about one that has got nowhere.
 pub fn Service.search(
   self,
   id: Str,
@@ -68,10 +68,14 @@ pub fn Service.search(
 
   claim if result is some(answer) { answer is not :searching and was_received(answer) }
   claim if reach is not :depot { (old reach) is not :depot and was_kept_from_depot() }
+  claim (reach is :nowhere) == ((old reach) is :nowhere and was_never_sent())
 
   body = json.encode(order)
   var stage = if may_request { Stage.requesting } else { Stage.only_asking }, has_warned = false
   loop {
+    // A call that's made in a canceled task can't be told from one that was cut off on its way.
+    if reach is :nowhere and (stage is :only_asking or tasks.is_canceled()) { return none }
+
     // Every try has the same id, so the depot sees one search however many of them arrive.
     call = if stage is :requesting {
       web.Request { method: "PUT", body: :json(body), max_body: max_answer_bytes }
@@ -82,6 +86,7 @@ pub fn Service.search(
     result = @api.send("/searches/{id}", call)
 
     // A rejection says nothing of the tries before it, whose replies may have been lost.
+    if reach is :nowhere and result is not :not_sent(_) | :invalid(_) { reach = :service }
     if may_have_reached_depot(result) { reach = :depot }
 
     // This comes first, since a rejection counts even if it arrives as the task is canceled.
@@ -211,6 +216,10 @@ pub spec fn was_earned(receipt: Receipt) -> Bool {
       call.method == "PUT" and reply.status() == status
     }
   }
+}
+
+pub spec fn was_never_sent() -> Bool {
+  every web.Client.send(_, _, _) returned reply { reply is :not_sent(_) | :invalid(_) }
 }
 
 // Every try of the request was left unsent or got a 4xx, and no call was told `searching`.

@@ -20,7 +20,7 @@ fn order() -> Order {
 // receipts that it gave, and how far its request may have got.
 fn search_with(replies: [web.SendResult]) -> (Answer?, List<Text>, List<Receipt>, Reach) {
   var http = web.FakeHttp { replies: copy replies }, receipts = List<Receipt>()
-  var reach = Reach.service
+  var reach = Reach.nowhere
   answer = with Http = edit http {
     service().search("s1", order(), edit reach, receipt => receipts.push(receipt))
   }
@@ -117,6 +117,25 @@ test "a rejection is in doubt just if an earlier try may have reached the depot"
   replies: List<web.SendResult> = [earlier]
   (_, _, receipts, reach) = search_with(replies + between + [web.reply(403)])
   expect receipts == [:rejected(403)] and (reach is :depot) == is_in_doubt
+}
+
+test "a request that was never sent isn't asked about once it no longer fits" {
+  replies: List<web.SendResult> = [:not_sent(:timed_out), :not_sent(:denied)]
+  (answer, methods, receipts, reach) = tasks.limit_waits(5m + 7s, () => search_with(replies))
+  expect answer is none and methods == ["PUT", "PUT"] and receipts == [] and reach is :nowhere
+}
+
+test "a new search makes no call if its depot has refused us, or its time is already up" {
+  (may_request, time_left) = each((false, 1h), (true, 0s))
+  var http = web.FakeHttp {}, reach = Reach.nowhere
+  answer = with Http = edit http {
+    tasks.limit_waits(
+      time_left,
+      () => service().search("s1", order(), edit reach, may_request, _ => {}),
+    )
+  }
+
+  expect answer is none and http.sent.is_empty() and reach is :nowhere
 }
 
 test "a rejected poll isn't taken for a rejected request" {

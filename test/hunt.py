@@ -1,11 +1,13 @@
 #!/usr/bin/env python3
 # Runs the built program, $PROGRAM, over real sockets against the demo's depots.
+import itertools
 import json
 import os
 import pathlib
 import random
 import resource
 import signal
+import socket
 import subprocess
 import sys
 import time
@@ -220,6 +222,28 @@ def test_a_wrong_address_costs_nothing():
     assert check_hunt(path, depots, ["--journal", "wrong.jsonl"]) >= 30
 
 
+def test_a_wrong_port_costs_nothing():
+    # Nothing listens at a port that's only bound.
+    with socket.socket() as unused:
+        unused.bind(("127.0.0.1", 0))
+        address = f"http://127.0.0.1:{unused.getsockname()[1]}"
+        command = [PROGRAM, DEMO / "lost.json", "--service", address, "--deadline", "2h"]
+        command += ["--poll", "1h", "--journal", "port.jsonl"]
+        pipe = subprocess.PIPE
+        process = subprocess.Popen(command, stdout=pipe, stderr=pipe, text=True)
+        try:
+            failures = (line for line in process.stderr if "still trying" in line)
+            assert len(list(itertools.islice(failures, 6))) == 6
+            process.send_signal(signal.SIGINT)
+            report, log = process.communicate(timeout=5)
+        finally:
+            process.kill()
+
+    searches = rows(report, "Searches that weren't finished")
+    assert [row[2:] for row in searches] == [["0", "not", "sent"]] * 6, report
+    assert "may still be searching" not in log and look(DEMO / "lost.json", "port.jsonl") == report
+
+
 def test_refusals_that_cross_request_lines_cost_nothing():
     path, _ = write_large_manifest(depot_count=200)
     assert check_all_rejected(path, 404, "refused.jsonl") >= 200
@@ -248,6 +272,7 @@ test_floods_of_strangers()
 test_a_killed_hunt_is_carried_on()
 test_a_journal_that_fills_up()
 test_a_wrong_address_costs_nothing()
+test_a_wrong_port_costs_nothing()
 test_refusals_that_cross_request_lines_cost_nothing()
 test_every_place_is_rejected_in_turn()
 test_the_largest_journal()
