@@ -2004,6 +2004,103 @@ test "unsent searches need no room in an offer, and aren't picked up" {
   })
 }
 
+// ## Last lines with no newline
+
+fn cut_off_notice(number: Int) -> Text {
+  "parcel-hunt: hunt.jsonl: line {number}: it was cut off, so it's left out\n"
+}
+
+test "a mistyped last line is refused and kept, and so is a note that's named as the journal" {
+  with_depots(() => {
+    lines: List<Text> = each(
+      [request_line("s1", "bag-1"), `{"id":"s1","status":"done","found":["A",]}`],
+      ["Ring Leeds about bag-1"],
+    )
+    stderr = "parcel-hunt: hunt.jsonl: line {lines.size}: it isn't a search's request or end\n"
+    expect run_idle(leeds_and_york(each(10, 0), 20), lines, each("0s", "2h"), tail: "")
+      == CommandResult { exit_code: 2, stderr }
+  })
+}
+
+test "a line that's cut off in a name with braces is left out, and the user is told" {
+  with_depots(() => {
+    lines: List<Text> = [
+      request_line("s1", "bag-1"),
+      `{"id":"s1","status":"done","found":["A","box {7}`,
+    ]
+    stdout = """
+      Found 0 of 2 parcels.
+
+      Parcels found: none
+
+      Places checked: none
+
+      Searches that weren't finished
+        place  depot  minutes  reason
+        bag-1  Leeds        5  no answer
+
+      Best remaining leads
+        place    depot  score  last search      could hold
+        truck-1  York    1.00  never requested  A, B
+        bag-1    Leeds   0.25  no answer        A
+        bag-2    Leeds   0.25  never requested  B
+
+      Still missing
+        parcel  held by
+        A       bag-1, truck-1
+        B       bag-2, truck-1
+
+      Depot minutes
+        depot  offered  requested  left
+        Leeds       10          5     5
+        York        20          0    20
+
+      """
+    run = run_idle(leeds_and_york(10, 20), lines, "0s", tail: "")
+    expect run.exit_code == 1 and run.stdout == stdout and run.stderr.starts_with(cut_off_notice(2))
+  })
+}
+
+test "a line that's cut off in a word is left out, once the zeros after it are dropped" {
+  with_depots(() => {
+    lines: List<Text> = [
+      request_line("s1", "truck-1", 20, "York"),
+      "",
+      `{"id":"s1","status":"rejected","code":403,"charged":fa`,
+    ]
+    stdout = """
+      Found 0 of 2 parcels.
+
+      Parcels found: none
+
+      Places checked: none
+
+      Searches that weren't finished
+        place    depot  minutes  reason
+        truck-1  York        20  no answer
+
+      Best remaining leads
+        place    depot  score  last search      could hold
+        truck-1  York    1.00  no answer        A, B
+        bag-1    Leeds   0.25  never requested  A
+        bag-2    Leeds   0.25  never requested  B
+
+      Still missing
+        parcel  held by
+        A       bag-1, truck-1
+        B       bag-2, truck-1
+
+      Depot minutes
+        depot  offered  requested  left
+        Leeds       10          0    10
+        York        20         20     0
+
+      """
+    run = run_idle(leeds_and_york(10, 20), lines, "0s", tail: "{Char(u8(0))}".repeat(3))
+    expect run.exit_code == 1 and run.stdout == stdout and run.stderr.starts_with(cut_off_notice(3))
+  })
+}
+
 // ## The rules, as the depots see them
 
 // Runs a hunt, and checks what has to hold whatever goes wrong.
