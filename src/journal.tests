@@ -39,6 +39,41 @@ test "a last line with no newline counts only if it's whole, wherever it was cut
   expect whole_size(contents) == if is_whole { contents.size } else { request.size + 1 }
 }
 
+fn is_dropped(last: [u8]) -> Bool {
+  whole_size(concat(["{request}\n", last])) == request.size + 1
+}
+
+test "any object counts as cut off at every byte before its end" (
+  members: List<(Text, json.Sample)>,
+  is_indented: Bool,
+) {
+  compact = json.encode(json.Sample.object(members).tree())
+  text = if is_indented { " \t{json.pretty(compact).replace("\n", " ")}" } else { compact }
+  for kept in 3..text.size { expect is_dropped(text.bytes[..kept]) }
+  expect not is_dropped(text)
+}
+
+// A slip with one of these could leave a string or a bracket open, as a cut does.
+const structural = ascii_set("\"\\[]\{}\n")
+
+type Typo = added(u8) | changed(u8) | left_out
+
+test "a finished line is never dropped, whatever its typo" (at: u8, typo: Typo) {
+  var typed = copy done.bytes
+  column = Int(at) % typed.size
+  if typo is not :added(_) and structural.has(typed.remove(column)) { return }
+  if typo is :added(byte) | :changed(byte) {
+    if structural.has(byte) { return }
+    typed.insert(column, byte)
+  }
+
+  expect not is_dropped(typed)
+}
+
+test "a note that doesn't begin as an object does is never dropped" (note: Text) {
+  expect not is_dropped("R{note.replace("\n", " ")}")
+}
+
 test "whole JSON of any other form is refused, with or without its newline" {
   wrong = each(
     `5`,
