@@ -24,6 +24,7 @@
 12. Giving minutes back changes no find and no score.
 13. A search that may have reached its depot gets an end line only once the service has said how it
     ended, or answered 404.
+14. A journal that's cut off at any byte can still be carried on.
 
 ## Other rules
 

@@ -1,5 +1,6 @@
 // The journal has a line for each search's request, and one for its end. README.md has the format.
 import json { Json }
+import ./cut_off
 import ./manifest { Manifest, PlaceId }
 
 // A search's id at the service.
@@ -78,11 +79,13 @@ pub fn whole_size(contents: [u8]) -> Size {
   // minutes mustn't be lost.
   end = contents.find_last_where(byte => byte != 0).map(at => at + 1) else 0
   last = contents[start..end]
-  if last.trim().is_empty() { return end }
+  if not last.trim().is_empty() and cut_off.could_become_object(last) { start } else { end }
+}
 
-  any_json = json.Options { allow_duplicates: true, keep_deeper_raw: true }
-  _ = json.parse_with(last, any_json) catch _ { return start }
-  end
+// Returns the number of the last line, if it was cut off.
+pub fn cut_off_line(contents: [u8]) -> Int? {
+  is_cut_off = contents[whole_size(contents)..].any(byte => byte != 0)
+  if is_cut_off { contents.count(byte => byte == '\n') + 1 } else { none }
 }
 
 // A line that agrees with the manifest and the lines before it. `row` counts the request lines.

@@ -37,6 +37,7 @@ test "a last line with no newline counts only if it's whole, wherever it was cut
   is_whole = kept == done.size
   expect entries_in(contents).size == if is_whole { 2 } else { 1 }
   expect whole_size(contents) == if is_whole { contents.size } else { request.size + 1 }
+  expect cut_off_line(contents) == if is_whole or kept == 0 { none } else { 2 }
 }
 
 fn is_dropped(last: [u8]) -> Bool {

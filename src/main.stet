@@ -77,7 +77,7 @@ fn main() -> u8 {
 
   var past = History { hunt: Hunt.new(lost) }, file: JournalFile? = none
   if options.journal is some(named) {
-    (past, file) = load_journal(named.path(), lost, options.deadline) catch e {
+    (past, file) = load_journal(named, lost, options.deadline) catch e {
       return complain(exit_bad_input, match e {
         io.Error { reason: :busy, .. } => "{named.text()}: another hunt is using it"
         io.Error(error) => error.unquoted()
@@ -97,16 +97,26 @@ fn main() -> u8 {
 }
 
 // With no time, it only reads the file, which a hunt may be using.
-fn load_journal(path: Path, lost: Manifest, deadline: Duration) -> (History, JournalFile?) {
+fn load_journal(named: cli.File, lost: Manifest, deadline: Duration) -> (History, JournalFile?) {
   claim if deadline == 0s { journal_file.open never called }
 
   if deadline == 0s {
-    contents = io.read(path) catch io.Error { reason: :missing, .. } { [] }
-    return (history.replay(journal.parse(contents, lost), lost), none)
+    contents = io.read(named.path()) catch io.Error { reason: :missing, .. } { [] }
+    return (read_history(named, contents, lost), none)
   }
 
-  (file, contents) = journal_file.open(path)
-  (history.replay(journal.parse(contents, lost), lost), file)
+  (file, contents) = journal_file.open(named.path())
+  (read_history(named, contents, lost), file)
+}
+
+fn read_history(named: cli.File, contents: [u8], lost: Manifest) -> History {
+  past = history.replay(journal.parse(contents, lost), lost)
+  if journal.cut_off_line(contents) is some(number) {
+    notice = "{named.text()}: line {number}: it was cut off, so it's left out"
+    Log.line("parcel-hunt: {system.unquoted_line(notice)}")
+  }
+
+  past
 }
 
 fn hunt_and_report(

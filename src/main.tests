@@ -916,7 +916,9 @@ test "a new line follows the last whole one, on a line of its own" {
     set_up_two_bags(offer: 10)
     tail = each("", "\n", "\n\{\"id\":\"s2\",\"dep", "{Char(u8(0))}")
     write_file("hunt.jsonl", "{request_line("s1", "bag-1")}\n{done_line("s1", ["A"])}{tail}")
-    expect carry_on().exit_code == 0 and journal_lines() == both_bags_searched()
+    run = carry_on()
+    expect run.exit_code == 0 and journal_lines() == both_bags_searched()
+    expect run.stderr.contains("cut off") == tail.contains("dep")
   })
 }
 
@@ -1548,8 +1550,7 @@ test "with no time, a search whose end was cut off has no answer, and may still 
         York        20          0    20
 
       """
-    stderr =
-      "Leeds: bag-1: the cancellation wasn't confirmed, so the depot may still be searching\n"
+    stderr = "{cut_off_notice(4)}{warning}, so the depot may still be searching\n"
     cut_off = `{"id":"s2","status":"done","found":["A"`
     expect run_idle(two_bags_and_a_truck(), lines, "0s", tail: "\n{cut_off}")
       == CommandResult { exit_code: 1, stdout, stderr }
