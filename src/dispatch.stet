@@ -65,6 +65,8 @@ fn DeskState.next_step(edit self, time_left: Duration) -> Step? {
     @hunt.searches == old @hunt.searches
   }
 
+  claim before Outbox.post(_, _, line) { line is :request(_, _, _, _) }
+
   // If an end can't be written the hunt is over, so no minutes are spent until that's known.
   if @outbox is some(outbox) and outbox.has_unsaved_end() { return none }
 
@@ -151,7 +153,12 @@ fn DeskState.settle(
   // A search that may have reached its depot keeps its minutes, and without the service's word it
   // gets no end line.
   claim before Hunt.give_back(_, given) { given == id and reach is not :depot }
-  claim before Outbox.post(_, _, _) { (old answer) is not none or reach is not :depot }
+  claim before Outbox.post(_, _, line) {
+    if reach is :depot {
+      (old answer) is not none and line is not :end(_, :unsent | :rejected(_, false))
+    }
+  }
+
   claim every each in @owed {
     (old @owed).has(each) or (each == id and reach is not :depot)
   }

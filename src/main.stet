@@ -13,6 +13,7 @@ import ./hunt { Hunt }
 import ./journal
 import ./journal_file { JournalFile }
 import ./manifest { Manifest }
+import ./outbox
 import ./report
 import ./service { Service }
 
@@ -58,6 +59,9 @@ claim never uses Hunt.settle except [dispatch.DeskState.settle, history.replay]
 // Minutes come back in only these ways, each of which has its own claim.
 claim never uses Hunt.give_back except [dispatch.DeskState.settle, dispatch.DeskState.note_saved]
 claim never uses Hunt.recall_uncharged except [history.replay]
+
+// The journal's lines come from only these two, whose claims say which lines they may write.
+claim never uses outbox.Outbox.post except [dispatch.DeskState.next_step, dispatch.DeskState.settle]
 
 fn complain(exit_code: u8, message: Str) -> u8 {
   io.report(exit_code, "parcel-hunt: {system.unquoted_line(message)}")
