@@ -1,5 +1,14 @@
 # Notes
 
+## Open questions about the spec
+
+- Should a signal end a hunt that's blocked on its report or its disk? The program can't tell that
+  from Ctrl-S, after which the finds are still wanted. So it waits, and only a second Ctrl-C or a
+  kill ends it sooner. A time limit would suit a supervisor that sends nothing but SIGTERM.
+- Should a request that's cut short while it's connecting be free? The HTTP client doesn't say how
+  far such a call got, so it counts as sent, to keep rule 1. At an address that drops connections
+  silently, Ctrl-C can therefore still cost minutes.
+
 ## Rules that must always hold
 
 1. A depot is never asked for more minutes, in all, than it offered. That covers all the runs that
@@ -35,10 +44,10 @@
   its end line is on disk. If a kill or a failed write loses that line, the search stays charged, so
   an offer can always be lowered to what the report shows as requested.
 - A try counts as sent if it got any status, even 408 or 429, or if a signal or a call-off cut it
-  short, even while it was connecting.
+  short.
 - Without a journal, an offer covers one run, and nothing is saved between runs.
-- No progress line is dropped. So if standard error is a paused terminal, or a full pipe that nobody
-  reads, the hunt stops until it's read.
+- If standard error is a paused terminal, or a full pipe that nobody reads, the hunt stops until
+  it's read. No progress line is dropped, unless a signal comes while it's blocked.
 - A search isn't requested if its minutes wouldn't fit before the deadline. A request that gets no
   reply is repeated while they fit. After that it's only asked about. If that gets a 404, it's
   canceled, and reads `no answer` unless the cancellation shows that it was finished or declined.
@@ -69,7 +78,7 @@
 - If the program is paused for a second or more, as by Ctrl-Z or Ctrl-S, each cancellation that's
   under way gets its whole time again.
 - SIGINT, SIGTERM and SIGHUP end the hunt as the deadline does, and then the program ends by that
-  signal. If its output or its disk is blocked, it waits. A second Ctrl-C ends it at once.
+  signal. A second Ctrl-C ends it at once, with no report.
 - Between equal places, the earlier in the manifest comes first. Scores are compared to about ten
   digits.
 - A manifest with an unknown field, a repeated name or a name that refers to nothing is refused.

@@ -73,7 +73,7 @@ pub fn Service.search(
   body = json.encode(order)
   var stage = if may_request { Stage.requesting } else { Stage.only_asking }, has_warned = false
   loop {
-    // A call that's made in a canceled task can't be told from one that was cut off on its way.
+    // No call is begun in a canceled task, since its result wouldn't say that it wasn't sent.
     if reach is :nowhere and (stage is :only_asking or tasks.is_canceled()) { return none }
 
     // Every try has the same id, so the depot sees one search however many of them arrive.
@@ -85,7 +85,7 @@ pub fn Service.search(
 
     result = @api.send("/searches/{id}", call)
 
-    // A rejection says nothing of the tries before it, whose replies may have been lost.
+    // This never goes back, since a rejection says nothing of the tries before it.
     if reach is :nowhere and result is not :not_sent(_) | :invalid(_) { reach = :service }
     if may_have_reached_depot(result) { reach = :depot }
 
