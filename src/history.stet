@@ -30,7 +30,10 @@ pub fn replay(entries: [Entry], lost: Manifest) -> History {
   uncharged = uncharged_searches(entries)
   var hunt = Hunt.new(lost), open = List<PublicId?>()
   for done, entry in entries {
+    // The searches so far are the request lines so far.
     invariant hunt.searches.map(search => search.place) == places_requested(entries[..done])
+
+    // Each is already charged as it will be in the end.
     invariant every row, search in hunt.searches { search.is_charged == not uncharged.has(row) }
 
     match entry {
@@ -77,6 +80,7 @@ fn uncharged_searches(entries: [Entry]) -> Map<Size, Status> {
 
   var statuses = Map<Size, Status>()
   for done, entry in entries {
+    // It has the searches that were freed by the lines so far.
     invariant every row: Size { statuses.has(row) == came_back(row, entries[..done]) }
 
     if entry is :end(row, :rejected(http_status, false)) { statuses[row] = :rejected(http_status) }

@@ -151,7 +151,7 @@ test "a cancellation is repeated until it's confirmed, and brings back a finishe
   expect cancel_with(List.filled(100, web.reply(503))) is none
 }
 
-test "after a 204 it asks how the search ended, and the cancellation is unconfirmed if nobody says" {
+test "after a 204 it asks how the search ended, and nothing is confirmed until it's told" {
   var http = web.FakeHttp { replies: [web.reply(204), web.reply(503), web.reply(200, found_a)] }
   answer = with Http = edit http { cancel() }
   expect answer == :done(Finds { found: ["A"] })
