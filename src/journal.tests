@@ -7,7 +7,7 @@ fn entries_in(text: [u8]) -> List<Entry> { parse(text, small()) }
 
 fn requested() -> Entry { :request("s1", place("bag-1")) }
 
-test "each kind of line is written and read in the ticket's form" {
+test "each kind of line is written and read as README.md shows it" {
   (end, text) = each(
     (End.done(["A", "Zoë"]), done),
     (:done([]), `{"id":"s1","status":"done","found":[]}`),

@@ -6,7 +6,7 @@ import server/scenarios {
   set_disk_fault, set_peer, start_command, wait, write_file,
 }
 import ./plain_scores { Facts }
-import ./samples { PlaceRow, Sketch, manifest_json, one_depot_json, small_json }
+import ./samples { PlaceRow, Sketch, draft, manifest_json, one_depot_json, small_json }
 
 with scenarios
 
@@ -735,19 +735,10 @@ test "it asks about a search every five seconds, or as often as it's told" {
 test "it lists ten leads, and between equal places the earlier comes first" {
   with_depots(() => {
     names = List.filled_by(11, row => "bag-{10 - row}")
-    places = names.map(
-      name => json.object().text("name", name).text("kind", "bag").text("depot", "York").finish()
-    )
-    write_file(
-      "lost.json",
-      """
-        \{
-          "depots": [\{"name": "York", "offered_minutes": 5}],
-          "places": [{places.join(",")}],
-          "parcels": [\{"name": "A", "held_by": {json.encode(names.reversed())}}]
-        }
-        """,
-    )
+    bags = names.map(name => "York {name} 5 A")
+    var lost = draft(offer: 5, bags.map(bag => bag[..]))
+    lost.parcels[0].held_by.reverse()
+    write_file("lost.json", lost.json())
     Peers.declines.add("bag-10")
     run = hunt_for("1h")
     expect Peers.timeline() == ["00 bag-10"]
@@ -758,27 +749,10 @@ test "it lists ten leads, and between equal places the earlier comes first" {
 test "rounding doesn't decide between equal places" {
   with_depots(() => {
     // Both bags get shares of 3/4, 3/5 and 3/7, but in different orders.
-    write_file(
-      "lost.json",
-      """
-        \{
-          "depots": [\{"name": "York", "offered_minutes": 5}],
-          "places": [
-            \{"name": "bag-1", "kind": "bag", "depot": "York"},
-            \{"name": "bag-2", "kind": "bag", "depot": "York"},
-            \{"name": "cage-1", "kind": "cage", "depot": "York"},
-            \{"name": "cage-2", "kind": "cage", "depot": "York"}
-          ],
-          "parcels": [
-            \{"name": "A", "held_by": ["bag-1"]},
-            \{"name": "B", "held_by": ["bag-2"]},
-            \{"name": "C", "held_by": ["bag-2", "cage-2"]},
-            \{"name": "D", "held_by": ["bag-1", "bag-2"]},
-            \{"name": "E", "held_by": ["bag-1", "cage-1"]}
-          ]
-        }
-        """,
-    )
+    places: List<Str> = [
+      "York bag-1 5 A D E", "York bag-2 5 B C D", "York cage-1 10 E", "York cage-2 10 C",
+    ]
+    write_file("lost.json", manifest_json(offer: 5, places))
     leads = rows_under(hunt_for("0s"), "Best remaining leads").map(row => row[0])
     _ = hunt_for("1h")
     expect (leads, Peers.timeline()) == (["bag-1", "bag-2", "cage-1", "cage-2"], ["00 bag-1"])
@@ -1392,13 +1366,9 @@ fn run_idle(lost: Str, lines: List<Text>, deadline: Str, tail: Str = "\n") -> Co
   run
 }
 
-fn offering(lost: Str, depot: Str, minutes: Int) -> Text {
-  lost.replace("{depot}\",\"offered_minutes\":0", "{depot}\",\"offered_minutes\":{minutes}")
-}
-
 fn two_bags_and_a_truck() -> Text {
-  lost = manifest_json(offer: 0, ["Leeds bag-1 5 A B", "Leeds bag-2 5 C", "York truck-1 20 A B C"])
-  offering(offering(lost, "Leeds", 30), "York", 20)
+  places: List<Str> = ["Leeds bag-1 5 A B", "Leeds bag-2 5 C", "York truck-1 20 A B C"]
+  draft(offer: 30, places).offering("York", 20).json()
 }
 
 fn bag_and_truck(offer: Int) -> Text {
@@ -1458,7 +1428,7 @@ test "searches are listed in the order of their requests, and worded in that of 
       "York cage-2 10 C",
       "York truck-1 20 C",
     ]
-    lost = offering(offering(manifest_json(offer: 0, places, crews: 3), "Leeds", 40), "York", 45)
+    lost = draft(offer: 40, places, crews: 3).offering("York", 45).json()
     lines: List<Text> = [
       request_line("s1", "bag-1"),
       request_line("s2", "bag-2"),
@@ -1666,8 +1636,8 @@ test "a journal that ends a search twice, or has the wrong minutes, is refused" 
 // ## Journals with minutes that came back
 
 fn leeds_and_york(leeds_offer: Int, york_offer: Int) -> Text {
-  lost = manifest_json(offer: 0, ["Leeds bag-1 5 A", "Leeds bag-2 5 B", "York truck-1 20 A B"])
-  offering(offering(lost, "Leeds", leeds_offer), "York", york_offer)
+  places: List<Str> = ["Leeds bag-1 5 A", "Leeds bag-2 5 B", "York truck-1 20 A B"]
+  draft(leeds_offer, places).offering("York", york_offer).json()
 }
 
 test "a rejected search keeps its charge unless its line says otherwise" {

@@ -38,47 +38,76 @@ pub fn parcel(name: Str) -> ParcelId {
   ParcelId.at(lost.parcels, row)
 }
 
-// One depot, whose places share no parcel. Each is given as its minutes and its number of parcels.
-pub fn one_depot_json(offer: Int, crews: Int, sizes: [(Int, Int)]) -> Text {
-  var places = List<Text>(), parcels = List<Text>()
-  for row, (minutes, count) in sizes {
-    rest = "\"kind\":\"bag\",\"depot\":\"York\",\"search_minutes\":{minutes}"
-    places.push("\{\"name\":\"place{row}\",{rest}}")
-    for _ in 0..count {
-      parcels.push("\{\"name\":\"parcel{parcels.size}\",\"held_by\":[\"place{row}\"]}")
-    }
-  }
+// ## Manifests that a test describes
 
-  json.object()
-    .raw_list("depots", ["\{\"name\":\"York\",\"offered_minutes\":{offer},\"crews\":{crews}}"])
-    .raw_list("places", places)
-    .raw_list("parcels", parcels)
-    .finish()
+// A manifest as it's written. These aren't manifest.stet's types, so they can check its format.
+pub data Draft {
+  depots: List<DraftDepot> = [],
+  places: List<DraftPlace> = [],
+  parcels: List<DraftParcel> = [],
+}
+
+pub data DraftDepot { name: Text, offered_minutes: Int, crews: Int }
+pub data DraftPlace { name: Text, kind: Text, depot: Text, search_minutes: Int }
+pub data DraftParcel { name: Text, held_by: List<Text> }
+
+Draft is json.Json
+
+pub fn Draft.json(self) -> Text { json.encode(self) }
+
+fn Draft.add_depot(edit self, name: Str, offer: Int, crews: Int) {
+  @depots.push_unique(DraftDepot { name, offered_minutes: offer, crews })
+}
+
+fn Draft.add_place(edit self, name: Str, kind: Str, depot: Str, minutes: Int) {
+  @places.push(DraftPlace { name, kind, depot, search_minutes: minutes })
+}
+
+pub fn Draft.add_parcel(edit self, name: Str, take held_by: List<Text>) {
+  @parcels.push(DraftParcel { name, held_by })
+}
+
+// Changes one depot's offer.
+pub fn Draft.offering(take self, depot: Str, minutes: Int) -> Draft {
+  row = @depots.find_where(each => each.name == depot) else panic("no such depot")
+  @depots[row].offered_minutes = minutes
+  self
 }
 
 // Each place is given as its depot, its name, its minutes and the parcels that it held, as in
 // "Leeds bag-1 5 A B". The name begins with its kind. Every depot has the same offer and crews,
 // and the parcels are listed by name.
-pub fn manifest_json(offer: Int, lines: [Str], crews: Int = 1) -> Text {
-  var depots = List<Text>(), places = List<Text>(), held_by = Map<Text, List<Text>>()
-  for line in lines {
+pub fn draft(offer: Int, places: [Str], crews: Int = 1) -> Draft {
+  var lost = Draft {}, held_by = Map<Text, List<Text>>()
+  for line in places {
     words = line.words().list()
     [depot, name, minutes, ..] = words else panic("a word is missing")
-    depots.push_unique("\{\"name\":\"{depot}\",\"offered_minutes\":{offer},\"crews\":{crews}}")
-    rest = "\"kind\":\"{name.cut('-').0}\",\"depot\":\"{depot}\",\"search_minutes\":{minutes}"
-    places.push("\{\"name\":\"{name}\",{rest}}")
+    lost.add_depot(depot, offer, crews)
+    lost.add_place(name, name.cut('-').0, depot, minutes.to_int() else panic("it's a number"))
     for held in words[3..] { held_by.get_or_insert(held, []).push(name) }
   }
 
-  parcels = held_by.entry_list().sorted_by(each => each.key).map(each => {
-    "\{\"name\":\"{each.key}\",\"held_by\":{json.encode(each.value)}}"
-  })
+  for held in held_by.entry_list().sorted_by(each => each.key) {
+    lost.add_parcel(held.key, held.value)
+  }
 
-  json.object()
-    .raw_list("depots", depots)
-    .raw_list("places", places)
-    .raw_list("parcels", parcels)
-    .finish()
+  lost
+}
+
+pub fn manifest_json(offer: Int, places: [Str], crews: Int = 1) -> Text {
+  draft(offer, places, crews).json()
+}
+
+// One depot, whose places share no parcel. Each is given as its minutes and its number of parcels.
+pub fn one_depot_json(offer: Int, crews: Int, sizes: [(Int, Int)]) -> Text {
+  var lost = Draft {}
+  lost.add_depot("York", offer, crews)
+  for row, (minutes, count) in sizes {
+    lost.add_place("place{row}", "bag", "York", minutes)
+    for _ in 0..count { lost.add_parcel("parcel{lost.parcels.size}", ["place{row}"]) }
+  }
+
+  lost.json()
 }
 
 // ## Generated manifests
@@ -99,26 +128,17 @@ pub data Sketch {
 }
 
 pub fn Sketch.json(self) -> Text {
-  var depots = List<Text>(), places = List<Text>(), parcels = List<Text>()
-  for row, (offer, crews) in @depots {
-    depots.push("\{\"name\":\"depot{row}\",\"offered_minutes\":{offer},\"crews\":{crews}}")
-  }
-
+  var lost = Draft {}
+  for row, (offer, crews) in @depots { lost.add_depot("depot{row}", offer, crews) }
   for row, (depot, minutes) in @places {
-    rest = "\"kind\":\"bag\",\"depot\":\"depot{depot}\",\"search_minutes\":{minutes}"
-    places.push("\{\"name\":\"place{row}\",{rest}}")
+    lost.add_place("place{row}", "bag", "depot{depot}", minutes)
   }
 
   for row, held_by in @parcels {
-    names = held_by.map(each => "\"place{each}\"").join(",")
-    parcels.push("\{\"name\":\"parcel{row}\",\"held_by\":[{names}]}")
+    lost.add_parcel("parcel{row}", held_by.map(each => "place{each}"))
   }
 
-  json.object()
-    .raw_list("depots", depots)
-    .raw_list("places", places)
-    .raw_list("parcels", parcels)
-    .finish()
+  lost.json()
 }
 
 pub fn Sketch.manifest(self) -> Manifest { manifest.parse(@json()) }

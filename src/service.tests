@@ -102,8 +102,8 @@ test "a depot may decline, and a rejected call isn't repeated" {
   expect receipts == if reply.status() is some(status) { [:rejected(status)] } else { [] }
 }
 
-test "a rejection is in doubt just if an earlier try may have reached the depot" {
-  (earlier, is_in_doubt): (web.SendResult, Bool) = each(
+test "a rejected request may have reached its depot just if an earlier try may have" {
+  (earlier, may_have_arrived): (web.SendResult, Bool) = each(
     (:not_sent(:timed_out), false),
     (web.reply(408), false),
     (web.reply(429), false),
@@ -116,7 +116,7 @@ test "a rejection is in doubt just if an earlier try may have reached the depot"
   between: List<web.SendResult> = each([], [web.reply(429)])
   replies: List<web.SendResult> = [earlier]
   (_, _, receipts, reach) = search_with(replies + between + [web.reply(403)])
-  expect receipts == [:rejected(403)] and (reach is :depot) == is_in_doubt
+  expect receipts == [:rejected(403)] and (reach is :depot) == may_have_arrived
 }
 
 test "a request that was never sent isn't asked about once it no longer fits" {
