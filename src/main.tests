@@ -25,22 +25,23 @@ data Call { at: MonotonicTime, method: Text, status: Int, answer: service.Answer
 // All that the service heard and said about one id, whether or not a depot ever began the search.
 data FakeRequest { order: service.Order, arrived: MonotonicTime, calls: List<Call> = [] }
 
+data Script { replies: List<FakeResponse>, begins_anyway: Bool }
+
 shared type Depots {
   hidden: Map<Text, Text> = Map(),     // where each parcel really is
   takes: Map<Text, Duration> = Map(),  // the places that don't take the minutes requested
   declines: Set<Text> = Set(),
-  abandons: Set<Text> = Set(),              // the places whose searches the depot cancels unasked
+  abandons: Set<Text> = Set(),  // the places whose searches the depot cancels unasked
   hides_end_from_polls: Set<Text> = Set(),  // the places whose result only a cancellation brings
-  fails_first_cancel: Bool = false,         // each search's first DELETE gets a 503
-  cancels_tersely: Bool = false,            // a DELETE gets a 204, however the search stands
-  back_at: MonotonicTime? = none,           // every call gets a 503 until then
-  out_from: MonotonicTime? = none,          // when that begins, if it's not at once
-  works_while_out: Bool = false,            // a PUT that gets that 503 takes effect anyway
-  declines_when_busy: Bool = false,         // each depot runs only one search at a time
-  rejects: Map<(Text, Text), Int> = Map(),  // the status that a method gets about a place
-  rejects_repeats: Bool = false,            // a PUT gets a 422 if its search has already begun
-  reports: Map<Text, List<Text>> = Map(),   // the places that always give this list, true or not
-  scripts: Map<(Text, Text), List<FakeResponse>> = Map(),
+  fails_first_cancel: Bool = false,  // each search's first DELETE gets a 503
+  cancels_tersely: Bool = false,  // a DELETE gets a 204, however the search stands
+  back_at: MonotonicTime? = none,  // every call gets a 503 until then
+  out_from: MonotonicTime? = none,  // when that begins, if it's not at once
+  works_while_out: Bool = false,  // a PUT that gets that 503 takes effect anyway
+  declines_when_busy: Bool = false,  // each depot runs only one search at a time
+  rejects_repeats: Bool = false,  // a PUT gets a 422 if its search has already begun
+  reports: Map<Text, List<Text>> = Map(),  // the places that always give this list, true or not
+  scripts: Map<(Text, Text), Script> = Map(),  // by method and place
   requests: Map<Text, FakeRequest> = Map(),
   searches: Map<Text, FakeSearch> = Map(),
   told_found: Map<Text, MonotonicTime> = Map(),  // when each find was first put in an answer
@@ -76,17 +77,7 @@ Depots is Peers {
 }
 
 fn Depots.handle(edit self, method: Str, id: Str, now: MonotonicTime) -> FakeResponse {
-  if @requests.get(id) is some(heard)
-      and @rejects.get((method, heard.order.place)) is some(status) {
-    return FakeResponse { status }
-  }
-
-  if @requests.get(id)?.order.place is some(place)
-      and @next_in_script(method, place) is some(reply) {
-    if method == "PUT" { @accept(id, now) }
-    return reply
-  }
-
+  if @follow_script(method, id, now) is some(reply) { return reply }
   if @rejects_repeats and method == "PUT" and @searches.has(id) {
     return FakeResponse { status: 422 }
   }
@@ -118,14 +109,23 @@ fn Depots.handle(edit self, method: Str, id: Str, now: MonotonicTime) -> FakeRes
 }
 
 // A method's calls about the place get these replies in turn, and then the last one for ever.
-// Whatever a PUT gets, its search begins.
-fn Depots.script(edit self, method: Str, place: Str, take replies: List<FakeResponse>) {
-  @scripts[(method, place)] = replies
+// Such a call has no effect, except that with `begins_anyway`, its search begins.
+fn Depots.script(
+  edit self,
+  method: Str,
+  place: Str,
+  take replies: List<FakeResponse>,
+  begins_anyway: Bool = false,
+) {
+  @scripts[(method, place)] = Script { replies, begins_anyway }
 }
 
-fn Depots.next_in_script(edit self, method: Str, place: Str) -> FakeResponse? {
-  edit replies = @scripts.get((method, place)) else return none
-  if replies.size > 1 { replies.remove(0) } else { replies.first() }
+fn Depots.follow_script(edit self, method: Str, id: Str, now: MonotonicTime) -> FakeResponse? {
+  place = try @requests.get(id)?.order.place
+  edit script = @scripts.get((method, place)) else return none
+  reply = if script.replies.size > 1 { script.replies.remove(0) } else { script.replies[0] }
+  if script.begins_anyway { @accept(id, now) }
+  reply
 }
 
 fn bare(status: Int) -> FakeResponse { FakeResponse { status } }
@@ -565,7 +565,7 @@ test "a depot that refuses us gets no new search, and the report says why" {
     set_up_four_bags()
     status = each(403, 401, 404, 405)
     for method in ["PUT", "GET", "DELETE"] {
-      for place in ["bag-1", "bag-2"] { Peers.rejects[(method, place)] = status }
+      for place in ["bag-1", "bag-2"] { Peers.script(method, place, [bare(status)]) }
     }
 
     run = hunt_for("1h")
@@ -583,7 +583,7 @@ test "after any other rejection, only that search is dropped" {
   with_depots(() => {
     set_up_four_bags()
     (method, status, row) = each(("PUT", 422, "0 rejected (422)"), ("GET", 403, "5 no answer"))
-    Peers.rejects[(method, "bag-1")] = status
+    Peers.script(method, "bag-1", [bare(status)])
     run = hunt_for("1h")
     expect has_row(run, "bag-1 Leeds {row}") and has_row(run, "B bag-2 Leeds")
     expect run.stdout.starts_with("Found 3 of 4 parcels.\n")
@@ -595,8 +595,8 @@ test "a depot gets no new search while the one that it refused is still being ca
     // The second crew finishes in that minute, and finds the parcel that the first was sent for.
     bags: List<Str> = ["Leeds bag-1 5 A", "Leeds bag-2 5 A", "Leeds bag-3 20 B"]
     write_file("lost.json", manifest_json(offer: 30, bags, crews: 2))
-    Peers.rejects[("PUT", "bag-1")] = 403
-    Peers.rejects[("DELETE", "bag-1")] = 503
+    Peers.script("PUT", "bag-1", [bare(403)])
+    Peers.script("DELETE", "bag-1", [bare(503)])
     Peers.takes["bag-2"] = 10s
     Peers.hide("bag-2", ["A"])
     run = hunt_for("1h")
@@ -1026,7 +1026,7 @@ test "a place isn't requested again while its picked-up search may still be runn
     process = start_with_journal()
     wait(1s)
     process.signal(:kill)
-    for method in ["GET", "DELETE"] { Peers.rejects[(method, "bag-1")] = 403 }
+    for method in ["GET", "DELETE"] { Peers.script(method, "bag-1", [bare(403)]) }
     run = carry_on()
     expect run.stderr.contains("bag-1: the cancellation wasn't confirmed")
     expect journal_lines()
@@ -1082,7 +1082,7 @@ test "a journal that can't be opened is refused" {
 test "a rejected search's minutes go to the next place, with or without a journal" {
   with_depots(() => {
     set_up_two_bags(offer: 5)
-    Peers.rejects[("PUT", "bag-1")] = 422
+    Peers.script("PUT", "bag-1", [bare(422)])
     run = hunt_for(each("1h", "1h --journal hunt.jsonl"))
     expect Peers.first_request_for("bag-1").calls.map(call => call.status) == [422, 404]
     expect Peers.requests.size == 2 and has_row(run, "B bag-2 Leeds")
@@ -1106,9 +1106,9 @@ test "a request that reached its depot keeps its minutes, though its repeat is r
     set_up_two_bags(offer: 5)
     Peers.back_at = Clock.monotonic() + 10s
     Peers.works_while_out = true
-    Peers.rejects[("PUT", "bag-1")] = 422
+    Peers.script("PUT", "bag-1", [bare(422)])
     to_delete = each(none, some(403), some(404))
-    if to_delete is some(status) { Peers.rejects[("DELETE", "bag-1")] = status }
+    if to_delete is some(status) { Peers.script("DELETE", "bag-1", [bare(status)]) }
 
     run = carry_on()
     expect Peers.requests.size == 1 and has_row(run, "bag-1 Leeds 5 rejected (422)")
@@ -1126,7 +1126,7 @@ test "a request that reached its depot keeps its minutes, though its repeat is r
 test "the minutes come back if the earlier tries were turned away too, or never connected" {
   with_depots(() => {
     set_up_two_bags(offer: 5)
-    Peers.rejects[("PUT", "bag-1")] = 422
+    Peers.script("PUT", "bag-1", [bare(422)])
     set_peer("depots", each(scenarios.PeerResponse.down, :status(429), :status(408)))
     process = start_with_journal()
     wait(1m)
@@ -1144,8 +1144,8 @@ test "the minutes come back if the earlier tries were turned away too, or never 
 test "a rejected search that's canceled at a signal still gives its minutes back" {
   with_depots(() => {
     set_up_two_bags(offer: 5)
-    Peers.rejects[("PUT", "bag-1")] = 422
-    Peers.rejects[("DELETE", "bag-1")] = 503
+    Peers.script("PUT", "bag-1", [bare(422)])
+    Peers.script("DELETE", "bag-1", [bare(503)])
     process = start_with_journal()
     wait(10s)
     process.signal(:int)
@@ -1158,8 +1158,8 @@ test "a rejected search that's canceled at a signal still gives its minutes back
 test "a rejected search stays charged if its end line can't be written, as it does in the journal" {
   with_depots(() => {
     set_up_two_bags(offer: 5)
-    Peers.rejects[("PUT", "bag-1")] = 422
-    Peers.rejects[("DELETE", "bag-1")] = 503
+    Peers.script("PUT", "bag-1", [bare(422)])
+    Peers.script("DELETE", "bag-1", [bare(503)])
     process = start_with_journal()
     wait(10s)
     set_disk_fault(:full)
@@ -1210,7 +1210,7 @@ fn check_find_is_picked_up(run: CommandResult) {
 test "a rejected search that's said to be searching stays charged, and is picked up" {
   with_depots(() => {
     set_up_one_bag()
-    Peers.script("PUT", "bag-1", [bare(409)])
+    Peers.script("PUT", "bag-1", [bare(409)], begins_anyway: true)
     Peers.script("DELETE", "bag-1", [saying(:searching)])
     run = interrupt_after(3s)
     expect has_row(run, "bag-1 Leeds 5 rejected (409)")
@@ -1221,7 +1221,7 @@ test "a rejected search that's said to be searching stays charged, and is picked
 test "a rejected search that was said to be searching stays charged once it's canceled" {
   with_depots(() => {
     set_up_one_bag()
-    Peers.script("PUT", "bag-1", [bare(409)])
+    Peers.script("PUT", "bag-1", [bare(409)], begins_anyway: true)
     Peers.script("DELETE", "bag-1", [saying(:searching), each(saying(:canceled), bare(404))])
     run = interrupt_after(each(500ms, 3s))
     expect has_row(run, "bag-1 Leeds 5 rejected (409)") and not run.stderr.contains(warning)
@@ -1234,7 +1234,7 @@ test "a rejected search that was said to be searching stays charged once it's ca
 test "a search that's rejected after a 502, and can't be canceled, is picked up" {
   with_depots(() => {
     set_up_one_bag()
-    Peers.script("PUT", "bag-1", [bare(502), bare(403)])
+    Peers.script("PUT", "bag-1", [bare(502), bare(403)], begins_anyway: true)
     for method in ["GET", "DELETE"] { Peers.script(method, "bag-1", [bare(403)]) }
     run = carry_on()
     expect run.exit_code == 1 and has_row(run, "bag-1 Leeds 5 rejected (403)")
@@ -1322,7 +1322,7 @@ test "a search that was picked up, or sent once, isn't taken for unsent when not
     set_up_one_bag()
     to_first_try = each(none, some(503), some(429))
     if to_first_try is some(status) {
-      Peers.script("PUT", "bag-1", [bare(status)])
+      Peers.script("PUT", "bag-1", [bare(status)], begins_anyway: true)
     } else {
       write_file("hunt.jsonl", "{request_line("s1", "bag-1")}\n")
       set_peer("depots", :down)
@@ -2477,13 +2477,13 @@ data Trouble { request: Rejection?, poll: Rejection?, fails_to_cancel: Bool, dec
 fn Depots.cause(edit self, trouble: Trouble, place: Str) {
   for (method, rejection) in [("PUT", trouble.request), ("GET", trouble.poll)] {
     match rejection {
-      some(:common(status)) => @rejects[(method, place)] = status
-      some(:other(status)) => @rejects[(method, place)] = status
+      some(:common(status)) => @script(method, place, [bare(status)])
+      some(:other(status)) => @script(method, place, [bare(status)])
       none => {}
     }
   }
 
-  if trouble.fails_to_cancel { @rejects[("DELETE", place)] = 503 }
+  if trouble.fails_to_cancel { @script("DELETE", place, [bare(503)]) }
   if trouble.declines { @declines.add(place) }
 }
 
@@ -2742,7 +2742,7 @@ test "minutes that come back never let a depot be asked for too many, whatever f
     // rejected.
     lost = manifest_json(offer: 1, ["Leeds bag-1 1 A", "Leeds bag-2 1 B", "Leeds bag-3 1 C"])
     write_file("lost.json", lost)
-    Peers.rejects[("PUT", "bag-1")] = 422
+    Peers.script("PUT", "bag-1", [bare(422)])
     Peers.rejects_repeats = true
 
     run = simulate(() => carry_on("3m"))
@@ -2772,7 +2772,7 @@ type Reply =
   | failure(FailureStatus)
 
 type FailureStatus = Int where 403 <= it <= 404 or it == 409 or it == 429 or it == 503
-type Script = List<Reply> where it.size > 0
+type Replies = List<Reply> where it.size > 0
 type FewSeconds = Int where 0 <= it <= 100
 
 fn Reply.response(self) -> FakeResponse {
@@ -2814,16 +2814,17 @@ fn check_search_is_accounted_for(run: CommandResult) {
 }
 
 test "a search is only written off or closed on the service's word, whatever it says" (
-  put: Script,
-  get: Script,
-  delete: Script,
+  put: Replies,
+  get: Replies,
+  delete: Replies,
   seconds: FewSeconds,
 ) {
   set_time_limit(120s)
   with_depots(() => {
     set_up_one_bag()
-    for (method, script) in [("PUT", put), ("GET", get), ("DELETE", delete)] {
-      Peers.script(method, "bag-1", script.map(reply => reply.response()))
+    for (method, replies) in [("PUT", put), ("GET", get), ("DELETE", delete)] {
+      responses = replies.map(reply => reply.response())
+      Peers.script(method, "bag-1", responses, begins_anyway: method == "PUT")
     }
 
     // The half second keeps the signal apart from any call, whose reply it could cut off.
