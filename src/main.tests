@@ -506,12 +506,7 @@ test "after an outage, only the searches that can still finish are requested aga
 
 test "an outage doesn't pile up requests for a depot to decline" {
   with_depots(() => {
-    bags: List<Str> = ["Leeds bag-1 1 A", "Leeds bag-2 1 B", "Leeds bag-3 1 C"]
-    write_file("lost.json", manifest_json(offer: 3, bags))
-    for (place, parcel) in [("bag-1", "A"), ("bag-2", "B"), ("bag-3", "C")] {
-      Peers.hide(place, [parcel])
-    }
-
+    set_up(["Leeds bag-1 1 A", "Leeds bag-2 1 B", "Leeds bag-3 1 C"], offer: 3)
     back = Clock.monotonic() + 270s
     Peers.back_at = back
     Peers.declines_when_busy = true
@@ -544,7 +539,7 @@ test "a request that never arrived and no longer fits is canceled, and then its 
 
 test "a search is overdue at twice its minutes after the service first said that it's searching" {
   with_depots(() => {
-    write_file("lost.json", manifest_json(offer: 2, ["Leeds bag-1 1 A", "Leeds bag-2 1 B"]))
+    write_file("lost.json", manifest_json(offer: 2, two_quick_bags))
     Peers.takes["bag-1"] = 24h
     Peers.back_at = Clock.monotonic() + each(90s, 5m, 0s)
     _ = hunt_for("10m")
@@ -553,16 +548,21 @@ test "a search is overdue at twice its minutes after the service first said that
   })
 }
 
-// Leeds and York each have two bags, and each bag held and hides a parcel of its own.
-fn set_up_four_bags() {
-  bags: List<Str> = ["Leeds bag-1 5 A", "Leeds bag-2 5 B", "York bag-3 5 C", "York bag-4 5 D"]
-  write_file("lost.json", manifest_json(offer: 30, bags))
-  for row, parcel in ["A", "B", "C", "D"] { Peers.hide("bag-{row + 1}", [parcel]) }
+const one_bag: [Str] = ["Leeds bag-1 5 A"]
+const two_bags: [Str] = ["Leeds bag-1 5 A", "Leeds bag-2 5 B"]
+const four_bags: [Str] = ["Leeds bag-1 5 A", "Leeds bag-2 5 B", "York bag-3 5 C", "York bag-4 5 D"]
+const two_quick_bags: [Str] = ["Leeds bag-1 1 A", "Leeds bag-2 1 B"]
+
+// Writes the manifest, and hides each parcel in the first place that held it.
+fn set_up(places: [Str], offer: Int, crews: Int = 1) {
+  lost = draft(offer, places, crews)
+  write_file("lost.json", lost.json())
+  for parcel in lost.parcels { Peers.hide(parcel.held_by[0], [parcel.name]) }
 }
 
 test "a depot that refuses us gets no new search, and the report says why" {
   with_depots(() => {
-    set_up_four_bags()
+    set_up(four_bags, offer: 30)
     status = each(403, 401, 404, 405)
     for method in ["PUT", "GET", "DELETE"] {
       for place in ["bag-1", "bag-2"] { Peers.script(method, place, [bare(status)]) }
@@ -581,7 +581,7 @@ test "a depot that refuses us gets no new search, and the report says why" {
 
 test "after any other rejection, only that search is dropped" {
   with_depots(() => {
-    set_up_four_bags()
+    set_up(four_bags, offer: 30)
     (method, status, row) = each(("PUT", 422, "0 rejected (422)"), ("GET", 403, "5 no answer"))
     Peers.script(method, "bag-1", [bare(status)])
     run = hunt_for("1h")
@@ -612,8 +612,8 @@ test "a signal cancels the searches, and still brings the report" {
     wait(7m)
     (signal, number) = each((unix.SignalKind.int, 2), (:term, 15), (:hup, 1))
     process.signal(signal)
-    expect process.wait_for_exit(1s) == 128 + number
-    expect process.stdout().starts_with("Found 2 of 4 parcels.\n")
+    run = result_within(1s, process)
+    expect run.exit_code == 128 + number and run.stdout.starts_with("Found 2 of 4 parcels.\n")
     expect Peers.timeline() == ["00 bag-1", "00 cage-1, canceled 7", "00 truck-1, canceled 7"]
   })
 }
@@ -623,8 +623,8 @@ test "after a signal, the report doesn't wait for a service that hangs" {
     set_peer("depots", :stall)
     process = start_command(arguments("2h"))
     wait(1m)
-    process.signal(:int)
-    expect process.wait_for_exit(5s) == 130 and process.stdout().contains("Depot minutes")
+    run = press_ctrl_c(process)
+    expect run.exit_code == 130 and run.stdout.contains("Depot minutes")
   })
 }
 
@@ -802,17 +802,9 @@ fn done_line(id: Str, found: List<Text>) -> Text {
   "\{\"id\":\"{id}\",\"status\":\"done\",\"found\":{json.encode(found)}}"
 }
 
-fn rejected_line(id: Str) -> Text { "\{\"id\":\"{id}\",\"status\":\"rejected\",\"code\":403}" }
-
-fn uncharged_line(id: Str, code: Int) -> Text {
-  "\{\"id\":\"{id}\",\"status\":\"rejected\",\"code\":{code},\"charged\":false}"
-}
-
-// Leeds has one crew, and each of its bags held and hides a parcel of its own.
-fn set_up_two_bags(offer: Int, crews: Int = 1) {
-  write_file("lost.json", manifest_json(offer, ["Leeds bag-1 5 A", "Leeds bag-2 5 B"], crews))
-  Peers.hide("bag-1", ["A"])
-  Peers.hide("bag-2", ["B"])
+fn rejected_line(id: Str, code: Int, is_charged: Bool) -> Text {
+  rest = if is_charged { "" } else { `,"charged":false` }
+  "\{\"id\":\"{id}\",\"status\":\"rejected\",\"code\":{code}{rest}}"
 }
 
 fn both_bags_searched() -> List<Text> {
@@ -826,7 +818,7 @@ fn both_bags_searched() -> List<Text> {
 
 test "a finished hunt's journal gives the same report again, with no call" {
   with_depots(() => {
-    set_up_two_bags(offer: 10)
+    set_up(two_bags, offer: 10)
     first = carry_on()
     expect first.exit_code == 0 and journal_lines() == both_bags_searched()
 
@@ -837,7 +829,7 @@ test "a finished hunt's journal gives the same report again, with no call" {
 
 test "each end has its line, with the depot's whole list" {
   with_depots(() => {
-    write_file("lost.json", manifest_json(offer: 5, ["Leeds bag-1 5 A"]))
+    write_file("lost.json", manifest_json(offer: 5, one_bag))
     Peers.reports["bag-1"] = ["Z", "A", "A"]
     conduct = each(Conduct.on_time, :declines, :abandons, :silent)
     if conduct is :declines { Peers.declines.add("bag-1") }
@@ -857,11 +849,12 @@ test "each end has its line, with the depot's whole list" {
 
 test "a refusal stops a depot for one run only, and costs it no minutes" {
   with_depots(() => {
-    set_up_two_bags(offer: 10)
+    set_up(two_bags, offer: 10)
     set_peer("depots", :status(403))
     first = carry_on()
     expect first.exit_code == 1 and has_row(first, "Leeds 10 0 10")
-    expect journal_lines() == [request_line("s1", "bag-1"), uncharged_line("s1", 403)]
+    expect journal_lines()
+      == [request_line("s1", "bag-1"), rejected_line("s1", 403, is_charged: false)]
 
     set_peer("depots", :ok)
     run = carry_on()
@@ -872,11 +865,11 @@ test "a refusal stops a depot for one run only, and costs it no minutes" {
 
 test "a raised offer isn't spent on a place that came up empty" {
   with_depots(() => {
-    set_up_two_bags(offer: 5)
+    set_up(two_bags, offer: 5)
     Peers.reports["bag-1"] = []
     _ = carry_on()
 
-    set_up_two_bags(offer: 15)
+    set_up(two_bags, offer: 15)
     run = carry_on()
     expect run.exit_code == 1 and Peers.timeline() == ["00 bag-1", "05 bag-2"]
     expect has_row(run, "B bag-2 Leeds") and has_row(run, "Leeds 15 10 5")
@@ -887,7 +880,7 @@ test "a raised offer isn't spent on a place that came up empty" {
 
 test "a new line follows the last whole one, on a line of its own" {
   with_depots(() => {
-    set_up_two_bags(offer: 10)
+    set_up(two_bags, offer: 10)
     tail = each("", "\n", "\n\{\"id\":\"s2\",\"dep", "{Char(u8(0))}")
     write_file("hunt.jsonl", "{request_line("s1", "bag-1")}\n{done_line("s1", ["A"])}{tail}")
     run = carry_on()
@@ -898,7 +891,7 @@ test "a new line follows the last whole one, on a line of its own" {
 
 test "a search whose request line can't be saved isn't sent or charged" {
   with_depots(() => {
-    set_up_two_bags(offer: 10, crews: each(1, 2))
+    set_up(two_bags, offer: 10, crews: each(1, 2))
     write_file("hunt.jsonl", "")
     set_disk_fault(each(scenarios.DiskFault.full, :error))
     run = carry_on()
@@ -910,12 +903,13 @@ test "a search whose request line can't be saved isn't sent or charged" {
 
 test "a line that can't be written ends the hunt at once, and cancels the other searches" {
   with_depots(() => {
-    set_up_two_bags(offer: 10, crews: 2)
+    set_up(two_bags, offer: 10, crews: 2)
     Peers.takes["bag-2"] = 24h
     process = start_with_journal()
     wait(1m)
     set_disk_fault(:full)
-    expect process.wait_for_exit(5m) == 3 and process.stdout().starts_with("Found 1 of 2")
+    run = result_within(5m, process)
+    expect run.exit_code == 3 and run.stdout.starts_with("Found 1 of 2")
     expect Peers.timeline() == ["00 bag-1", "00 bag-2, canceled 5"]
   })
 }
@@ -926,7 +920,7 @@ fn Depots.methods_for(self, id: Str) -> List<Text> {
 
 test "after a kill or a power cut, the open search is picked up and not requested again" {
   with_depots(() => {
-    set_up_two_bags(offer: 10)
+    set_up(two_bags, offer: 10)
     process = start_with_journal()
     wait(1s)
     if each(true, false) { process.signal(:kill) } else { cut_the_power() }
@@ -945,7 +939,7 @@ test "after a kill or a power cut, the open search is picked up and not requeste
 
 test "a picked-up search that the service doesn't know is canceled, and its place tried again" {
   with_depots(() => {
-    set_up_two_bags(offer: 15)
+    set_up(two_bags, offer: 15)
     write_file("hunt.jsonl", "{request_line("s1", "bag-1")}\n\{\"id\":\"s1\",\"sta")
     run = carry_on()
     expect Peers.calls[0].1 == "s1" and Peers.methods_for("s1") == ["GET", "DELETE"]
@@ -964,13 +958,13 @@ test "a picked-up search that the service doesn't know is canceled, and its plac
 
 test "a search whose cancellation wasn't confirmed has no end line, and counts in the next run" {
   with_depots(() => {
-    set_up_two_bags(offer: 10)
+    set_up(two_bags, offer: 10)
     process = start_with_journal()
     wait(1s)
     Peers.back_at = Clock.monotonic() + 10m
     wait(1m)
-    process.signal(:int)
-    expect process.wait_for_exit(5s) == 130 and process.stderr().contains("may still be searching")
+    run = press_ctrl_c(process)
+    expect run.exit_code == 130 and run.stderr.contains("may still be searching")
     expect journal_lines() == [request_line("s1", "bag-1")]
 
     wait(10m)
@@ -980,12 +974,12 @@ test "a search whose cancellation wasn't confirmed has no end line, and counts i
 
 test "an end that can't be written stops the hunt, and the next run picks that search up" {
   with_depots(() => {
-    set_up_two_bags(offer: 10)
+    set_up(two_bags, offer: 10)
     process = start_with_journal()
     wait(1s)
     set_disk_fault(:full)
-    expect process.wait_for_exit(6m) == 3 and Peers.timeline() == ["00 bag-1"]
-    first = CommandResult { stdout: process.stdout() }
+    first = result_within(6m, process)
+    expect first.exit_code == 3 and Peers.timeline() == ["00 bag-1"]
     expect has_row(first, "A bag-1 Leeds") and has_row(first, "Leeds 10 5 5")
 
     set_disk_fault(:ok)
@@ -997,7 +991,7 @@ test "an end that can't be written stops the hunt, and the next run picks that s
 
 test "a picked-up search holds its crew until it's acknowledged, and can then become overdue" {
   with_depots(() => {
-    set_up_two_bags(offer: 15)
+    set_up(two_bags, offer: 15)
     Peers.takes["bag-1"] = 24h
     process = start_with_journal()
     wait(1s)
@@ -1021,7 +1015,7 @@ test "a picked-up search is canceled at once if no missing parcel needs it, or n
 
 test "a place isn't requested again while its picked-up search may still be running" {
   with_depots(() => {
-    set_up_two_bags(offer: 30)
+    set_up(two_bags, offer: 30)
     Peers.takes["bag-1"] = 24h
     process = start_with_journal()
     wait(1s)
@@ -1036,7 +1030,7 @@ test "a place isn't requested again while its picked-up search may still be runn
 
 test "a second hunt is kept out, a look is let in, and neither disturbs the first" {
   with_depots(() => {
-    set_up_two_bags(offer: 10)
+    set_up(two_bags, offer: 10)
     first = start_with_journal()
     wait(1s)
     stderr = "parcel-hunt: hunt.jsonl: another hunt is using it\n"
@@ -1050,7 +1044,7 @@ test "a second hunt is kept out, a look is let in, and neither disturbs the firs
 
 test "a line that's typed in during a hunt is kept, and ends the hunt before it spends more" {
   with_depots(() => {
-    set_up_two_bags(offer: 10)
+    set_up(two_bags, offer: 10)
     process = start_with_journal()
     wait(1s)
     so_far = read_file("hunt.jsonl") else panic("it has a request line")
@@ -1081,7 +1075,7 @@ test "a journal that can't be opened is refused" {
 
 test "a rejected search's minutes go to the next place, with or without a journal" {
   with_depots(() => {
-    set_up_two_bags(offer: 5)
+    set_up(two_bags, offer: 5)
     Peers.script("PUT", "bag-1", [bare(422)])
     run = hunt_for(each("1h", "1h --journal hunt.jsonl"))
     expect Peers.first_request_for("bag-1").calls.map(call => call.status) == [422, 404]
@@ -1094,7 +1088,7 @@ test "a rejected search's minutes go to the next place, with or without a journa
 
 test "a declined search keeps its minutes" {
   with_depots(() => {
-    set_up_two_bags(offer: 5)
+    set_up(two_bags, offer: 5)
     Peers.declines.add("bag-1")
     run = hunt_for("1h")
     expect Peers.requests.size == 1 and has_row(run, "Leeds 5 5 0") and run.exit_code == 1
@@ -1103,7 +1097,7 @@ test "a declined search keeps its minutes" {
 
 test "a request that reached its depot keeps its minutes, though its repeat is rejected" {
   with_depots(() => {
-    set_up_two_bags(offer: 5)
+    set_up(two_bags, offer: 5)
     Peers.back_at = Clock.monotonic() + 10s
     Peers.works_while_out = true
     Peers.script("PUT", "bag-1", [bare(422)])
@@ -1116,7 +1110,7 @@ test "a request that reached its depot keeps its minutes, though its repeat is r
     end: List<Text> = if to_delete == 403 {
       []
     } else {
-      [rejected_line("s1").replace("403", "422")]
+      [rejected_line("s1", 422, is_charged: true)]
     }
 
     expect journal_lines() == [request_line("s1", "bag-1")] + end
@@ -1125,16 +1119,17 @@ test "a request that reached its depot keeps its minutes, though its repeat is r
 
 test "the minutes come back if the earlier tries were turned away too, or never connected" {
   with_depots(() => {
-    set_up_two_bags(offer: 5)
+    set_up(two_bags, offer: 5)
     Peers.script("PUT", "bag-1", [bare(422)])
     set_peer("depots", each(scenarios.PeerResponse.down, :status(429), :status(408)))
     process = start_with_journal()
     wait(1m)
     set_peer("depots", :ok)
-    expect process.wait_for_exit(1h) == 1 and process.stderr().contains("bag-1: still trying")
+    run = result_within(1h, process)
+    expect run.exit_code == 1 and run.stderr.contains("bag-1: still trying")
     expect journal_lines() == [
       request_line("s1", "bag-1"),
-      uncharged_line("s1", 422),
+      rejected_line("s1", 422, is_charged: false),
       request_line("s2", "bag-2"),
       done_line("s2", ["B"]),
     ]
@@ -1143,28 +1138,27 @@ test "the minutes come back if the earlier tries were turned away too, or never 
 
 test "a rejected search that's canceled at a signal still gives its minutes back" {
   with_depots(() => {
-    set_up_two_bags(offer: 5)
+    set_up(two_bags, offer: 5)
     Peers.script("PUT", "bag-1", [bare(422)])
     Peers.script("DELETE", "bag-1", [bare(503)])
-    process = start_with_journal()
-    wait(10s)
-    process.signal(:int)
-    expect process.wait_for_exit(5s) == 130 and process.stderr().contains("may still be searching")
-    expect has_row(CommandResult { stdout: process.stdout() }, "Leeds 5 0 5")
-    expect journal_lines() == [request_line("s1", "bag-1"), uncharged_line("s1", 422)]
+    run = interrupt_after(10s)
+    expect run.exit_code == 130 and run.stderr.contains("may still be searching")
+    expect has_row(run, "Leeds 5 0 5")
+    expect journal_lines()
+      == [request_line("s1", "bag-1"), rejected_line("s1", 422, is_charged: false)]
   })
 }
 
 test "a rejected search stays charged if its end line can't be written, as it does in the journal" {
   with_depots(() => {
-    set_up_two_bags(offer: 5)
+    set_up(two_bags, offer: 5)
     Peers.script("PUT", "bag-1", [bare(422)])
     Peers.script("DELETE", "bag-1", [bare(503)])
     process = start_with_journal()
     wait(10s)
     set_disk_fault(:full)
-    expect process.wait_for_exit(1m) == 3 and Peers.requests.size == 1
-    run = CommandResult { stdout: process.stdout() }
+    run = result_within(1m, process)
+    expect run.exit_code == 3 and Peers.requests.size == 1
     expect has_row(run, "bag-1 Leeds 5 rejected (422)") and has_row(run, "Leeds 5 5 0")
     expect has_row(carry_on("0s"), "Leeds 5 5 0")
   })
@@ -1173,11 +1167,6 @@ test "a rejected search stays charged if its end line can't be written, as it do
 // ## Searches that are cut short
 
 const warning = "Leeds: bag-1: the cancellation wasn't confirmed"
-
-fn set_up_one_bag() {
-  write_file("lost.json", manifest_json(offer: 5, ["Leeds bag-1 5 A"]))
-  Peers.hide("bag-1", ["A"])
-}
 
 fn result_within(time: Duration, process: scenarios.HostProcess) -> CommandResult {
   exit_code = process.wait_for_exit(time) else panic("the report is late")
@@ -1209,7 +1198,7 @@ fn check_find_is_picked_up(run: CommandResult) {
 
 test "a rejected search that's said to be searching stays charged, and is picked up" {
   with_depots(() => {
-    set_up_one_bag()
+    set_up(one_bag, offer: 5)
     Peers.script("PUT", "bag-1", [bare(409)], begins_anyway: true)
     Peers.script("DELETE", "bag-1", [saying(:searching)])
     run = interrupt_after(3s)
@@ -1220,20 +1209,20 @@ test "a rejected search that's said to be searching stays charged, and is picked
 
 test "a rejected search that was said to be searching stays charged once it's canceled" {
   with_depots(() => {
-    set_up_one_bag()
+    set_up(one_bag, offer: 5)
     Peers.script("PUT", "bag-1", [bare(409)], begins_anyway: true)
     Peers.script("DELETE", "bag-1", [saying(:searching), each(saying(:canceled), bare(404))])
     run = interrupt_after(each(500ms, 3s))
     expect has_row(run, "bag-1 Leeds 5 rejected (409)") and not run.stderr.contains(warning)
     expect run.stderr.count("so it stays charged") == 1
     expect journal_lines()
-      == [request_line("s1", "bag-1"), rejected_line("s1").replace("403", "409")]
+      == [request_line("s1", "bag-1"), rejected_line("s1", 409, is_charged: true)]
   })
 }
 
 test "a search that's rejected after a 502, and can't be canceled, is picked up" {
   with_depots(() => {
-    set_up_one_bag()
+    set_up(one_bag, offer: 5)
     Peers.script("PUT", "bag-1", [bare(502), bare(403)], begins_anyway: true)
     for method in ["GET", "DELETE"] { Peers.script(method, "bag-1", [bare(403)]) }
     run = carry_on()
@@ -1265,25 +1254,17 @@ test "a find counts if Ctrl-C comes while it's being fetched after a 204" {
 
 test "a 204 doesn't confirm a cancellation if no GET says how the search ended" {
   with_depots(() => {
-    set_up_one_bag()
+    set_up(one_bag, offer: 5)
     Peers.script("DELETE", "bag-1", [bare(204)])
     Peers.script("GET", "bag-1", [each(bare(503), saying(:searching), bare(204))])
     check_find_is_picked_up(interrupt_after(3s))
   })
 }
 
-// Two crews search a one-minute bag each.
-fn start_short_hunt(deadline: Str) -> scenarios.HostProcess {
-  bags: List<Str> = ["Leeds bag-1 1 A", "Leeds bag-2 1 B"]
-  write_file("lost.json", manifest_json(offer: 2, bags, crews: 2))
-  Peers.hide("bag-1", ["A"])
-  Peers.hide("bag-2", ["B"])
-  start_command(arguments(deadline))
-}
-
 test "a hunt that's paused past its deadline still gets its finds" {
   with_depots(() => {
-    process = start_short_hunt("70s")
+    set_up(two_quick_bags, offer: 2, crews: 2)
+    process = start_command(arguments("70s"))
     wait(3s)
     process.signal(:stop)
     wait(77s)
@@ -1298,7 +1279,7 @@ test "a hunt that's paused past its deadline still gets its finds" {
 
 test "a request that never connects costs nothing, and the next run makes it again" {
   with_depots(() => {
-    set_up_one_bag()
+    set_up(one_bag, offer: 5)
     set_peer("depots", :down)
     first = interrupt_after(3s)
     expect has_row(first, "bag-1 Leeds 0 not sent") and has_row(first, "Leeds 5 0 5")
@@ -1319,7 +1300,7 @@ test "a request that never connects costs nothing, and the next run makes it aga
 
 test "a search that was picked up, or sent once, isn't taken for unsent when nothing listens" {
   with_depots(() => {
-    set_up_one_bag()
+    set_up(one_bag, offer: 5)
     to_first_try = each(none, some(503), some(429))
     if to_first_try is some(status) {
       Peers.script("PUT", "bag-1", [bare(status)], begins_anyway: true)
@@ -1438,7 +1419,7 @@ test "searches are listed in the order of their requests, and worded in that of 
       request_line("s6", "truck-1", 20, "York"),
       end_line("s4", "canceled"),
       end_line("s5", "declined"),
-      rejected_line("s6"),
+      rejected_line("s6", 403, is_charged: true),
       done_line("s2", ["Z", "A"]),
       end_line("s3", "canceled"),
       done_line("s1", ["A", "B"]),
@@ -1645,8 +1626,8 @@ test "a rejected search keeps its charge unless its line says otherwise" {
     lines: List<Text> = [
       request_line("s1", "bag-1"),
       request_line("s2", "truck-1", 20, "York"),
-      uncharged_line("s1", 403),
-      rejected_line("s2"),
+      rejected_line("s1", 403, is_charged: false),
+      rejected_line("s2", 403, is_charged: true),
     ]
     stdout = """
       Found 0 of 2 parcels.
@@ -1685,9 +1666,9 @@ test "minutes that came back can be spent again, however often they do" {
   with_depots(() => {
     lines: List<Text> = [
       request_line("s1", "bag-1"),
-      uncharged_line("s1", 404),
+      rejected_line("s1", 404, is_charged: false),
       request_line("s2", "bag-1"),
-      uncharged_line("s2", 401),
+      rejected_line("s2", 401, is_charged: false),
       request_line("s3", "bag-1"),
       done_line("s3", ["A"]),
       request_line("s4", "bag-2"),
@@ -1730,7 +1711,7 @@ test "an offer can be lowered to nothing if all its minutes came back" {
     lines: List<Text> = [
       request_line("s1", "truck-1", 20, "York"),
       request_line("s2", "bag-1"),
-      uncharged_line("s1", 404),
+      rejected_line("s1", 404, is_charged: false),
       done_line("s2", []),
       request_line("s3", "bag-2"),
       end_line("s3", "declined"),
@@ -1776,7 +1757,7 @@ test "an offer can be lowered to what's requested, though more was once open" {
       request_line("s1", "bag-1"),
       request_line("s2", "bag-2"),
       done_line("s2", ["B"]),
-      uncharged_line("s1", 422),
+      rejected_line("s1", 422, is_charged: false),
     ]
     stdout = """
       Found 1 of 2 parcels.
@@ -1816,9 +1797,9 @@ test "a rejected search that kept its charge still counts against the offer" {
   with_depots(() => {
     lines: List<Text> = [
       request_line("s1", "bag-1"),
-      uncharged_line("s1", 403),
+      rejected_line("s1", 403, is_charged: false),
       request_line("s2", "bag-1"),
-      rejected_line("s2"),
+      rejected_line("s2", 403, is_charged: true),
       request_line("s3", "bag-2"),
       done_line("s3", ["B"]),
     ]
@@ -1835,7 +1816,7 @@ test "only a rejected line may have `charged`, and only as false" {
       (
         [
           request_line("s2", "truck-1", 20, "York"),
-          uncharged_line("s1", 403),
+          rejected_line("s1", 403, is_charged: false),
           `{"id":"s2","status":"rejected","code":403,"charged":true}`,
         ],
         4,
@@ -2587,8 +2568,9 @@ test "the rules hold if the program is killed while a SIGTERM is ending the hunt
       process.signal(:term)
       wait(2s)
       process.signal(:kill)
-      expect process.wait_for_exit(1s) == 137
-      CommandResult { exit_code: 137, stderr: process.stderr() }
+      run = result_within(1s, process)
+      expect run.exit_code == 137
+      run
     })
 
     expect Peers.searches.values().count(search => search.canceled is not none) == 3
@@ -2672,9 +2654,9 @@ fn Run.play(self) -> CommandResult {
     :full_disk => set_disk_fault(:full, optional: true)
   }
 
-  exit_code = process.wait_for_exit(22m) else panic("it's past its deadline")
+  result = result_within(22m, process)
   set_disk_fault(:ok)
-  CommandResult { exit_code, stdout: process.stdout(), stderr: process.stderr() }
+  result
 }
 
 test "the offers are kept and each report is carried on from, however the runs end" (
@@ -2821,7 +2803,7 @@ test "a search is only written off or closed on the service's word, whatever it 
 ) {
   set_time_limit(120s)
   with_depots(() => {
-    set_up_one_bag()
+    set_up(one_bag, offer: 5)
     for (method, replies) in [("PUT", put), ("GET", get), ("DELETE", delete)] {
       responses = replies.map(reply => reply.response())
       Peers.script(method, "bag-1", responses, begins_anyway: method == "PUT")
@@ -2848,7 +2830,8 @@ test "the cancellations get four seconds and the report takes five, whenever the
   with_depots(() => {
     for place in ["bag-1", "bag-2"] { Peers.hides_end_from_polls.add(place) }
     end = Clock.monotonic() + 70s
-    process = start_short_hunt(if is_interrupted { "1h" } else { "70s" })
+    set_up(two_quick_bags, offer: 2, crews: 2)
+    process = start_command(arguments(if is_interrupted { "1h" } else { "70s" }))
     wait(61s)
 
     // A slow service needs nearly all of the four seconds, for one call or for two.
