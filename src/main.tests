@@ -195,8 +195,8 @@ fn with_depots(scene: fn()) {
   scenarios.run(main, autostart: false, files: [("lost.json", small_json)], scene)
 }
 
-fn arguments(deadline: Str) -> Text {
-  "lost.json --service {peer_address("depots")} --deadline {deadline} --poll 20s"
+fn arguments(deadline: Str, poll: Str = "20s") -> Text {
+  "lost.json --service {peer_address("depots")} --deadline {deadline} --poll {poll}"
 }
 
 fn hunt_for(deadline: Str) -> CommandResult { run_command(arguments(deadline)) }
@@ -2050,6 +2050,275 @@ test "a line that's cut off in a word is left out, once the zeros after it are d
       """
     run = run_idle(leeds_and_york(10, 20), lines, "0s", tail: "{Char(u8(0))}".repeat(3))
     expect run.exit_code == 1 and run.stdout == stdout and run.stderr.starts_with(cut_off_notice(3))
+  })
+}
+
+// ## Odd journals and odd replies
+
+test "a journal's search reads `found nothing` only if its list was empty" {
+  with_depots(() => {
+    lost = manifest_json(offer: 15, ["Leeds bag-1 5 nothing B", "Leeds bag-2 5 B"])
+    lines: List<Text> = [
+      request_line("s1", "bag-1"),
+      done_line("s1", ["nothing"]),
+      request_line("s2", "bag-2"),
+      done_line("s2", ["Z"]),
+      request_line("s3", "bag-1"),
+      done_line("s3", ["nothing"]),
+    ]
+    stdout = """
+      Found 1 of 2 parcels.
+
+      Parcels found
+        parcel   place  depot
+        nothing  bag-1  Leeds
+
+      Places checked
+        place  depot  minutes  result
+        bag-1  Leeds        5  found "nothing"
+        bag-2  Leeds        5  found nothing new
+        bag-1  Leeds        5  found nothing new
+
+      Searches that weren't finished: none
+
+      Best remaining leads
+        place  depot  score  last search        could hold
+        bag-1  Leeds   0.31  found nothing new  B
+        bag-2  Leeds   0.14  found nothing new  B
+
+      Still missing
+        parcel  held by
+        B       bag-1, bag-2
+
+      Depot minutes
+        depot  offered  requested  left
+        Leeds       15         15     0
+
+      """
+    expect run_idle(lost, lines, "2h") == CommandResult { exit_code: 1, stdout }
+  })
+}
+
+test "a name that's repeated counts once, and a find counts in a place that never held it" {
+  with_depots(() => {
+    places: List<Str> = ["Leeds bag-1 5 B", "Leeds bag-2 5 B", "York cage-1 10 A"]
+    var lost = draft(offer: 30, places).offering("York", 0)
+    lost.parcels[1].held_by.push("bag-1")
+    lost.add_parcel("C", held_by: [])
+    lines: List<Text> = [request_line("s1", "bag-2"), done_line("s1", ["A", "A"])]
+    stdout = """
+      Found 1 of 3 parcels.
+
+      Parcels found
+        parcel  place  depot
+        A       bag-2  Leeds
+
+      Places checked
+        place  depot  minutes  result
+        bag-2  Leeds        5  found A
+
+      Searches that weren't finished: none
+
+      Best remaining leads
+        place  depot  score  last search      could hold
+        bag-2  Leeds   0.53  found A          B
+        bag-1  Leeds   0.24  never requested  B
+
+      Still missing
+        parcel  held by
+        B       bag-1, bag-2
+        C
+
+      Depot minutes
+        depot  offered  requested  left
+        Leeds       30          5    25
+        York         0          0     0
+
+      """
+    expect run_idle(lost.json(), lines, "0s") == CommandResult { exit_code: 1, stdout }
+  })
+}
+
+test "of eleven equal leads that don't fit the offer, the manifest's first ten are listed" {
+  with_depots(() => {
+    bags = List.filled_by(11, row => "Leeds bag-{11 - row} 5 A")
+    var lost = draft(offer: 4, bags.map(bag => bag[..]))
+    lost.parcels[0].held_by.reverse()
+    write_file("lost.json", lost.json())
+    stdout = """
+      Found 0 of 1 parcel.
+
+      Parcels found: none
+
+      Places checked: none
+
+      Searches that weren't finished: none
+
+      Best remaining leads
+        place   depot  score  last search      could hold
+        bag-11  Leeds   0.08  never requested  A
+        bag-10  Leeds   0.08  never requested  A
+        bag-9   Leeds   0.08  never requested  A
+        bag-8   Leeds   0.08  never requested  A
+        bag-7   Leeds   0.08  never requested  A
+        bag-6   Leeds   0.08  never requested  A
+        bag-5   Leeds   0.08  never requested  A
+        bag-4   Leeds   0.08  never requested  A
+        bag-3   Leeds   0.08  never requested  A
+        bag-2   Leeds   0.08  never requested  A
+
+      Still missing
+        parcel  held by
+        A       bag-1, bag-2, bag-3, bag-4, bag-5, bag-6, bag-7, bag-8, bag-9, bag-10, bag-11
+
+      Depot minutes
+        depot  offered  requested  left
+        Leeds        4          0     4
+
+      """
+    expect hunt_for("2h") == CommandResult { exit_code: 1, stdout } and Peers.calls.is_empty()
+  })
+}
+
+test "a typed journal may have a byte order mark and CRLF, and zeros for its last newline" {
+  with_depots(() => {
+    lost = manifest_json(offer: 10, two_bags)
+    typed = `{ "minutes": 5, "place": "bag-1", "depot": "Leeds", "id": "phone-1" }`
+    lines: List<Text> = [
+      "\u{feff}{typed}\r",
+      "{end_line("phone-1", "declined")}\r",
+      "{request_line("phone-2", "bag-2")}\r",
+      done_line("phone-2", ["B"]),
+    ]
+    stdout = """
+      Found 1 of 2 parcels.
+
+      Parcels found
+        parcel  place  depot
+        B       bag-2  Leeds
+
+      Places checked
+        place  depot  minutes  result
+        bag-2  Leeds        5  found B
+
+      Searches that weren't finished
+        place  depot  minutes  reason
+        bag-1  Leeds        5  declined
+
+      Best remaining leads: none
+
+      Still missing
+        parcel  held by
+        A       bag-1
+
+      Depot minutes
+        depot  offered  requested  left
+        Leeds       10         10     0
+
+      """
+    expect run_idle(lost, lines, "0s --leads 0", tail: "{Char(u8(0))}".repeat(2))
+      == CommandResult { exit_code: 1, stdout }
+  })
+}
+
+test "in a place that nothing needs, only a rejected search keeps its own words" {
+  with_depots(() => {
+    lost = manifest_json(offer: 15, ["Leeds bag-1 5", "Leeds bag-2 5 B"])
+    lines: List<Text> = [
+      request_line("s1", "bag-1"),
+      end_line("s1", "declined"),
+      request_line("s2", "bag-1"),
+      rejected_line("s2", 422, is_charged: false),
+      request_line("s3", "bag-1"),
+      rejected_line("s3", 409, is_charged: true),
+      request_line("s4", "bag-1"),
+    ]
+    stdout = """
+      Found 0 of 1 parcel.
+
+      Parcels found: none
+
+      Places checked: none
+
+      Searches that weren't finished
+        place  depot  minutes  reason
+        bag-1  Leeds        5  no longer needed
+        bag-1  Leeds        0  rejected (422)
+        bag-1  Leeds        5  rejected (409)
+        bag-1  Leeds        5  no longer needed
+
+      Best remaining leads
+        place  depot  score  last search      could hold
+        bag-2  Leeds   0.50  never requested  B
+
+      Still missing
+        parcel  held by
+        B       bag-2
+
+      Depot minutes
+        depot  offered  requested  left
+        Leeds       15         15     0
+
+      """
+    stderr = "{warning}, so the depot may still be searching\n"
+    expect run_idle(lost, lines, "0s") == CommandResult { exit_code: 1, stdout, stderr }
+  })
+}
+
+test "an end line that comes before its request line is refused" {
+  with_depots(() => {
+    lost = manifest_json(offer: 10, two_bags)
+    lines: List<Text> = [
+      request_line("s1", "bag-1"),
+      end_line("s2", "unsent"),
+      request_line("s2", "bag-2"),
+    ]
+    stderr = "parcel-hunt: hunt.jsonl: line 2: s2 hasn't been requested\n"
+    expect run_idle(lost, lines, "2h") == CommandResult { exit_code: 2, stderr }
+  })
+}
+
+test "a search that the service doesn't know has no answer, though a find comes as it's canceled" {
+  with_depots(() => {
+    // The first run is killed with bag-1's request in the journal, but not at its depot.
+    set_up(one_bag, offer: 5)
+    Peers.script("PUT", "bag-1", [bare(503)])
+    first = start_with_journal()
+    wait(1s)
+    first.signal(:kill)
+
+    write_file("lost.json", manifest_json(offer: 5, ["Leeds bag-1 5 A", "York bag-2 5 A"]))
+    Peers.script("DELETE", "bag-1", [bare(503), bare(503), bare(503), bare(404)])
+    Peers.hide("bag-2", ["A"])
+    Peers.takes["bag-2"] = 1s
+    run = run_command(arguments("1h --journal hunt.jsonl", poll: "1500ms"))
+
+    calls = Peers.first_request_for("bag-1").calls
+    expect calls.map(call => "{call.method} {call.status}")
+      == ["PUT 503", "GET 404", "DELETE 503", "DELETE 503", "DELETE 503", "DELETE 404"]
+    expect Peers.told_found.get("A") is some(found) and calls[3].at < found < calls[4].at
+    expect run.exit_code == 0 and has_row(run, "bag-1 Leeds 5 no answer")
+    expect not run.stderr.contains(warning)
+    expect journal_lines() == [
+      request_line("s1", "bag-1"),
+      request_line("s2", "bag-2", 5, "York"),
+      done_line("s2", ["A"]),
+      end_line("s1", "canceled"),
+    ]
+  })
+}
+
+test "a rejected search stays charged if the connection closed on an earlier try" {
+  with_depots(() => {
+    set_up(one_bag, offer: 5)
+    Peers.script("PUT", "bag-1", [bare(429), bare(0), bare(403)])
+    Peers.script("DELETE", "bag-1", [bare(404)])
+    run = carry_on()
+    expect Peers.first_request_for("bag-1").calls.map(call => call.status) == [429, 0, 403, 404]
+    expect run.exit_code == 1 and has_row(run, "bag-1 Leeds 5 rejected (403)")
+    expect not run.stderr.contains(warning)
+    expect journal_lines()
+      == [request_line("s1", "bag-1"), rejected_line("s1", 403, is_charged: true)]
   })
 }
 
