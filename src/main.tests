@@ -2,219 +2,31 @@
 import json
 import unix
 import server/scenarios {
-  CommandResult, FakeResponse, PeerRequest, Peers, main_host, peer_address, read_file, run_command,
-  set_disk_fault, set_peer, start_command, wait, write_file,
+  CommandResult, FakeResponse, Peers, peer_address, read_file, run_command, set_disk_fault,
+  set_peer, start_command, wait, write_file,
 }
 import ./plain_scores { Facts }
-import ./samples { PlaceRow, Sketch, draft, manifest_json, one_depot_json, small_json }
+import ./samples {
+  PlaceRow, Sketch, bag_and_truck, draft, leeds_and_york, manifest_json, one_depot_json, small_json,
+  two_bags_and_a_truck,
+}
+import ./scenes/depots { Call, Conduct, Depots, FakeRequest, Trouble, bare, saying }
+import ./scenes/lines {
+  both_bags_searched, done_line, end_line, journal_lines, rejected_line, request_line,
+}
+import ./scenes/runs {
+  HuntMinutes, NameRow, Percent, Seconds, arguments, carry_on, cut_the_power, four_bags, has_row,
+  hunt_for, interrupt_after, one_bag, places_checked, press_ctrl_c, result_within, results,
+  rows_under, run_idle, set_up, start_with_journal, two_bags, two_quick_bags, warning,
+}
 
 with scenarios
-
-// ## The fake depots
-
-data FakeSearch {
-  order: service.Order,
-  began: MonotonicTime,
-  ends: MonotonicTime,
-  canceled: MonotonicTime? = none,
-  cancel_tries: Int = 0,
-}
-
-data Call { at: MonotonicTime, method: Text, status: Int, answer: service.Answer? }
-
-// All that the service heard and said about one id, whether or not a depot ever began the search.
-data FakeRequest { order: service.Order, arrived: MonotonicTime, calls: List<Call> = [] }
-
-data Script { replies: List<FakeResponse>, begins_anyway: Bool }
-
-shared type Depots {
-  hidden: Map<Text, Text> = Map(),     // where each parcel really is
-  takes: Map<Text, Duration> = Map(),  // the places that don't take the minutes requested
-  declines: Set<Text> = Set(),
-  abandons: Set<Text> = Set(),  // the places whose searches the depot cancels unasked
-  hides_end_from_polls: Set<Text> = Set(),  // the places whose result only a cancellation brings
-  fails_first_cancel: Bool = false,  // each search's first DELETE gets a 503
-  cancels_tersely: Bool = false,  // a DELETE gets a 204, however the search stands
-  back_at: MonotonicTime? = none,  // every call gets a 503 until then
-  out_from: MonotonicTime? = none,  // when that begins, if it's not at once
-  works_while_out: Bool = false,  // a PUT that gets that 503 takes effect anyway
-  declines_when_busy: Bool = false,  // each depot runs only one search at a time
-  rejects_repeats: Bool = false,  // a PUT gets a 422 if its search has already begun
-  reports: Map<Text, List<Text>> = Map(),  // the places that always give this list, true or not
-  scripts: Map<(Text, Text), Script> = Map(),  // by method and place
-  requests: Map<Text, FakeRequest> = Map(),
-  searches: Map<Text, FakeSearch> = Map(),
-  told_found: Map<Text, MonotonicTime> = Map(),  // when each find was first put in an answer
-  told_done: Map<Text, Text> = Map(),  // the place of each search that an answer said was done
-  told_rejected: Set<Text> = Set(),  // the ids whose request or poll was rejected
-  canceled_early: Set<Text> = Set(),  // ids whose cancellation overtook their request
-  calls: List<(Text, Text)> = [],  // the method and id of every call
-}
-
-fn is_rejection(status: Int) -> Bool { status is 400..=407 | 409..=428 | 430..=499 }
-
-Depots is Peers {
-  fn respond(edit self, request: PeerRequest) -> FakeResponse {
-    now = Clock.monotonic()  // A simulation may move the date.
-    [method, "searches", id] = request.route else panic("that isn't in the protocol")
-    @calls.push((method, id))
-    if method == "PUT" {
-      order = json.decode<service.Order>(request.body) catch _ { panic("bad order") }
-      expect @requests.get_or_insert(id, FakeRequest { order, arrived: now }).order == order
-    }
-
-    is_out = @back_at is some(back) and (@out_from else now) <= now < back
-    if is_out and @works_while_out and method == "PUT" { @accept(id, now) }
-    response = if is_out { FakeResponse { status: 503 } } else { @handle(method, id, now) }
-    if method != "DELETE" and is_rejection(response.status) { @told_rejected.add(id) }
-    if edit @requests.get(id) is some(heard) {
-      answer = json.try_decode<service.Answer>(response.body)
-      heard.calls.push(Call { at: now, method, status: response.status, answer })
-    }
-
-    response
-  }
-}
-
-fn Depots.handle(edit self, method: Str, id: Str, now: MonotonicTime) -> FakeResponse {
-  if @follow_script(method, id, now) is some(reply) { return reply }
-  if @rejects_repeats and method == "PUT" and @searches.has(id) {
-    return FakeResponse { status: 422 }
-  }
-
-  if @canceled_early.has(id) { return FakeResponse { body: `{"status":"canceled"}` } }
-  if method == "PUT" { @accept(id, now) }
-
-  edit search = @searches.get(id) else {
-    if method == "DELETE" { @canceled_early.add(id) }
-    return FakeResponse { status: 404 }
-  }
-
-  if method == "DELETE" {
-    search.cancel_tries += 1
-    if @fails_first_cancel and search.cancel_tries == 1 { return FakeResponse { status: 503 } }
-    if search.canceled is none and now < search.ends { search.canceled = now }
-    if @cancels_tersely { return FakeResponse { status: 204 } }
-  }
-
-  place = search.order.place
-  is_stale = search.cancel_tries == 0 and @hides_end_from_polls.has(place)
-  answer: service.Answer = if is_stale { :searching } else { @answer(search, now) }
-  if answer is :done(finds) {
-    @told_done[id] = place
-    for parcel in finds.found { _ = @told_found.get_or_insert(parcel, now) }
-  }
-
-  FakeResponse { body: json.encode(answer) }
-}
-
-// A method's calls about the place get these replies in turn, and then the last one for ever.
-// Such a call has no effect, except that with `begins_anyway`, its search begins.
-fn Depots.script(
-  edit self,
-  method: Str,
-  place: Str,
-  take replies: List<FakeResponse>,
-  begins_anyway: Bool = false,
-) {
-  @scripts[(method, place)] = Script { replies, begins_anyway }
-}
-
-fn Depots.follow_script(edit self, method: Str, id: Str, now: MonotonicTime) -> FakeResponse? {
-  place = try @requests.get(id)?.order.place
-  edit script = @scripts.get((method, place)) else return none
-  reply = if script.replies.size > 1 { script.replies.remove(0) } else { script.replies[0] }
-  if script.begins_anyway { @accept(id, now) }
-  reply
-}
-
-fn bare(status: Int) -> FakeResponse { FakeResponse { status } }
-
-fn saying(answer: service.Answer) -> FakeResponse { FakeResponse { body: json.encode(answer) } }
-
-fn Depots.accept(edit self, id: Str, now: MonotonicTime) {
-  if @searches.has(id) { return }
-  order = @requests.get(id)?.order else panic("it was requested")
-  is_busy = @searches.any((_, other) => {
-    other.order.depot == order.depot and now < (other.canceled else other.ends)
-  })
-
-  if is_busy and @declines_when_busy { @declines.add(order.place) }
-  usual = if @declines.has(order.place) { 0s } else { 1m * order.minutes }
-  duration = @takes.get(order.place) else usual
-  @searches[id] = FakeSearch { order, began: now, ends: now + duration }
-}
-
-fn Depots.answer(self, search: FakeSearch, now: MonotonicTime) -> service.Answer {
-  place = search.order.place
-  if @declines.has(place) { return :declined }
-  if search.canceled is not none { return :canceled }
-  if now < search.ends { return :searching }
-  if @abandons.has(place) { return :canceled }
-  if @reports.get(place) is some(found) { return :done(service.Finds { found }) }
-  :done(service.Finds { found: @hidden.keys().filter(parcel => @hidden.get(parcel) == place) })
-}
-
-fn Depots.hide(edit self, place: Str, parcels: [Str]) {
-  for parcel in parcels { @hidden[parcel] = place }
-}
-
-fn Depots.first_search_of(self, place: Str) -> FakeSearch {
-  @searches.values().first_where(search => search.order.place == place)
-    else panic("it was never requested")
-}
-
-fn Depots.first_request_for(self, place: Str) -> FakeRequest {
-  @requests.values().first_where(request => request.order.place == place)
-    else panic("it was never requested")
-}
-
-fn Depots.orders_for(self, place: Str) -> List<service.Order> {
-  @searches.values().map(search => search.order).filter(order => order.place == place)
-}
-
-// Lists each search with the minute in which it began, and the one in which it was canceled.
-fn Depots.timeline(self) -> List<Text> {
-  searches = @searches.values()
-  start = searches.map(search => search.began).min() else return []
-  searches
-    .map(search => {
-      began = "{((search.began - start).seconds() / 60).zero_pad(2)} {search.order.place}"
-      canceled = search.canceled else return began
-      "{began}, canceled {((canceled - start).seconds() + 30) / 60}"
-    })
-    .sorted()
-}
-
 with Peers = Depots {}
-
-// ## Running the tool
 
 fn with_depots(scene: fn()) {
   _ = peer_address("depots")  // This creates the service, so that a test can break it.
   scenarios.run(main, autostart: false, files: [("lost.json", small_json)], scene)
 }
-
-fn arguments(deadline: Str, poll: Str = "20s") -> Text {
-  "lost.json --service {peer_address("depots")} --deadline {deadline} --poll {poll}"
-}
-
-fn hunt_for(deadline: Str) -> CommandResult { run_command(arguments(deadline)) }
-
-// Says whether the report has this line, whatever the widths of its columns.
-fn has_row(run: CommandResult, row: Str) -> Bool {
-  run.stdout.lines().any(line => line.words().list().join(" ") == row)
-}
-
-// Returns the words of each row in one of the report's tables.
-fn rows_under(run: CommandResult, title: Str) -> List<List<Text>> {
-  table = run.stdout.split_text("\n\n").first_where(part => part.starts_with(title))
-    else panic("the report has no such section")
-  lines = table.lines()
-  lines[min(2, lines.size)..].map(line => line.words().map(word => "{word}"))
-}
-
-// ## Tests
 
 test "searches run side by side, and the hunt ends when the last parcel is found" {
   with_depots(() => {
@@ -419,10 +231,6 @@ test "a declined search and a stranger's parcel are reported" {
   })
 }
 
-fn results(run: CommandResult) -> List<Text> {
-  rows_under(run, "Places checked").map(row => "{row[0]}: {row[3..].join(" ")}")
-}
-
 test "a parcel that two places report is shown at both, and the first find stands" {
   with_depots(() => {
     write_file("lost.json", manifest_json(offer: 30, ["Leeds bag-1 5 A C", "Leeds bag-2 5 A B"]))
@@ -546,18 +354,6 @@ test "a search is overdue at twice its minutes after the service first said that
     waited = Peers.first_request_for("bag-2").arrived - Peers.first_search_of("bag-1").began
     expect 2m <= waited < 2m + 1s
   })
-}
-
-const one_bag: [Str] = ["Leeds bag-1 5 A"]
-const two_bags: [Str] = ["Leeds bag-1 5 A", "Leeds bag-2 5 B"]
-const four_bags: [Str] = ["Leeds bag-1 5 A", "Leeds bag-2 5 B", "York bag-3 5 C", "York bag-4 5 D"]
-const two_quick_bags: [Str] = ["Leeds bag-1 1 A", "Leeds bag-2 1 B"]
-
-// Writes the manifest, and hides each parcel in the first place that held it.
-fn set_up(places: [Str], offer: Int, crews: Int = 1) {
-  lost = draft(offer, places, crews)
-  write_file("lost.json", lost.json())
-  for parcel in lost.parcels { Peers.hide(parcel.held_by[0], [parcel.name]) }
 }
 
 test "a depot that refuses us gets no new search, and the report says why" {
@@ -773,49 +569,6 @@ test "a wrong option or manifest is refused" {
   })
 }
 
-// ## The journal
-
-fn carry_on(deadline: Str = "1h") -> CommandResult { hunt_for("{deadline} --journal hunt.jsonl") }
-
-fn start_with_journal() -> scenarios.HostProcess {
-  start_command(arguments("1h --journal hunt.jsonl"))
-}
-
-// Returns the journal's lines, with its ids changed to s1, s2 and so on.
-fn journal_lines() -> List<Text> {
-  text = read_file("hunt.jsonl") else panic("there's no journal")
-  expect text.is_empty() or text.ends_with("\n")
-  var ids = Map<Text, Int>()
-  text.lines().map(line => {
-    id = json.parse(line).at("id").text()
-    line.replace("\"{id}\"", "\"s{ids.get_or_insert(id, ids.size + 1)}\"")
-  })
-}
-
-fn request_line(id: Str, place: Str, minutes: Int = 5, depot: Str = "Leeds") -> Text {
-  "\{\"id\":\"{id}\",\"depot\":\"{depot}\",\"place\":\"{place}\",\"minutes\":{minutes}}"
-}
-
-fn end_line(id: Str, status: Str) -> Text { "\{\"id\":\"{id}\",\"status\":\"{status}\"}" }
-
-fn done_line(id: Str, found: List<Text>) -> Text {
-  "\{\"id\":\"{id}\",\"status\":\"done\",\"found\":{json.encode(found)}}"
-}
-
-fn rejected_line(id: Str, code: Int, is_charged: Bool) -> Text {
-  rest = if is_charged { "" } else { `,"charged":false` }
-  "\{\"id\":\"{id}\",\"status\":\"rejected\",\"code\":{code}{rest}}"
-}
-
-fn both_bags_searched() -> List<Text> {
-  [
-    request_line("s1", "bag-1"),
-    done_line("s1", ["A"]),
-    request_line("s2", "bag-2"),
-    done_line("s2", ["B"]),
-  ]
-}
-
 test "a finished hunt's journal gives the same report again, with no call" {
   with_depots(() => {
     set_up(two_bags, offer: 10)
@@ -912,10 +665,6 @@ test "a line that can't be written ends the hunt at once, and cancels the other 
     expect run.exit_code == 3 and run.stdout.starts_with("Found 1 of 2")
     expect Peers.timeline() == ["00 bag-1", "00 bag-2, canceled 5"]
   })
-}
-
-fn Depots.methods_for(self, id: Str) -> List<Text> {
-  @calls.filter(call => call.1 == id).map(call => call.0)
 }
 
 test "after a kill or a power cut, the open search is picked up and not requested again" {
@@ -1071,8 +820,6 @@ test "a journal that can't be opened is refused" {
   })
 }
 
-// ## Giving minutes back
-
 test "a rejected search's minutes go to the next place, with or without a journal" {
   with_depots(() => {
     set_up(two_bags, offer: 5)
@@ -1162,26 +909,6 @@ test "a rejected search stays charged if its end line can't be written, as it do
     expect has_row(run, "bag-1 Leeds 5 rejected (422)") and has_row(run, "Leeds 5 5 0")
     expect has_row(carry_on("0s"), "Leeds 5 5 0")
   })
-}
-
-// ## Searches that are cut short
-
-const warning = "Leeds: bag-1: the cancellation wasn't confirmed"
-
-fn result_within(time: Duration, process: scenarios.HostProcess) -> CommandResult {
-  exit_code = process.wait_for_exit(time) else panic("the report is late")
-  CommandResult { exit_code, stdout: process.stdout(), stderr: process.stderr() }
-}
-
-fn press_ctrl_c(process: scenarios.HostProcess) -> CommandResult {
-  process.signal(:int)
-  result_within(5s, process)
-}
-
-fn interrupt_after(time: Duration) -> CommandResult {
-  process = start_with_journal()
-  wait(time)
-  press_ctrl_c(process)
 }
 
 // The run has left bag-1's search open and charged, and the next one gets its find with no PUT.
@@ -1275,8 +1002,6 @@ test "a hunt that's paused past its deadline still gets its finds" {
   })
 }
 
-// ## Requests that are never sent
-
 test "a request that never connects costs nothing, and the next run makes it again" {
   with_depots(() => {
     set_up(one_bag, offer: 5)
@@ -1333,27 +1058,6 @@ test "a refusal that comes while request lines are being saved costs nothing" {
 
     expect has_row(run, "Leeds 50 0 50") and carry_on("0s").stdout == run.stdout
   })
-}
-
-// ## Journals that lead to no call
-
-// Runs a hunt that has to call nobody, and leave its journal as it was.
-fn run_idle(lost: Str, lines: List<Text>, deadline: Str, tail: Str = "\n") -> CommandResult {
-  write_file("lost.json", lost)
-  contents = lines.join("\n") + tail
-  write_file("hunt.jsonl", contents)
-  run = carry_on(deadline)
-  expect Peers.calls.is_empty() and read_file("hunt.jsonl") == contents
-  run
-}
-
-fn two_bags_and_a_truck() -> Text {
-  places: List<Str> = ["Leeds bag-1 5 A B", "Leeds bag-2 5 C", "York truck-1 20 A B C"]
-  draft(offer: 30, places).offering("York", 20).json()
-}
-
-fn bag_and_truck(offer: Int) -> Text {
-  manifest_json(offer, ["Leeds bag-1 5 A", "Leeds truck-1 20 A B"])
 }
 
 test "a run starts from the journal's finds, finished searches and minutes" {
@@ -1614,13 +1318,6 @@ test "a journal that ends a search twice, or has the wrong minutes, is refused" 
   })
 }
 
-// ## Journals with minutes that came back
-
-fn leeds_and_york(leeds_offer: Int, york_offer: Int) -> Text {
-  places: List<Str> = ["Leeds bag-1 5 A", "Leeds bag-2 5 B", "York truck-1 20 A B"]
-  draft(leeds_offer, places).offering("York", york_offer).json()
-}
-
 test "a rejected search keeps its charge unless its line says otherwise" {
   with_depots(() => {
     lines: List<Text> = [
@@ -1828,8 +1525,6 @@ test "only a rejected line may have `charged`, and only as false" {
   })
 }
 
-// ## Journals with searches that weren't sent
-
 test "an unsent search is free, and a canceled one isn't" {
   with_depots(() => {
     lines: List<Text> = [
@@ -1956,8 +1651,6 @@ test "unsent searches need no room in an offer, and aren't picked up" {
   })
 }
 
-// ## Last lines with no newline
-
 fn cut_off_notice(number: Int) -> Text {
   "parcel-hunt: hunt.jsonl: line {number}: it was cut off, so it's left out\n"
 }
@@ -2052,8 +1745,6 @@ test "a line that's cut off in a word is left out, once the zeros after it are d
     expect run.exit_code == 1 and run.stdout == stdout and run.stderr.starts_with(cut_off_notice(3))
   })
 }
-
-// ## Odd journals and odd replies
 
 test "a journal's search reads `found nothing` only if its list was empty" {
   with_depots(() => {
@@ -2322,8 +2013,6 @@ test "a rejected search stays charged if the connection closed on an earlier try
   })
 }
 
-// ## The rules, as the depots see them
-
 // Runs a hunt, and checks what has to hold whatever goes wrong.
 fn check_rules(lost: Manifest, minutes: Int, hunt: fn(Str) -> CommandResult) {
   deadline = Clock.monotonic() + 1m * minutes
@@ -2424,10 +2113,6 @@ fn check_finds_are_real(lost: Manifest, run: CommandResult) {
   }
 }
 
-fn places_checked(run: CommandResult) -> List<Text> {
-  rows_under(run, "Places checked").map(row => row[0])
-}
-
 fn check_places_were_checked(run: CommandResult) {
   checked = places_checked(run)
   told_done = Peers.told_done.values()
@@ -2468,8 +2153,6 @@ fn check_leads_follow_from_answers(lost: Manifest, run: CommandResult) {
     if rank > 0 { expect score <= facts.score(leads[rank - 1][0]) + 1e-9 }
   }
 }
-
-// ## What also has to hold if no call is lost or late
 
 fn check_every_answer_counts(lost: Manifest, run: CommandResult) {
   expect places_checked(run).sorted() == Peers.told_done.values().sorted()
@@ -2556,19 +2239,6 @@ fn check_unknown_searches_are_canceled() {
   }
 }
 
-fn FakeRequest.rejection(self) -> Call? {
-  @calls.filter(call => call.method == "PUT" and is_rejection(call.status)).first()
-}
-
-// Every try was rejected, so none was passed on.
-fn FakeRequest.was_turned_away(self) -> Bool {
-  @calls.all(call => call.method != "PUT" or is_rejection(call.status))
-}
-
-fn FakeRequest.charge(self) -> Int {
-  if @was_turned_away() { 0 } else { @order.minutes }
-}
-
 // A depot that has refused us is asked for nothing more. Given time, any other is asked for all
 // that fits its offer.
 fn check_only_refusals_stop_a_depot(lost: Manifest) {
@@ -2643,17 +2313,6 @@ fn check_answers_are_worded(lost: Manifest, run: CommandResult) {
   }
 }
 
-// ## Generated hunts
-
-type Percent = Int where 0 <= it <= 60
-type HuntMinutes = Int where 5 <= it <= 45
-
-fn Depots.hide_each(edit self, hiding_places: [PlaceRow?]) {
-  for parcel, place in hiding_places {
-    if place is some(row) { @hide("place{row}", ["parcel{parcel}"]) }
-  }
-}
-
 test "the rules hold for any manifest, with silent places and a flaky service" (
   sketch: Sketch,
   hiding_places: [PlaceRow?; 6],
@@ -2717,26 +2376,6 @@ test "a request holds its crew until it's acknowledged or canceled, whenever the
   })
 }
 
-// A 4xx would seldom be one of those that stop a depot, so they have a case of their own.
-type Rejection = common(CommonStatus) | other(ClientStatus)
-type CommonStatus = Int where 400 <= it <= 406
-type ClientStatus = Int where 400 <= it <= 499 and it != 408 and it != 429
-
-data Trouble { request: Rejection?, poll: Rejection?, fails_to_cancel: Bool, declines: Bool }
-
-fn Depots.cause(edit self, trouble: Trouble, place: Str) {
-  for (method, rejection) in [("PUT", trouble.request), ("GET", trouble.poll)] {
-    match rejection {
-      some(:common(status)) => @script(method, place, [bare(status)])
-      some(:other(status)) => @script(method, place, [bare(status)])
-      none => {}
-    }
-  }
-
-  if trouble.fails_to_cancel { @script("DELETE", place, [bare(503)]) }
-  if trouble.declines { @declines.add(place) }
-}
-
 test "only a refusal stops a depot, and each end is worded, whichever calls are rejected" (
   sketch: Sketch,
   troubles: [Trouble; 5],
@@ -2763,8 +2402,6 @@ test "only a refusal stops a depot, and each end is worded, whichever calls are 
   })
 }
 
-type NameRow = Int where 0 <= it < 8  // The last two aren't in the manifest.
-
 test "each finished search reads as its answer says, whatever the depots report" (
   sketch: Sketch,
   reports: [List<NameRow>; 5],
@@ -2783,8 +2420,6 @@ test "each finished search reads as its answer says, whatever the depots report"
     check_leads_follow_from_answers(lost, run)
   })
 }
-
-type Conduct = on_time | quick | late | silent | declines | abandons
 
 test "every answer counts and no search goes on in vain, however the depots behave" (
   sketch: Sketch,
@@ -2856,8 +2491,6 @@ test "the rules hold whichever call fails, and whenever the program is stopped" 
   })
 }
 
-// ## The rules across the runs that share a journal
-
 // This counts every request that the service heard and didn't turn away, whether or not a depot
 // began the search.
 fn check_requests_are_journaled(lost: Manifest) {
@@ -2867,11 +2500,6 @@ fn check_requests_are_journaled(lost: Manifest) {
     requests = Peers.requests.values().filter(request => request.order.depot == depot.name)
     expect requests.sum(request => request.charge()) <= depot.offered_minutes
   }
-}
-
-fn cut_the_power() {
-  main_host().power_loss()
-  main_host().start()
 }
 
 // Whatever the run left can be read, and gives the finds, scores and minutes that it reported.
@@ -2906,7 +2534,6 @@ fn check_offers_can_be_lowered(sketch: Sketch, run: CommandResult) {
 }
 
 type Stop = deadline | signal | kill | power_cut | full_disk
-type Seconds = Int where 0 <= it <= 1200
 
 data Run { stop: Stop, after: Seconds, flakiness: Percent }
 
@@ -3010,8 +2637,6 @@ test "minutes that come back never let a depot be asked for too many, whatever f
   })
 }
 
-// ## One search, whatever the service says about it
-
 type Reply =
   | searching
   | done
@@ -3083,8 +2708,6 @@ test "a search is only written off or closed on the service's word, whatever it 
   })
 }
 
-// ## Pauses
-
 type SecondsFromEnd = Int where -8 <= it <= 3
 type PauseSeconds = Int where 2 <= it <= 90
 type Lag = quick | slow | slow_and_terse | hung
@@ -3133,8 +2756,6 @@ test "the cancellations get four seconds and the report takes five, whenever the
     expect run.stderr.count("wasn't confirmed") == warnings
   })
 }
-
-// ## Only what's sent is charged
 
 test "a search is unsent and free just if the service never got a try of it" (
   sketch: Sketch,

@@ -110,6 +110,20 @@ pub fn one_depot_json(offer: Int, crews: Int, sizes: [(Int, Int)]) -> Text {
   lost.json()
 }
 
+pub fn two_bags_and_a_truck() -> Text {
+  places: List<Str> = ["Leeds bag-1 5 A B", "Leeds bag-2 5 C", "York truck-1 20 A B C"]
+  draft(offer: 30, places).offering("York", 20).json()
+}
+
+pub fn bag_and_truck(offer: Int) -> Text {
+  manifest_json(offer, ["Leeds bag-1 5 A", "Leeds truck-1 20 A B"])
+}
+
+pub fn leeds_and_york(leeds_offer: Int, york_offer: Int) -> Text {
+  places: List<Str> = ["Leeds bag-1 5 A", "Leeds bag-2 5 B", "York truck-1 20 A B"]
+  draft(leeds_offer, places).offering("York", york_offer).json()
+}
+
 // ## Generated manifests
 
 // There are few depots and places, so that parcels often share them.
