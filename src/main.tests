@@ -1,11 +1,10 @@
 // These tests run the real main against fake depots, on a simulated network and clock.
-import unix
 import server/scenarios {
   CommandResult, FakeResponse, Peers, peer_address, read_file, run_command, set_disk_fault,
   set_peer, start_command, wait, write_file,
 }
 import ./samples {
-  PlaceRow, Sketch, bag_and_truck, draft, leeds_and_york, manifest_json, one_depot_json, small_json,
+  PlaceRow, Sketch, bag_and_truck, draft, leeds_and_york, manifest_json, small_json,
   two_bags_and_a_truck,
 }
 import ./scenes/depots { Conduct, Depots, Trouble, bare, saying }
@@ -17,21 +16,18 @@ import ./scenes/lines {
   both_bags_searched, done_line, end_line, journal_lines, rejected_line, request_line,
 }
 import ./scenes/rules {
-  check_answers_are_worded, check_crews_are_free, check_ends_are_worded, check_every_answer_counts,
-  check_every_end_is_reported, check_leads_follow_from_answers, check_offers_are_kept,
-  check_only_refusals_stop_a_depot, check_requests_hold_their_crews, check_rules,
-  check_unknown_searches_are_canceled, check_unneeded_searches_stop, check_which_searches_are_free,
+  check_leads_follow_from_answers, check_offers_are_kept, check_which_searches_are_free,
 }
 import ./scenes/runs {
-  HuntMinutes, NameRow, Percent, Seconds, arguments, carry_on, cut_the_power, four_bags, has_row,
-  hunt_for, interrupt_after, one_bag, press_ctrl_c, result_within, results, rows_under, run_idle,
-  set_up, start_with_journal, two_bags, two_quick_bags, warning,
+  HuntMinutes, NameRow, Percent, Seconds, arguments, carry_on, cut_the_power, has_row, hunt_for,
+  interrupt_after, one_bag, press_ctrl_c, result_within, results, rows_under, run_idle, set_up,
+  start_with_journal, two_bags, warning,
 }
 
 with scenarios
 with Peers = Depots {}
 
-fn with_depots(scene: fn()) {
+pub fn with_depots(scene: fn()) {
   _ = peer_address("depots")  // This creates the service, so that a test can break it.
   scenarios.run(main, autostart: false, files: [("lost.json", small_json)], scene)
 }
@@ -48,387 +44,6 @@ test "searches run side by side, and the hunt ends when the last parcel is found
     // The truck's search outlives C's find, because D needs it.
     expect Peers.timeline() == ["00 bag-1", "00 cage-1", "00 truck-1, canceled 18", "10 bag-2"]
     expect Clock.monotonic() - started < 20m
-  })
-}
-
-test "at the deadline, unanswered searches are canceled and their places stay the best leads" {
-  with_depots(() => {
-    for place in ["cage-1", "bag-1", "truck-1"] { Peers.takes[place] = 24h }
-    started = Clock.monotonic()
-    run = hunt_for("25m")
-    expect run.exit_code == 1 and 25m <= Clock.monotonic() - started < 25m + 5s
-    expect has_row(run, "cage-1 Leeds 1.50 no answer A, B, C")
-    expect Peers.timeline()
-      == ["00 bag-1, canceled 25", "00 cage-1, canceled 25", "00 truck-1, canceled 25"]
-  })
-}
-
-test "at the deadline, a slow service has time to confirm its cancellations" {
-  with_depots(() => {
-    for place in ["cage-1", "bag-1", "truck-1"] { Peers.takes[place] = 24h }
-    set_peer("depots", :slow(3500ms))
-    run = hunt_for("25m")
-    expect Peers.searches.values().count(search => search.canceled is not none) == 3
-    expect not run.stderr.contains("wasn't confirmed")
-  })
-}
-
-test "the last crew at work goes on to any search that still fits before the deadline" {
-  with_depots(() => {
-    // York is done at once. The cage's answer is seen at minute 11, and bag-2 takes 8 more.
-    for place in ["bag-1", "truck-1"] { Peers.takes[place] = 0s }
-    Peers.takes["cage-1"] = 10m + 50s
-    (deadline, searches) = each(("1130s", 0), ("1150s", 1))
-    _ = hunt_for(deadline)
-    expect Peers.orders_for("bag-2").size == searches
-  })
-}
-
-test "a quick search doesn't use up the time that a better one needs" {
-  with_depots(() => {
-    write_file("lost.json", one_depot_json(offer: 100, crews: 1, sizes: [(5, 6), (20, 20)]))
-
-    // Both take 25 minutes, and the first one's answer may wait for a poll.
-    deadline = each(22, 25, 26)
-    _ = hunt_for("{deadline}m")
-    expect Peers.timeline().first() == if deadline == 26 { "00 place0" } else { "00 place1" }
-    expect Peers.orders_for("place1").size == 1
-  })
-}
-
-test "a quick search doesn't crowd out the second of two better ones" {
-  with_depots(() => {
-    (offer, crews, deadline) = each((40, 1, "2h"), (100, 1, "42m"), (100, 2, "24m"))
-    write_file("lost.json", one_depot_json(offer, crews, sizes: [(5, 3), (20, 8), (20, 8)]))
-    _ = hunt_for(deadline)
-    expect Peers.searches.values().map(search => search.order.minutes) == [20, 20]
-  })
-}
-
-test "an overdue search frees its crew, and its late answer counts" {
-  with_depots(() => {
-    Peers.takes["cage-1"] = 50m
-    Peers.hide("cage-1", ["A"])
-    run = hunt_for("1h")
-    expect has_row(run, "A cage-1 Leeds") and run.stderr.contains("Leeds: cage-1: overdue\n")
-    expect Peers.timeline().last() is some(last) and last.ends_with("bag-2")
-  })
-}
-
-test "a search becomes overdue at twice its minutes" {
-  with_depots(() => {
-    // The truck is silent too, so that nothing else happens at minute 20.
-    for place in ["cage-1", "truck-1"] { Peers.takes[place] = 24h }
-    process = start_command(arguments("1h"))
-    wait(20m - 2s)
-    expect not process.stderr().contains("overdue") and Peers.orders_for("bag-2").is_empty()
-    wait(4s)
-    expect process.stderr().contains("cage-1: overdue") and Peers.orders_for("bag-2").size == 1
-    expect process.wait_for_exit(1h) == 1
-  })
-}
-
-test "an overdue search is canceled as soon as no missing parcel needs it" {
-  with_depots(() => {
-    // Both are overdue by minute 40. After the find, D still needs the truck's search.
-    for place in ["bag-1", "truck-1"] { Peers.takes[place] = 24h }
-    Peers.takes["cage-1"] = 45m
-    Peers.hide("cage-1", ["A", "B", "C"])
-    run = hunt_for("1h")
-    expect run.stderr.contains("bag-1: overdue") and run.stderr.contains("truck-1: overdue")
-    expect Peers.timeline().first_items(3)
-      == ["00 bag-1, canceled 45", "00 cage-1", "00 truck-1, canceled 60"]
-    expect has_row(run, "bag-1 York 5 no longer needed")
-  })
-}
-
-test "a crew gets no other work until its called-off search has stopped" {
-  with_depots(() => {
-    // Leeds has one crew, and the bag's answer calls off its search of the cage.
-    Peers.hide("bag-1", ["A", "B", "C"])
-    Peers.fails_first_cancel = true
-    _ = hunt_for("1h")
-    expect Peers.first_search_of("cage-1").canceled is some(stopped)
-      and stopped <= Peers.first_search_of("bag-2").began < stopped + 1s
-  })
-}
-
-test "an order lists all the parcels that its place held and that are still missing" {
-  with_depots(() => {
-    Peers.takes["cage-1"] = 1m
-    Peers.hide("cage-1", ["B"])
-    _ = hunt_for("1h")
-    cage = service.Order {
-      depot: "Leeds",
-      place: "cage-1",
-      kind: :cage,
-      minutes: 10,
-      parcels: ["A", "B", "C"],
-    }
-
-    expect Peers.orders_for("cage-1") == [cage, service.Order { ..cage, parcels: ["A", "C"] }]
-    expect Peers.orders_for("truck-1").map(order => order.parcels) == [["C", "D"]]
-  })
-}
-
-test "a second hunt's searches aren't taken for repeats of the first one's" {
-  with_depots(() => {
-    expect hunt_for("1h").exit_code == 1 and Peers.searches.size == 4
-    expect hunt_for("1h").exit_code == 1 and Peers.searches.size == 8
-  })
-}
-
-test "a search that ends between the last poll and the deadline counts" {
-  with_depots(() => {
-    Peers.takes["cage-1"] = 12m + 5s
-    Peers.hide("cage-1", ["A"])
-    Peers.cancels_tersely = each(false, true)
-    expect has_row(hunt_for("735s"), "A cage-1 Leeds")
-  })
-}
-
-test "a search that's declined between the last poll and the deadline is listed as declined" {
-  with_depots(() => {
-    Peers.declines.add("cage-1")
-    Peers.hides_end_from_polls.add("cage-1")
-    expect has_row(hunt_for("12m"), "cage-1 Leeds 10 declined")
-  })
-}
-
-test "a search that ends empty just before the deadline counts too" {
-  with_depots(() => {
-    Peers.takes["cage-1"] = 12m + 5s
-    run = hunt_for("735s")
-    expect has_row(run, "cage-1 Leeds 10 found nothing")
-    expect has_row(run, "cage-1 Leeds 0.87 found nothing A, B, C")
-  })
-}
-
-test "a search that ends just before it's called off counts, with or without a find" {
-  with_depots(() => {
-    // The cage's answer calls off the bag's search, whose end no poll has seen.
-    Peers.takes["cage-1"] = 1m
-    Peers.takes["bag-1"] = 30s
-    Peers.hide("cage-1", ["A", "B"])
-    has_find = each(false, true)
-    if has_find { Peers.hide("bag-1", ["D"]) }
-    Peers.hides_end_from_polls.add("bag-1")
-    run = hunt_for("1h")
-    expect has_row(run, "bag-1 York 5 found {if has_find { "D" } else { "nothing" }}")
-  })
-}
-
-test "a search that its depot declines or cancels doesn't make its place less likely" {
-  with_depots(() => {
-    for place in ["bag-1", "truck-1", "bag-2"] { Peers.takes[place] = 24h }
-    if each(false, true) { Peers.declines.add("cage-1") } else { Peers.abandons.add("cage-1") }
-    run = hunt_for("1h")
-    expect has_row(run, "Places checked: none") and has_row(run, "cage-1 Leeds 10 declined")
-    expect has_row(run, "cage-1 Leeds 1.50 declined A, B, C")
-    expect Peers.orders_for("cage-1").size == 1
-  })
-}
-
-test "a declined search and a stranger's parcel are reported" {
-  with_depots(() => {
-    Peers.declines.add("cage-1")
-    Peers.hide("bag-1", ["Z"])
-    run = hunt_for("1h")
-    expect has_row(run, "cage-1 Leeds 10 declined") and has_row(run, "Leeds 20 18 2")
-    expect run.stderr.contains("York: bag-1: Z turned up, but isn't in the manifest\n")
-  })
-}
-
-test "a parcel that two places report is shown at both, and the first find stands" {
-  with_depots(() => {
-    write_file("lost.json", manifest_json(offer: 30, ["Leeds bag-1 5 A C", "Leeds bag-2 5 A B"]))
-    for place in ["bag-1", "bag-2"] { Peers.reports[place] = ["A"] }
-    run = hunt_for("1h")
-    expect results(run) == ["bag-1: found A", "bag-1: found nothing new", "bag-2: also reported A"]
-    expect rows_under(run, "Parcels found") == [["A", "bag-1", "Leeds"]]
-    expect rows_under(run, "Best remaining leads").map(row => row.join(" "))
-      == ["bag-1 Leeds 0.36 found nothing new C", "bag-2 Leeds 0.20 also reported A B"]
-    expect run.stderr.contains("bag-1: found nothing new\n")
-    expect run.stderr.contains("bag-2: also reported A\n")
-  })
-}
-
-test "a search's new finds come before the parcels that it also reported" {
-  with_depots(() => {
-    write_file("lost.json", manifest_json(offer: 30, ["Leeds bag-1 5 A C", "Leeds bag-2 5 A B"]))
-    Peers.reports["bag-1"] = ["A"]
-    Peers.reports["bag-2"] = ["A", "Z", "B", "A"]
-    expect results(hunt_for("1h")).last() == "bag-2: found B; also reported A"
-  })
-}
-
-test "a search whose answer names any parcel doesn't read as if it had found nothing" {
-  with_depots(() => {
-    write_file("lost.json", manifest_json(offer: 5, ["Leeds bag-1 5 nothing"]))
-    (name, words) = each(("Z", "found nothing new"), ("nothing", `found "nothing"`))
-    Peers.reports["bag-1"] = [name]
-    expect results(hunt_for("1h")) == ["bag-1: {words}"]
-  })
-}
-
-test "the first hundred strangers in an answer are named, and the rest are counted" {
-  with_depots(() => {
-    strangers = each(100, 101)
-    for number in 0..strangers { Peers.hide("bag-1", ["Z{number}"]) }
-    Peers.hide("bag-1", ["A"])
-    run = hunt_for("9m")
-    expect has_row(run, "A bag-1 York")
-    expect run.stderr.count("turned up, but isn't in the manifest") == 100
-    expect run.stderr.contains("Z0 turned up") and not run.stderr.contains("Z100 turned up")
-    expect run.stderr.contains("more turned up") == (strangers > 100)
-    expect run.stderr.contains("bag-1: 1 more turned up") == (strangers == 101)
-  })
-}
-
-test "a broken service changes no score, and doesn't delay the report" {
-  with_depots(() => {
-    failure = each(scenarios.PeerResponse.down, :stall, :drop, :status(500), :status(403))
-    set_peer("depots", failure)
-    started = Clock.monotonic()
-    run = hunt_for("30m")
-    expect run.exit_code == 1 and Clock.monotonic() - started < 30m + 5s
-    expect has_row(run, "Places checked: none")
-    reason = match failure {
-      :down => "not sent"
-      :status(403) => "rejected (403)"
-      else => "no answer"
-    }
-
-    expect has_row(run, "cage-1 Leeds 1.50 {reason} A, B, C")
-
-    // An unsent search frees its crew as soon as it no longer fits, and bag-2's is shorter.
-    is_unsent = failure is :down
-    expect has_row(run, "bag-2 Leeds 0.25 {if is_unsent { reason } else { "never requested" }} D")
-    for search in ["Leeds: cage-1", "York: bag-1", "York: truck-1"] {
-      expect run.stderr.contains("{search}: the cancellation wasn't confirmed") == not is_unsent
-    }
-
-    expect run.stderr.lines().all(line => line.starts_with("Leeds: ") or line.starts_with("York: "))
-  })
-}
-
-test "after an outage, only the searches that can still finish are requested again" {
-  with_depots(() => {
-    Peers.back_at = Clock.monotonic() + 6m
-    _ = hunt_for("12m")
-    expect Peers.timeline() == ["00 bag-1"]
-  })
-}
-
-test "an outage doesn't pile up requests for a depot to decline" {
-  with_depots(() => {
-    set_up(["Leeds bag-1 1 A", "Leeds bag-2 1 B", "Leeds bag-3 1 C"], offer: 3)
-    back = Clock.monotonic() + 270s
-    Peers.back_at = back
-    Peers.declines_when_busy = true
-    run = hunt_for("9m")
-    expect run.stdout.starts_with("Found 3 of 3 parcels.\n") and run.exit_code == 0
-    during_outage = Peers.requests.values().filter(request => request.arrived < back)
-    expect during_outage.map(request => request.order.place) == ["bag-1"]
-
-    expect Peers.timeline() == ["00 bag-1", "01 bag-2", "02 bag-3"]
-    expect Peers.declines.is_empty() and not run.stderr.contains("overdue")
-  })
-}
-
-test "a request that never arrived and no longer fits is canceled, and then its crew moves on" {
-  with_depots(() => {
-    places: List<Str> = ["Leeds truck-1 20 A B C D E F", "Leeds bag-1 5 G"]
-    write_file("lost.json", manifest_json(offer: 25, places))
-    Peers.hide("bag-1", ["G"])
-    back = Clock.monotonic() + 45m
-    Peers.back_at = back
-    run = hunt_for("60m")
-
-    [asked, canceled] = Peers.first_request_for("truck-1").calls.last_items(2) else panic("too few")
-    expect (asked.method, asked.status, canceled.method) == ("GET", 404, "DELETE")
-    expect back <= canceled.at <= Peers.first_request_for("bag-1").arrived < back + 21s
-    expect has_row(run, "G bag-1 Leeds") and has_row(run, "truck-1 Leeds 20 no answer")
-    expect has_row(run, "Leeds 25 25 0")
-  })
-}
-
-test "a search is overdue at twice its minutes after the service first said that it's searching" {
-  with_depots(() => {
-    write_file("lost.json", manifest_json(offer: 2, two_quick_bags))
-    Peers.takes["bag-1"] = 24h
-    Peers.back_at = Clock.monotonic() + each(90s, 5m, 0s)
-    _ = hunt_for("10m")
-    waited = Peers.first_request_for("bag-2").arrived - Peers.first_search_of("bag-1").began
-    expect 2m <= waited < 2m + 1s
-  })
-}
-
-test "a depot that refuses us gets no new search, and the report says why" {
-  with_depots(() => {
-    set_up(four_bags, offer: 30)
-    status = each(403, 401, 404, 405)
-    for method in ["PUT", "GET", "DELETE"] {
-      for place in ["bag-1", "bag-2"] { Peers.script(method, place, [bare(status)]) }
-    }
-
-    run = hunt_for("1h")
-    expect Peers.requests.count((_, request) => request.order.depot == "Leeds") == 1
-    expect Peers.first_request_for("bag-1").calls.map(call => call.method) == ["PUT", "DELETE"]
-    expect has_row(run, "bag-1 Leeds 0 rejected ({status})") and has_row(run, "Leeds 30 0 30")
-    expect has_row(run, "bag-1 Leeds 0.50 rejected ({status}) A")
-    expect has_row(run, "bag-2 Leeds 0.50 never requested B")
-    expect run.stderr.contains("Leeds: bag-1: rejected ({status})\n")
-    expect has_row(run, "C bag-3 York") and has_row(run, "D bag-4 York") and run.exit_code == 1
-  })
-}
-
-test "after any other rejection, only that search is dropped" {
-  with_depots(() => {
-    set_up(four_bags, offer: 30)
-    (method, status, row) = each(("PUT", 422, "0 rejected (422)"), ("GET", 403, "5 no answer"))
-    Peers.script(method, "bag-1", [bare(status)])
-    run = hunt_for("1h")
-    expect has_row(run, "bag-1 Leeds {row}") and has_row(run, "B bag-2 Leeds")
-    expect run.stdout.starts_with("Found 3 of 4 parcels.\n")
-  })
-}
-
-test "a depot gets no new search while the one that it refused is still being canceled" {
-  with_depots(() => {
-    // The second crew finishes in that minute, and finds the parcel that the first was sent for.
-    bags: List<Str> = ["Leeds bag-1 5 A", "Leeds bag-2 5 A", "Leeds bag-3 20 B"]
-    write_file("lost.json", manifest_json(offer: 30, bags, crews: 2))
-    Peers.script("PUT", "bag-1", [bare(403)])
-    Peers.script("DELETE", "bag-1", [bare(503)])
-    Peers.takes["bag-2"] = 10s
-    Peers.hide("bag-2", ["A"])
-    run = hunt_for("1h")
-    expect has_row(run, "A bag-2 Leeds") and Peers.requests.size == 2
-    expect has_row(run, "bag-1 Leeds 0 rejected (403)")
-  })
-}
-
-test "a signal cancels the searches, and still brings the report" {
-  with_depots(() => {
-    Peers.hide("bag-1", ["A", "B"])
-    process = start_command(arguments("2h"))
-    wait(7m)
-    (signal, number) = each((unix.SignalKind.int, 2), (:term, 15), (:hup, 1))
-    process.signal(signal)
-    run = result_within(1s, process)
-    expect run.exit_code == 128 + number and run.stdout.starts_with("Found 2 of 4 parcels.\n")
-    expect Peers.timeline() == ["00 bag-1", "00 cage-1, canceled 7", "00 truck-1, canceled 7"]
-  })
-}
-
-test "after a signal, the report doesn't wait for a service that hangs" {
-  with_depots(() => {
-    set_peer("depots", :stall)
-    process = start_command(arguments("2h"))
-    wait(1m)
-    run = press_ctrl_c(process)
-    expect run.exit_code == 130 and run.stdout.contains("Depot minutes")
   })
 }
 
@@ -533,33 +148,6 @@ test "it asks about a search every five seconds, or as often as it's told" {
     wait(2s)
     expect process.stderr().contains("found A")
     expect process.wait_for_exit(10m) == 1
-  })
-}
-
-test "it lists ten leads, and between equal places the earlier comes first" {
-  with_depots(() => {
-    names = List.filled_by(11, row => "bag-{10 - row}")
-    bags = names.map(name => "York {name} 5 A")
-    var lost = draft(offer: 5, bags.map(bag => bag[..]))
-    lost.parcels[0].held_by.reverse()
-    write_file("lost.json", lost.json())
-    Peers.declines.add("bag-10")
-    run = hunt_for("1h")
-    expect Peers.timeline() == ["00 bag-10"]
-    expect rows_under(run, "Best remaining leads").map(row => row[0]) == names.first_items(10)
-  })
-}
-
-test "rounding doesn't decide between equal places" {
-  with_depots(() => {
-    // Both bags get shares of 3/4, 3/5 and 3/7, but in different orders.
-    places: List<Str> = [
-      "York bag-1 5 A D E", "York bag-2 5 B C D", "York cage-1 10 E", "York cage-2 10 C",
-    ]
-    write_file("lost.json", manifest_json(offer: 5, places))
-    leads = rows_under(hunt_for("0s"), "Best remaining leads").map(row => row[0])
-    _ = hunt_for("1h")
-    expect (leads, Peers.timeline()) == (["bag-1", "bag-2", "cage-1", "cage-2"], ["00 bag-1"])
   })
 }
 
@@ -966,47 +554,12 @@ test "a search that's rejected after a 502, and can't be canceled, is picked up"
   })
 }
 
-test "a find counts if Ctrl-C comes while it's being fetched after a 204" {
-  with_depots(() => {
-    write_file("lost.json", manifest_json(offer: 5, ["Leeds bag-1 5 A B", "York bag-2 5 A"]))
-
-    // The first polls are at 20 s, and bag-1's is slower, so that bag-2's doesn't see the find.
-    found_b = FakeResponse { ..saying(:done(service.Finds { found: ["B"] })), delay_ms: 1000 }
-    found_a = FakeResponse { ..saying(:done(service.Finds { found: ["A"] })), delay_ms: 1000 }
-    Peers.script("GET", "bag-1", [found_a])
-    Peers.script("GET", "bag-2", [saying(:searching), found_b])
-    Peers.script("DELETE", "bag-2", [bare(204)])
-    process = start_with_journal()
-    wait(21300ms)
-    expect Peers.first_request_for("bag-2").calls.map(call => call.method)
-      == ["PUT", "GET", "DELETE", "GET"]
-
-    run = press_ctrl_c(process)
-    expect run.stdout.starts_with("Found 2 of 2 parcels.\n")
-    expect has_row(run, "bag-2 York 5 found B") and journal_lines().last() == done_line("s2", ["B"])
-  })
-}
-
 test "a 204 doesn't confirm a cancellation if no GET says how the search ended" {
   with_depots(() => {
     set_up(one_bag, offer: 5)
     Peers.script("DELETE", "bag-1", [bare(204)])
     Peers.script("GET", "bag-1", [each(bare(503), saying(:searching), bare(204))])
     check_find_is_picked_up(interrupt_after(3s))
-  })
-}
-
-test "a hunt that's paused past its deadline still gets its finds" {
-  with_depots(() => {
-    set_up(two_quick_bags, offer: 2, crews: 2)
-    process = start_command(arguments("70s"))
-    wait(3s)
-    process.signal(:stop)
-    wait(77s)
-    process.signal(:cont)
-    run = result_within(5s, process)
-    expect run.exit_code == 0 and run.stdout.starts_with("Found 2 of 2 parcels.\n")
-    expect run.stderr.lines().all(line => line.contains(": searching") or line.contains(": found"))
   })
 }
 
@@ -2021,184 +1574,6 @@ test "a rejected search stays charged if the connection closed on an earlier try
   })
 }
 
-test "the rules hold for any manifest, with silent places and a flaky service" (
-  sketch: Sketch,
-  hiding_places: [PlaceRow?; 6],
-  silent: List<PlaceRow>,
-  flakiness: Percent,
-  minutes: HuntMinutes,
-) {
-  set_time_limit(120s)
-  with_depots(() => {
-    write_file("lost.json", sketch.json())
-    Peers.hide_each(hiding_places)
-    for row in silent.first_items(2) { Peers.takes["place{row}"] = 24h }
-    if flakiness > 0 { set_peer("depots", :flaky(flakiness), optional: true) }
-
-    started = Clock.monotonic()
-    check_rules(sketch.manifest(), minutes, deadline => hunt_for(deadline))
-    expect Clock.monotonic() - started < 1m * minutes + 5s
-  })
-}
-
-test "no search starts too late to finish, however long the service was out" (
-  sketch: Sketch,
-  outage: HuntMinutes,
-  minutes: HuntMinutes,
-) {
-  set_time_limit(120s)
-  with_depots(() => {
-    write_file("lost.json", sketch.json())
-    started = Clock.monotonic()
-    Peers.back_at = started + 1m * outage
-    check_rules(sketch.manifest(), minutes, deadline => hunt_for(deadline))
-    for search in Peers.searches.values() {
-      expect search.ends < started + 1m * minutes + 1s  // The request took a moment.
-    }
-  })
-}
-
-type FewMinutes = Int where 0 <= it <= 10
-
-test "a request holds its crew until it's acknowledged or canceled, whenever the service is out" (
-  sketch: Sketch,
-  hiding_places: [PlaceRow?; 6],
-  out_from: FewMinutes,
-  outage: HuntMinutes,
-  works_while_out: Bool,
-  minutes: HuntMinutes,
-) {
-  set_time_limit(120s)
-  with_depots(() => {
-    write_file("lost.json", sketch.json())
-    Peers.hide_each(hiding_places)
-    started = Clock.monotonic()
-    Peers.out_from = started + 1m * out_from
-    Peers.back_at = started + 1m * (out_from + outage)
-    Peers.works_while_out = works_while_out
-
-    lost = sketch.manifest()
-    check_rules(lost, minutes, deadline => hunt_for(deadline))
-    check_requests_hold_their_crews(lost)
-    check_unknown_searches_are_canceled()
-  })
-}
-
-test "only a refusal stops a depot, and each end is worded, whichever calls are rejected" (
-  sketch: Sketch,
-  troubles: [Trouble; 5],
-  outage: FewMinutes,
-) {
-  set_time_limit(120s)
-  with_depots(() => {
-    write_file("lost.json", sketch.json())
-
-    // A request can take effect during the outage, and be rejected when it's repeated.
-    Peers.works_while_out = true
-    Peers.back_at = Clock.monotonic() + 1m * outage
-    for row, trouble in troubles { Peers.cause(trouble, "place{row}") }
-
-    lost = sketch.manifest()
-    check_rules(lost, 120, deadline => {
-      run = hunt_for(deadline)
-      check_only_refusals_stop_a_depot(lost)
-      check_ends_are_worded(run)
-      run
-    })
-
-    check_requests_hold_their_crews(lost)
-  })
-}
-
-test "each finished search reads as its answer says, whatever the depots report" (
-  sketch: Sketch,
-  reports: [List<NameRow>; 5],
-) {
-  set_time_limit(120s)
-  with_depots(() => {
-    write_file("lost.json", sketch.json())
-    for row, names in reports {
-      Peers.reports["place{row}"] = names.map(name => "parcel{name}")
-    }
-
-    lost = sketch.manifest()
-    run = hunt_for("2h")
-    check_answers_are_worded(lost, run)
-    check_every_end_is_reported(run)
-    check_leads_follow_from_answers(lost, run)
-  })
-}
-
-test "every answer counts and no search goes on in vain, however the depots behave" (
-  sketch: Sketch,
-  hiding_places: [PlaceRow?; 6],
-  conduct: [Conduct; 5],
-  hides_end: [Bool; 5],
-  fails_first_cancel: Bool,
-  cancels_tersely: Bool,
-  minutes: HuntMinutes,
-) {
-  set_time_limit(120s)
-  with_depots(() => {
-    Peers.fails_first_cancel = fails_first_cancel
-    Peers.cancels_tersely = cancels_tersely
-    write_file("lost.json", sketch.json())
-    Peers.hide_each(hiding_places)
-    for row, (_, search_minutes) in sketch.places {
-      place = "place{row}"
-      if hides_end[row] { Peers.hides_end_from_polls.add(place) }
-      match conduct[row] {
-        :on_time => {}
-        :quick => Peers.takes[place] = 10s
-        :late => Peers.takes[place] = 3m * search_minutes
-        :silent => Peers.takes[place] = 24h
-        :declines => Peers.declines.add(place)
-        :abandons => Peers.abandons.add(place)
-      }
-    }
-
-    lost = sketch.manifest()
-    check_rules(lost, minutes, deadline => {
-      run = hunt_for(deadline)
-      check_every_answer_counts(lost, run)
-      check_every_end_is_reported(run)
-      run
-    })
-
-    check_unneeded_searches_stop(lost)
-    check_crews_are_free(lost)
-    check_requests_hold_their_crews(lost)
-  })
-}
-
-test "the rules hold if the program is killed while a SIGTERM is ending the hunt" {
-  with_depots(() => {
-    check_rules(samples.small(), 21, deadline => {
-      process = start_command(arguments(deadline))
-      wait(1m)
-      set_peer("depots", :late(1s))
-      process.signal(:term)
-      wait(2s)
-      process.signal(:kill)
-      run = result_within(1s, process)
-      expect run.exit_code == 137
-      run
-    })
-
-    expect Peers.searches.values().count(search => search.canceled is not none) == 3
-  })
-}
-
-test "the rules hold whichever call fails, and whenever the program is stopped" {
-  set_time_limit(120s)
-  with_depots(() => {
-    Peers.hide("cage-1", ["A", "B", "C"])
-    Peers.takes["cage-1"] = 1m
-    Peers.takes["bag-2"] = 1m
-    check_rules(samples.small(), 21, deadline => simulate(() => hunt_for(deadline)))
-  })
-}
-
 type Stop = deadline | signal | kill | power_cut | full_disk
 
 data Run { stop: Stop, after: Seconds, flakiness: Percent }
@@ -2346,55 +1721,6 @@ test "a search is only written off or closed on the service's word, whatever it 
 
     // The half second keeps the signal apart from any call, whose reply it could cut off.
     check_search_is_accounted_for(interrupt_after(1s * seconds + 500ms))
-  })
-}
-
-type SecondsFromEnd = Int where -8 <= it <= 3
-type PauseSeconds = Int where 2 <= it <= 90
-type Lag = quick | slow | slow_and_terse | hung
-
-test "the cancellations get four seconds and the report takes five, whenever the hunt is paused" (
-  is_interrupted: Bool,
-  begins: SecondsFromEnd,
-  lasts: PauseSeconds,
-  lag: Lag,
-) {
-  set_time_limit(120s)
-  with_depots(() => {
-    for place in ["bag-1", "bag-2"] { Peers.hides_end_from_polls.add(place) }
-    end = Clock.monotonic() + 70s
-    set_up(two_quick_bags, offer: 2, crews: 2)
-    process = start_command(arguments(if is_interrupted { "1h" } else { "70s" }))
-    wait(61s)
-
-    // A slow service needs nearly all of the four seconds, for one call or for two.
-    Peers.cancels_tersely = lag is :slow_and_terse
-    set_peer(
-      "depots",
-      response: match lag {
-        :quick => :ok
-        :slow => :slow(3600ms)
-        :slow_and_terse => :slow(1800ms)
-        :hung => :stall
-      },
-      optional: true,
-    )
-
-    paused = end + 1s * begins + 250ms
-    steps: List<(MonotonicTime, unix.SignalKind)> = [
-      (paused, :stop),
-      (paused + 1s * lasts, :cont),
-      (end, :int),
-    ]
-    for (at, signal) in steps.sorted_by(step => step.0) {
-      wait(at - Clock.monotonic())
-      if is_interrupted or signal is not :int { process.signal(signal) }
-    }
-
-    run = result_within(5s, process)
-    (found, warnings) = if lag is :hung { (0, 2) } else { (2, 0) }
-    expect run.stdout.starts_with("Found {found} of 2 parcels.\n")
-    expect run.stderr.count("wasn't confirmed") == warnings
   })
 }
 
