@@ -47,9 +47,9 @@ type DeskState {
   run_id: Text,
   outbox: Outbox?,
   under_way: Int = 0,
-  owed: Set<SearchId> = Set(),  // the searches that ended in a way that gives their minutes back
+  giving_back: Set<SearchId> = Set(),  // the searches whose ends give their minutes back
 }
-  claim every method except [settle] { identical(@owed, old @owed) }
+  claim every method except [settle] { identical(@giving_back, old @giving_back) }
 
 data Job { id: SearchId, public_id: PublicId, order: Order }
 type Step = start(Job) | finish
@@ -159,18 +159,18 @@ fn DeskState.settle(
     }
   }
 
-  claim every each in @owed {
-    (old @owed).has(each) or (each == id and reach is not :depot)
+  claim every each in @giving_back {
+    (old @giving_back).has(each) or (each == id and reach is not :depot)
   }
 
   @hunt.settle(id, outcome)
-  is_owed = @hunt.searches[id].status.may_be_free() and reach is not :depot
-  if is_owed { @owed.add(id) }
+  gives_back = @hunt.searches[id].status.may_give_back() and reach is not :depot
+  if gives_back { @giving_back.add(id) }
   if edit @outbox is some(outbox) {
-    if end_of(@hunt.searches[id].status, answer, is_owed) is some(end) {
+    if end_of(@hunt.searches[id].status, answer, gives_back) is some(end) {
       outbox.post(id, :end(public_id, end))
     }
-  } else if is_owed {
+  } else if gives_back {
     @hunt.give_back(id)
   }
 
@@ -180,17 +180,17 @@ fn DeskState.settle(
 }
 
 // Returns none for a search that may still be running, which the next run will pick up.
-fn end_of(status: Status, take answer: Answer?, is_owed: Bool) -> End? {
-  claim (result is none) == ((old answer) is none and not (status.may_be_free() and is_owed))
-  claim (result is some(:rejected(_, false))) == (status is :rejected(_) and is_owed)
-  claim (result is some(:unsent)) == (status is :unsent and is_owed)
+fn end_of(status: Status, take answer: Answer?, gives_back: Bool) -> End? {
+  claim (result is none) == ((old answer) is none and not (status.may_give_back() and gives_back))
+  claim (result is some(:rejected(_, false))) == (status is :rejected(_) and gives_back)
+  claim (result is some(:unsent)) == (status is :unsent and gives_back)
   claim if result is some(:done(names)) {
     (old answer) is some(:done(finds)) and finds.found == names
   }
 
-  if status is :unsent and is_owed { return :unsent }
-  if status is :rejected(http_status) and (is_owed or answer is not none) {
-    return :rejected(HttpStatus(http_status), is_charged: not is_owed)
+  if status is :unsent and gives_back { return :unsent }
+  if status is :rejected(http_status) and (gives_back or answer is not none) {
+    return :rejected(HttpStatus(http_status), is_charged: not gives_back)
   }
 
   match try take answer {
@@ -213,12 +213,12 @@ fn DeskState.take_batch(edit self) -> Batch? {
 
 // Minutes come back only once the journal says so, or the report could show fewer than it charges.
 fn DeskState.note_saved(edit self, requests: Size, ends: Size) {
-  claim before Hunt.give_back(_, given) { (old @owed).has(given) }
+  claim before Hunt.give_back(_, given) { (old @giving_back).has(given) }
 
   edit outbox = @outbox else return
   ended = outbox.note_saved(requests, ends)
   for id in ended {
-    if @owed.has(id) { @hunt.give_back(id) }
+    if @giving_back.has(id) { @hunt.give_back(id) }
   }
 
   changed.wake_all()
@@ -301,7 +301,7 @@ fn run_jobs(past: History, service: Service) {
 fn run_job(job: Job, lost: Manifest, service: Service) {
   claim before carry_out(started, _, _) { started == job and Desk.is_saved(job.id) returned true }
 
-  // A line that's saved after the deadline is still owed its end line.
+  // A line that's saved after the deadline still needs its end line.
   _ = tasks.uncanceled(forever, () => {
     changed.wait_until(() => Desk.is_saved(job.id) or Desk.is_closed())
   })
@@ -350,7 +350,7 @@ fn carry_out(job: Job, lost: Manifest, service: Service) {
   claim before Desk.settle(_, outcome, public_id, word, _) {
     public_id == job.public_id and match word {
       some(:done(finds)) => is_outcome_of(outcome, finds.found, lost)
-      some(_) => outcome is :declined | :no_answer
+      some(_) => outcome is :declined | :canceled
       none => outcome is :unconfirmed | :unsent
     }
   }
@@ -410,7 +410,7 @@ fn carry_out(job: Job, lost: Manifest, service: Service) {
   outcome: Outcome = match last_word {
     some(:done(finds)) => recognize(finds.found, order, lost)
     some(:declined) => :declined
-    some(_) => :no_answer
+    some(_) => :canceled
     none if is_unsent => :unsent
     none => {
       warn_unconfirmed(order)

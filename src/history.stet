@@ -27,19 +27,19 @@ pub fn replay(entries: [Entry], lost: Manifest) -> History {
   }
 
   // Minutes that came back don't count even until their end line, since the offer may be lower now.
-  uncharged = uncharged_searches(entries)
+  given_back = given_back_searches(entries)
   var hunt = Hunt.new(lost), open = List<PublicId?>()
   for done, entry in entries {
     // The searches so far are the request lines so far.
     invariant hunt.searches.map(search => search.place) == places_requested(entries[..done])
 
     // Each is already charged as it will be in the end.
-    invariant every row, search in hunt.searches { search.is_charged == not uncharged.has(row) }
+    invariant every row, search in hunt.searches { search.is_charged == not given_back.has(row) }
 
     match entry {
       :request(public_id, place) => {
-        if uncharged.get(hunt.searches.size) is some(status) {
-          hunt.recall_uncharged(place, status)
+        if given_back.get(hunt.searches.size) is some(status) {
+          hunt.recall_given_back(place, status)
         } else if hunt.request(place) is none {
           fail Overspent { depot: lost.depots[lost.places[place].depot].name }
         }
@@ -75,12 +75,12 @@ spec fn came_back(row: Int, entries: [Entry]) -> Bool {
 }
 
 // Returns the status of each search whose minutes came back, by its row.
-fn uncharged_searches(entries: [Entry]) -> Map<Size, Status> {
+fn given_back_searches(entries: [Entry]) -> Map<Size, Status> {
   claim every row: Size { result.has(row) == came_back(row, entries) }
 
   var statuses = Map<Size, Status>()
   for done, entry in entries {
-    // It has the searches that were freed by the lines so far.
+    // It has the searches whose minutes came back by the lines so far.
     invariant every row: Size { statuses.has(row) == came_back(row, entries[..done]) }
 
     if entry is :end(row, :rejected(http_status, false)) { statuses[row] = :rejected(http_status) }
@@ -102,7 +102,7 @@ fn replay_end(edit hunt: Hunt, id: SearchId, end: End) {
     :declined | :canceled => {
       // By today's manifest, it may have been unneeded from the start.
       hunt.call_off_unneeded()
-      hunt.settle(id, if end is :declined { :declined } else { :no_answer })
+      hunt.settle(id, if end is :declined { :declined } else { :canceled })
     }
     :rejected(http_status, _) => hunt.recall_rejection(id, http_status)
     :unsent => {}  // It was recalled as unsent at its request line.

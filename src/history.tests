@@ -85,6 +85,6 @@ test "a place gets one more try in a new run, unless its search was finished" {
   expect history.next_place() == if end is :done(_) { none } else { "bag-1" }
 
   again = history.hunt.request(history.hunt.searches[0].place) else panic("it fits")
-  history.hunt.settle(again, each(:declined, :no_answer))
+  history.hunt.settle(again, each(:declined, :canceled))
   expect history.next_place() is none
 }

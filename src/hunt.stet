@@ -14,9 +14,9 @@ pub type Status =
   | called_off  // no missing parcel needed it any more
   | withdrawing(rejection: u16?)  // its request failed, and its crew is busy until it's canceled
   | rejected(http_status: u16)
-  | unsent  // no try of its request was sent
-  | unanswered
-  | unconfirmed  // unanswered, and its depot may still be searching
+  | unsent       // no try of its request was sent
+  | canceled     // it got no answer, and its cancellation was confirmed
+  | unconfirmed  // it got no answer, and its depot may still be searching
 
 // What a finished search's answer named. Each list has a parcel once, in the answer's order.
 pub data Findings {
@@ -34,7 +34,7 @@ pub fn Status.holds_crew(self) -> Bool {
 pub fn Status.is_called_off(self) -> Bool { self is :stopping | :called_off }
 
 // A search's minutes can come back only if it ended in one of these ways.
-pub fn Status.may_be_free(self) -> Bool { self is :rejected(_) | :unsent }
+pub fn Status.may_give_back(self) -> Bool { self is :rejected(_) | :unsent }
 
 // What becomes of a search that no missing parcel needs.
 table when_unneeded(status: Status) -> Status {
@@ -59,8 +59,8 @@ pub fn Search.minutes_charged(self) -> Int {
 pub type Outcome =
   | searched(found: List<ParcelId>, strangers: Size)
   | declined
-  | no_answer
-  | unconfirmed  // nor was its cancellation confirmed
+  | canceled
+  | unconfirmed
   | unsent
 
 pub type Hunt {
@@ -77,7 +77,7 @@ pub type Hunt {
     }) <= depot.offered_minutes
   }
 
-  // Only a rejected or unsent search is ever free of charge.
+  // Only a rejected or unsent search ever gives its minutes back.
   claim every search in @searches { search.is_charged or search.status is :rejected(_) | :unsent }
 
   // Each search is charged to its place's own depot, at that place's minutes.
@@ -256,7 +256,7 @@ pub fn Hunt.reject(edit self, id: SearchId, http_status: u16) {
 
 // Returns a rejected or unsent search's minutes to its depot.
 pub fn Hunt.give_back(edit self, id: SearchId) {
-  require @searches[id].status.may_be_free()
+  require @searches[id].status.may_give_back()
 
   // Its own depot gets just its own minutes, and only the first time.
   claim every depot: DepotId {
@@ -281,8 +281,8 @@ pub fn Hunt.recall_rejection(edit self, id: SearchId, http_status: u16) {
 }
 
 // Adds an earlier run's search whose minutes came back, which needs no room in today's offer.
-pub fn Hunt.recall_uncharged(edit self, place: PlaceId, take status: Status) {
-  require @refusing.is_empty() and status.may_be_free()
+pub fn Hunt.recall_given_back(edit self, place: PlaceId, take status: Status) {
+  require @refusing.is_empty() and status.may_give_back()
 
   @searches.push(Search {
     place,
@@ -316,7 +316,7 @@ pub fn Hunt.mark_overdue(edit self, id: SearchId) {
 
 spec fn ended(was: Status, how: Status) -> Status {
   match was {
-    :withdrawing(some(http_status)) if how is :unanswered | :unconfirmed => :rejected(http_status)
+    :withdrawing(some(http_status)) if how is :canceled | :unconfirmed => :rejected(http_status)
     :requested | :running | :overdue | :withdrawing(_) => how
     :stopping => :called_off
     else => was
@@ -343,7 +343,7 @@ pub fn Hunt.settle(edit self, id: SearchId, outcome: Outcome) {
         }
     }
     :declined => @searches[id].status == ended((old self).searches[id].status, :declined)
-    :no_answer => @searches[id].status == ended((old self).searches[id].status, :unanswered)
+    :canceled => @searches[id].status == ended((old self).searches[id].status, :canceled)
     :unconfirmed => @searches[id].status == ended((old self).searches[id].status, :unconfirmed)
     :unsent => @searches[id].status is :unsent
   }
@@ -383,9 +383,9 @@ pub fn Hunt.settle(edit self, id: SearchId, outcome: Outcome) {
       @call_off_unneeded()
     }
     :declined => if is_pending { @searches[id].status = :declined }
-    :no_answer | :unconfirmed if @searches[id].status is :withdrawing(some(http_status)) =>
+    :canceled | :unconfirmed if @searches[id].status is :withdrawing(some(http_status)) =>
       @searches[id].status = :rejected(http_status)
-    :no_answer => if is_pending { @searches[id].status = :unanswered }
+    :canceled => if is_pending { @searches[id].status = :canceled }
     :unconfirmed => if is_pending { @searches[id].status = :unconfirmed }
     :unsent => @searches[id].status = :unsent
   }

@@ -20,10 +20,10 @@ test "a depot's last minute can be requested, and no more" {
   expect hunt.request(place("bag-1")) is not none  // This one is at another depot.
 }
 
-test "minutes don't come back when a search is finished, declined or unanswered" {
+test "minutes don't come back when a search is finished, declined or canceled" {
   var hunt = Hunt.new(small())
   truck = hunt.begin("truck-1")
-  hunt.settle(truck, each(finding([]), Outcome.declined, Outcome.no_answer))
+  hunt.settle(truck, each(finding([]), Outcome.declined, Outcome.canceled))
   expect hunt.request(place("truck-1")) is none
 }
 
@@ -32,7 +32,7 @@ test "a rejected search gives back its own minutes, once" {
   _ = hunt.begin("bag-1")
   truck = hunt.ask("truck-1")
   hunt.reject(truck, 422)
-  hunt.settle(truck, :no_answer)
+  hunt.settle(truck, :canceled)
   for _ in 0..each(1, 2) { hunt.give_back(truck) }
   expect hunt.minutes_left(hunt.searches[truck].depot) == 25
     and hunt.status(truck) == :rejected(422)
@@ -53,7 +53,7 @@ test "silence and refusals leave every score as it was" {
   before = scores.score_places(hunt.lost, hunt.evidence)
   cage = hunt.begin("cage-1")
   hunt.mark_overdue(cage)
-  hunt.settle(cage, each(Outcome.declined, Outcome.no_answer))
+  hunt.settle(cage, each(Outcome.declined, Outcome.canceled))
   expect scores.score_places(hunt.lost, hunt.evidence).items == before.items
 }
 
@@ -74,7 +74,7 @@ test "a search that's called off keeps its crew until it has ended" {
   bag = hunt.begin("bag-1")
   hunt.settle(cage, finding(["A", "B"]))
   expect hunt.status(bag).is_called_off() and hunt.status(bag).holds_crew()
-  hunt.settle(bag, each(finding([]), Outcome.declined, Outcome.no_answer))
+  hunt.settle(bag, each(finding([]), Outcome.declined, Outcome.canceled))
   expect not hunt.status(bag).holds_crew()
 }
 
@@ -100,7 +100,7 @@ test "a search that was called off isn't blamed on its depot" {
   bag = hunt.begin("bag-1")
   hunt.settle(cage, finding(["A", "B"]))
   hunt.mark_overdue(bag)
-  hunt.settle(bag, each(Outcome.declined, Outcome.no_answer))
+  hunt.settle(bag, each(Outcome.declined, Outcome.canceled))
   expect hunt.status(bag) == :called_off
 }
 
@@ -122,7 +122,7 @@ test "a withdrawn request keeps its crew until it has ended, and a find doesn't 
   hunt.withdraw(bag)
   hunt.settle(cage, finding(["A", "B"]))
   expect hunt.status(bag).holds_crew()
-  (outcome, status) = each((Outcome.no_answer, Status.unanswered), (:declined, :declined))
+  (outcome, status) = each((Outcome.canceled, Status.canceled), (:declined, :declined))
   hunt.settle(bag, outcome)
   expect hunt.status(bag) == status
 }
@@ -137,10 +137,10 @@ test "a rejection outlasts a call-off, but not the news that the search was decl
   if not is_rejected_first { hunt.reject(bag, 403) }
   expect hunt.status(bag).holds_crew()
 
-  outcome = each(Outcome.no_answer, :declined, finding([]))
+  outcome = each(Outcome.canceled, :declined, finding([]))
   hunt.settle(bag, outcome)
   expect match outcome {
-    :no_answer => hunt.status(bag) == :rejected(403)
+    :canceled => hunt.status(bag) == :rejected(403)
     :declined => hunt.status(bag) == :declined
     else => hunt.status(bag) is :searched(_)
   }

@@ -85,7 +85,7 @@ spec fn crews_held(searches: [Search], depot: Int) -> Int {
 fn invites_another_search(latest: Status, is_carried_over: Bool) -> Bool {
   match latest {
     :searched(findings) => not findings.new_finds.is_empty()
-    :declined | :rejected(_) | :unsent | :unanswered => is_carried_over
+    :declined | :rejected(_) | :unsent | :canceled => is_carried_over
     else => false
   }
 }

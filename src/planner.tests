@@ -30,10 +30,10 @@ test "a crew moves on unless it found something" {
   var hunt = Hunt.new(small())
   _ = request_all(edit hunt)
   hunt.acknowledge(first_search(hunt))
-  match each("empty", "declined", "unanswered", "overdue") {
+  match each("empty", "declined", "canceled", "overdue") {
     "empty" => hunt.settle(first_search(hunt), :searched([], 0))
     "declined" => hunt.settle(first_search(hunt), :declined)
-    "unanswered" => hunt.settle(first_search(hunt), :no_answer)
+    "canceled" => hunt.settle(first_search(hunt), :canceled)
     else => hunt.mark_overdue(first_search(hunt))
   }
 
@@ -102,7 +102,7 @@ type Event =
   | runs_late
   | finds(List<ParcelRow>)
   | is_declined
-  | goes_unanswered(is_confirmed: Bool)
+  | is_canceled(is_confirmed: Bool)
   | outlives_its_run
   | is_turned_away
   | is_never_sent
@@ -119,7 +119,7 @@ fn may_start(hunt: Hunt, earlier: Size, id: PlaceId, minutes_left: Int) -> Bool 
   is_due = match hunt.searches.last_where(search => search.place == id)?.status {
     none => true
     some(:searched(findings)) => findings.new_finds.size > 0
-    some(:declined | :rejected(_) | :unsent | :unanswered) =>
+    some(:declined | :rejected(_) | :unsent | :canceled) =>
       not hunt.searches[earlier..].any(search => search.place == id)
     some(_) => false
   }
@@ -167,15 +167,15 @@ test "only allowed searches start, and no crew is idle while it could start one"
         :finds(rows) =>
           hunt.settle(id, :searched(rows.map(row => ParcelId.at(hunt.lost.parcels, row)), 0))
         :is_declined => hunt.settle(id, :declined)
-        :goes_unanswered(is_confirmed) =>
-          hunt.settle(id, if is_confirmed { :no_answer } else { :unconfirmed })
+        :is_canceled(is_confirmed) =>
+          hunt.settle(id, if is_confirmed { :canceled } else { :unconfirmed })
         :outlives_its_run => {
           earlier = hunt.searches.size
           hunt.carry_on()
         }
         :is_turned_away => {
           hunt.reject(id, 422)
-          hunt.settle(id, :no_answer)
+          hunt.settle(id, :canceled)
           if hunt.searches[id].status is :rejected(_) { hunt.give_back(id) }
         }
         :is_never_sent => {

@@ -49,8 +49,7 @@ pub fn describe(status: Status, lost: Manifest) -> Text {
     :stopping | :called_off => "no longer needed"
     :withdrawing(some(http_status)) | :rejected(http_status) => "rejected ({http_status})"
     :unsent => "not sent"
-    :requested | :running | :overdue | :withdrawing(none) | :unanswered | :unconfirmed =>
-      "no answer"
+    :requested | :running | :overdue | :withdrawing(none) | :canceled | :unconfirmed => "no answer"
   }
 }
 

@@ -9,7 +9,7 @@ test "the report has the finds, the searches, the leads and the minutes" {
   }) else panic("there are four")
 
   hunt.settle(cage, :searched([parcel("B"), parcel("A")], 0))
-  hunt.settle(truck, :no_answer)
+  hunt.settle(truck, :canceled)
   hunt.settle(bag, :searched([], 0))
 
   expect render(hunt, 2) == """
@@ -50,7 +50,7 @@ test "the report has the finds, the searches, the leads and the minutes" {
 
 test "a lead shows how its latest search ended" {
   var hunt = Hunt.new(small())
-  for outcome in [Outcome.searched([parcel("A")], 0), :no_answer] {
+  for outcome in [Outcome.searched([parcel("A")], 0), :canceled] {
     hunt.settle(hunt.request(place("cage-1")) else panic("it fits"), outcome)
   }
 

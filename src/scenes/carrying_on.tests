@@ -13,7 +13,7 @@ import ./journal_rules {
   check_search_is_accounted_for,
 }
 import ./lines { both_bags_searched, done_line, end_line, journal_lines, request_line }
-import ./rules { check_which_searches_are_free }
+import ./rules { check_minutes_are_charged }
 import ./runs {
   NameRow, Percent, Seconds, arguments, carry_on, cut_the_power, has_row, interrupt_after, one_bag,
   press_ctrl_c, result_within, rows_under, set_up, start_with_journal, two_bags, warning,
@@ -317,7 +317,7 @@ test "the offers are kept and each report is carried on from, however the runs e
       check_requests_are_journaled(sketch.manifest())
       check_journal_matches(result)
       if result.stdout != "" {
-        check_which_searches_are_free(sketch.manifest(), result)
+        check_minutes_are_charged(sketch.manifest(), result)
         check_offers_can_be_lowered(sketch, result)
       }
     }

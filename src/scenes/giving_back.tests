@@ -8,9 +8,7 @@ import ./journal_rules {
   check_journal_matches, check_only_sent_requests_are_charged, check_requests_are_journaled,
 }
 import ./lines { done_line, end_line, journal_lines, rejected_line, request_line }
-import ./rules {
-  check_leads_follow_from_answers, check_offers_are_kept, check_which_searches_are_free,
-}
+import ./rules { check_leads_follow_from_answers, check_offers_are_kept, check_minutes_are_charged }
 import ./runs {
   HuntMinutes, Seconds, arguments, carry_on, cut_the_power, has_row, hunt_for, interrupt_after,
   one_bag, press_ctrl_c, result_within, results, rows_under, set_up, start_with_journal, two_bags,
@@ -143,7 +141,7 @@ test "a refusal that comes while request lines are being saved costs nothing" {
   })
 }
 
-test "a search is unsent and free just if the service never got a try of it" (
+test "a search is unsent, and its minutes come back, just if the service got no try of it" (
   sketch: Sketch,
   troubles: [Trouble?; 5],
   down_for: Seconds,
@@ -262,7 +260,7 @@ test "minutes that come back never let a depot be asked for too many, whatever f
     cut_the_power()
     check_journal_matches(run)
     if run.stdout.contains("Depot minutes") {
-      check_which_searches_are_free(manifest.parse(lost), run)
+      check_minutes_are_charged(manifest.parse(lost), run)
       check_leads_follow_from_answers(manifest.parse(lost), run)
     }
 

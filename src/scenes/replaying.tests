@@ -490,7 +490,7 @@ test "an offer can be lowered to what's requested, though more was once open" {
   })
 }
 
-test "an unsent search is free, and a canceled one isn't" {
+test "an unsent search gives its minutes back, and a canceled one doesn't" {
   with_depots(() => {
     lines: List<Text> = [
       request_line("s1", "bag-1"),

@@ -39,7 +39,7 @@ pub fn check_rules(lost: Manifest, minutes: Int, hunt: fn(Str) -> CommandResult)
   if run.stdout.contains("Depot minutes") {
     check_places_were_checked(run)
     check_leads_follow_from_answers(lost, run)
-    check_which_searches_are_free(lost, run)
+    check_minutes_are_charged(lost, run)
   }
 
   was_report_lost = run.stderr.contains("the report was lost")
@@ -119,12 +119,12 @@ fn check_places_were_checked(run: CommandResult) {
 
 // Each search shows its place's minutes, or 0 if it reads `rejected` or `not sent`, and a depot's
 // add up.
-pub fn check_which_searches_are_free(lost: Manifest, run: CommandResult) {
+pub fn check_minutes_are_charged(lost: Manifest, run: CommandResult) {
   rows = rows_under(run, "Places checked") + rows_under(run, "Searches that weren't finished")
   for row in rows {
     place = lost.places.first_where(each => each.name == row[0]) else panic("no such place")
-    may_be_free = row[3] == "rejected" or row[3..].join(" ") == "not sent"
-    expect row[2] == "{place.search_minutes}" or (row[2] == "0" and may_be_free)
+    may_give_back = row[3] == "rejected" or row[3..].join(" ") == "not sent"
+    expect row[2] == "{place.search_minutes}" or (row[2] == "0" and may_give_back)
   }
 
   for depot in lost.depots {
