@@ -138,24 +138,24 @@ fn DeskState.mark_overdue(edit self, id: SearchId) {
   changed.wake_all()
 }
 
-// `answer` is the service's last word on the search. Returns how it ended, in words.
+// Returns how the search ended, in words.
 fn DeskState.settle(
   edit self,
   id: SearchId,
-  outcome: Outcome,
   public_id: PublicId,
-  take answer: Answer?,
+  take outcome: Outcome,
   reach: Reach,
 ) -> Text {
   claim Hunt.settle.calls.size == 1
-  claim before Hunt.settle(_, settled, how) { settled == id and how == outcome }
+  claim before Hunt.settle(_, settled, how) { settled == id and how == old outcome }
 
   // A search that may have reached its depot keeps its minutes, and without the service's word it
   // gets no end line.
   claim before Hunt.give_back(_, given) { given == id and reach is not :depot }
   claim before Outbox.post(_, _, line) {
     if reach is :depot {
-      (old answer) is not none and line is not :end(_, :unsent | :rejected(_, false))
+      (old outcome) is not :unconfirmed | :unsent
+        and line is not :end(_, :unsent | :rejected(_, false))
     }
   }
 
@@ -167,7 +167,7 @@ fn DeskState.settle(
   gives_back = @hunt.searches[id].status.may_give_back() and reach is not :depot
   if gives_back { @giving_back.add(id) }
   if edit @outbox is some(outbox) {
-    if end_of(@hunt.searches[id].status, answer, gives_back) is some(end) {
+    if end_of(outcome, @hunt.searches[id].status, gives_back) is some(end) {
       outbox.post(id, :end(public_id, end))
     }
   } else if gives_back {
@@ -179,24 +179,25 @@ fn DeskState.settle(
   report.describe(@hunt.searches[id].status, @hunt.lost)
 }
 
-// Returns none for a search that may still be running, which the next run will pick up.
-fn end_of(status: Status, take answer: Answer?, gives_back: Bool) -> End? {
-  claim (result is none) == ((old answer) is none and not (status.may_give_back() and gives_back))
+// Returns what the journal says of a search that was settled with this outcome and status. That's
+// none if it may still be running, and the next run will pick it up.
+fn end_of(take outcome: Outcome, status: Status, gives_back: Bool) -> End? {
+  claim (result is none)
+    == ((old outcome) is :unconfirmed | :unsent and not (status.may_give_back() and gives_back))
   claim (result is some(:rejected(_, false))) == (status is :rejected(_) and gives_back)
   claim (result is some(:unsent)) == (status is :unsent and gives_back)
-  claim if result is some(:done(names)) {
-    (old answer) is some(:done(finds)) and finds.found == names
-  }
+  claim if result is some(:done(found)) { (old outcome) is :searched(names, _) and names == found }
 
   if status is :unsent and gives_back { return :unsent }
-  if status is :rejected(http_status) and (gives_back or answer is not none) {
+  if status is :rejected(http_status) and (gives_back or outcome is not :unconfirmed | :unsent) {
     return :rejected(HttpStatus(http_status), is_charged: not gives_back)
   }
 
-  match try take answer {
-    :done(finds) => :done(finds.found)
+  match take outcome {
+    :searched(names, _) => :done(names)
     :declined => :declined
-    :canceled | :searching => :canceled
+    :canceled => :canceled
+    :unconfirmed | :unsent => none
   }
 }
 
@@ -329,13 +330,13 @@ fn carry_out(job: Job, lost: Manifest, service: Service) {
 
   // It's recorded as searched just if its depot said that it's done.
   claim Desk.settle.calls.size == 1
-  claim before Desk.settle(id, outcome, _, _, _) {
+  claim before Desk.settle(id, _, outcome, _) {
     is_done = Service.search returned some(:done(_)) or Service.cancel returned some(:done(_))
     id == job.id and (outcome is :searched(_, _)) == is_done
   }
 
   // Its finds are the ones that the answer names.
-  claim before Desk.settle(_, outcome, _, _, _) {
+  claim before Desk.settle(_, _, outcome, _) {
     if outcome is :searched(_, _) {
       (any Service.search(_, _, _, _, _, _) returned some(:done(finds)) {
         is_outcome_of(outcome, finds.found, lost)
@@ -346,33 +347,27 @@ fn carry_out(job: Job, lost: Manifest, service: Service) {
     }
   }
 
-  // The journal is given the same answer as the hunt, under the search's own id.
-  claim before Desk.settle(_, outcome, public_id, word, _) {
-    public_id == job.public_id and match word {
-      some(:done(finds)) => is_outcome_of(outcome, finds.found, lost)
-      some(_) => outcome is :declined | :canceled
-      none => outcome is :unconfirmed | :unsent
-    }
-  }
+  // Its end line has its own id.
+  claim before Desk.settle(_, public_id, _, _) { public_id == job.public_id }
 
   // By then the search is known to be over or never to have begun, or the user has been warned.
-  claim before Desk.settle(_, outcome, _, word, _) {
-    if word is none {
-      outcome is :unsent or warn_unconfirmed called
+  claim before Desk.settle(_, _, outcome, _) {
+    if outcome is :unconfirmed {
+      warn_unconfirmed called
     } else {
-      Service.search returned some(_) or Service.cancel returned some(_)
+      outcome is :unsent or Service.search returned some(_) or Service.cancel returned some(_)
     }
   }
 
   // It counts as having reached no depot only if it's new, and every reply bears that out.
-  claim before Desk.settle(_, _, _, _, how_far) {
+  claim before Desk.settle(_, _, _, how_far) {
     if how_far is not :depot {
       Desk.is_picked_up(job.id) returned false and was_kept_from_depot()
     }
   }
 
   // It counts as unsent just if it's new and no call was sent, and then it isn't canceled.
-  claim before Desk.settle(_, outcome, _, _, _) {
+  claim before Desk.settle(_, _, outcome, _) {
     if outcome is :unsent {
       Desk.is_picked_up(job.id) returned false and was_never_sent() and Service.cancel never called
     } else {
@@ -397,28 +392,27 @@ fn carry_out(job: Job, lost: Manifest, service: Service) {
     () => watch(job),
   )
 
-  is_unsent = reach is :nowhere
-
-  // A search that's canceled before we ask was dropped by its depot.
-  last_word: Answer? = match take answer {
-    some(:done(finds)) => :done(finds)
-    some(_) => :declined
-    none if is_unsent => none
-    none => service.cancel(job.public_id, order, edit reach)
+  outcome: Outcome = match take answer {
+    some(:done(finds)) => recognize(finds.found, order, lost)
+    some(_) => :declined  // A search that's canceled before we ask was dropped by its depot.
+    none if reach is :nowhere => :unsent
+    none => cancel(job, lost, service, edit reach)
   }
 
-  outcome: Outcome = match last_word {
-    some(:done(finds)) => recognize(finds.found, order, lost)
+  order.log(Desk.settle(job.id, job.public_id, outcome, reach))
+}
+
+// The cancellation may show that the search had already ended in another way.
+fn cancel(job: Job, lost: Manifest, service: Service, edit reach: Reach) -> Outcome {
+  match service.cancel(job.public_id, job.order, edit reach) {
+    some(:done(finds)) => recognize(finds.found, job.order, lost)
     some(:declined) => :declined
     some(_) => :canceled
-    none if is_unsent => :unsent
     none => {
-      warn_unconfirmed(order)
+      warn_unconfirmed(job.order)
       :unconfirmed
     }
   }
-
-  order.log(Desk.settle(job.id, outcome, job.public_id, last_word, reach))
 }
 
 fn warn_unconfirmed(order: Order) {
@@ -440,15 +434,13 @@ fn watch(job: Job) {
 }
 
 spec fn is_outcome_of(outcome: Outcome, names: [Text], lost: Manifest) -> Bool {
-  outcome is :searched(found, strangers)
-    and lost.has_these_names(found, names)
-    and found.size + strangers == names.size
+  outcome is :searched(listed, found) and listed == names and lost.has_these_names(found, names)
 }
 
-fn recognize(names: [Text], order: Order, lost: Manifest) -> Outcome {
-  claim is_outcome_of(result, names, lost)
+fn recognize(take names: List<Text>, order: Order, lost: Manifest) -> Outcome {
+  claim is_outcome_of(result, old names, lost)
 
-  (parcels, strangers) = lost.identify(names)
+  (found, strangers) = lost.identify(names)
   for name in strangers.first_items(max_strangers_logged) {
     order.log("{name} turned up, but isn't in the manifest")
   }
@@ -458,5 +450,5 @@ fn recognize(names: [Text], order: Order, lost: Manifest) -> Outcome {
     order.log("{unnamed} more turned up that aren't in the manifest")
   }
 
-  :searched(parcels, strangers.size)
+  :searched(names, found)
 }

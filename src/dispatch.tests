@@ -21,7 +21,7 @@ test "each search's minutes come back when its own end line is saved" {
   desk.note_saved(requests: 3, ends: 0)
   for job in reverse jobs {
     desk.note_receipt(job.id, :rejected(422))
-    _ = desk.settle(job.id, :canceled, job.public_id, :canceled, :service)
+    _ = desk.settle(job.id, job.public_id, :canceled, :service)
   }
 
   desk.note_saved(requests: 0, ends: 1)

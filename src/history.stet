@@ -12,31 +12,33 @@ pub Overspent is Shown {
   fn text(self) -> Text { "it has more minutes for {@depot} than the manifest offers" }
 }
 
-pub fn replay(entries: [Entry], lost: Manifest) -> History {
+pub fn replay(take entries: List<Entry>, lost: Manifest) -> History {
   // Each request line has its search, in order, and no refusal is carried over.
   claim if succeeds {
     result.hunt.lost == lost
-      and result.hunt.searches.map(search => search.place) == places_requested(entries)
+      and result.hunt.searches.map(search => search.place) == places_requested(old entries)
       and result.hunt.carried_over == result.hunt.searches.size
       and result.hunt.refusing.is_empty()
   }
 
   // Each is charged, unless an end line says that its minutes came back.
   claim if succeeds {
-    every row, search in result.hunt.searches { search.is_charged == not came_back(row, entries) }
+    every row, search in result.hunt.searches {
+      search.is_charged == not came_back(row, old entries)
+    }
   }
 
   // Minutes that came back don't count even until their end line, since the offer may be lower now.
   given_back = given_back_searches(entries)
   var hunt = Hunt.new(lost), open = List<PublicId?>()
-  for done, entry in entries {
+  for done, entry in take entries {
     // The searches so far are the request lines so far.
-    invariant hunt.searches.map(search => search.place) == places_requested(entries[..done])
+    invariant hunt.searches.map(search => search.place) == places_requested((old entries)[..done])
 
     // Each is already charged as it will be in the end.
     invariant every row, search in hunt.searches { search.is_charged == not given_back.has(row) }
 
-    match entry {
+    match take entry {
       :request(public_id, place) => {
         if given_back.get(hunt.searches.size) is some(status) {
           hunt.recall_given_back(place, status)
@@ -90,20 +92,19 @@ fn given_back_searches(entries: [Entry]) -> Map<Size, Status> {
   statuses
 }
 
-fn replay_end(edit hunt: Hunt, id: SearchId, end: End) {
+fn replay_end(edit hunt: Hunt, id: SearchId, take end: End) {
   // Only a `done` line changes what the scores are worked out from.
-  claim if end is not :done(_) { identical(hunt.evidence, (old hunt).evidence) }
+  claim if (old end) is not :done(_) { identical(hunt.evidence, (old hunt).evidence) }
 
-  match end {
+  // By today's manifest, it may have been unneeded from the start.
+  if end is :declined | :canceled { hunt.call_off_unneeded() }
+  match take end {
     :done(names) => {
-      (parcels, strangers) = hunt.lost.identify(names)
-      hunt.settle(id, :searched(parcels, strangers.size))
+      (found, _) = hunt.lost.identify(names)
+      hunt.settle(id, :searched(names, found))
     }
-    :declined | :canceled => {
-      // By today's manifest, it may have been unneeded from the start.
-      hunt.call_off_unneeded()
-      hunt.settle(id, if end is :declined { :declined } else { :canceled })
-    }
+    :declined => hunt.settle(id, :declined)
+    :canceled => hunt.settle(id, :canceled)
     :rejected(http_status, _) => hunt.recall_rejection(id, http_status)
     :unsent => {}  // It was recalled as unsent at its request line.
   }

@@ -55,9 +55,10 @@ pub fn Search.minutes_charged(self) -> Int {
   if @is_charged { @minutes } else { 0 }
 }
 
-// How the wait for a search ended. `strangers` counts the names that aren't in the manifest.
+// How a search ended, from which both its status and its end line follow. `names` is the depot's
+// whole list, and `found` has those of them that are in the manifest.
 pub type Outcome =
-  | searched(found: List<ParcelId>, strangers: Size)
+  | searched(names: List<Text>, found: List<ParcelId>)
   | declined
   | canceled
   | unconfirmed
@@ -332,9 +333,9 @@ pub fn Hunt.settle(edit self, id: SearchId, outcome: Outcome) {
 
   // The search is over, and its record says how. One that was called off isn't blamed on its depot.
   claim match outcome {
-    :searched(found, strangers) => {
+    :searched(names, found) => {
       @searches[id].status is :searched(findings)
-        and findings.was_empty == (found.is_empty() and strangers == 0)
+        and findings.was_empty == names.is_empty()
         and every parcel: ParcelId {
           first = (old @evidence).found_at.get(parcel)
           findings.new_finds.has(parcel) == (found.has(parcel) and first is none)
@@ -349,14 +350,14 @@ pub fn Hunt.settle(edit self, id: SearchId, outcome: Outcome) {
   }
 
   // A parcel stays where it was first found, and is newly found just if this answer lists it.
-  claim if outcome is :searched(found, _) {
+  claim if outcome is :searched(_, found) {
     every parcel in found { @evidence.found_at.has(parcel) }
   }
 
   claim every parcel, place in old @evidence.found_at { @evidence.found_at.get(parcel) == place }
   claim every parcel, place in @evidence.found_at {
     (old @evidence).found_at.has(parcel)
-      or (outcome is :searched(found, _) and found.has(parcel) and place == @searches[id].place)
+      or (outcome is :searched(_, found) and found.has(parcel) and place == @searches[id].place)
   }
 
   // Of the other open searches, an answer calls off exactly those that no missing parcel needs.
@@ -375,10 +376,10 @@ pub fn Hunt.settle(edit self, id: SearchId, outcome: Outcome) {
   if @searches[id].status is :stopping { @searches[id].status = :called_off }
   is_pending = @searches[id].status.is_open() or @searches[id].status is :withdrawing(_)
   match outcome {
-    :searched(found, strangers) => {
+    :searched(names, found) => {
       also_reported = @evidence.found_elsewhere(@searches[id].place, found)
       new_finds = @evidence.add_search(@searches[id].place, found)
-      was_empty = found.is_empty() and strangers == 0
+      was_empty = names.is_empty()
       @searches[id].status = :searched(Findings { new_finds, also_reported, was_empty })
       @call_off_unneeded()
     }

@@ -1,4 +1,4 @@
-import ./samples { parcel, place, small }
+import ./samples { finding, parcel, place, small }
 
 fn Hunt.ask(edit self, name: Str) -> SearchId { @request(place(name)) else panic("it fits") }
 
@@ -9,8 +9,6 @@ fn Hunt.begin(edit self, name: Str) -> SearchId {
 }
 
 fn Hunt.status(self, id: SearchId) -> Status { @searches[id].status }
-
-fn finding(names: [Str]) -> Outcome { :searched(names.map(name => parcel(name)), 0) }
 
 test "a depot's last minute can be requested, and no more" {
   var hunt = Hunt.new(small())

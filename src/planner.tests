@@ -1,7 +1,7 @@
 import ./hunt { SearchId }
 import ./manifest { ParcelId, PlaceId }
 import ./samples {
-  ParcelRow, Sketch, has_originals_first, one_depot_json, parcel, place, small, small_json,
+  ParcelRow, Sketch, finding, has_originals_first, one_depot_json, place, small, small_json,
 }
 
 // Requests all that the planner wants now, and returns the places' names.
@@ -31,7 +31,7 @@ test "a crew moves on unless it found something" {
   _ = request_all(edit hunt)
   hunt.acknowledge(first_search(hunt))
   match each("empty", "declined", "canceled", "overdue") {
-    "empty" => hunt.settle(first_search(hunt), :searched([], 0))
+    "empty" => hunt.settle(first_search(hunt), finding([]))
     "declined" => hunt.settle(first_search(hunt), :declined)
     "canceled" => hunt.settle(first_search(hunt), :canceled)
     else => hunt.mark_overdue(first_search(hunt))
@@ -43,14 +43,14 @@ test "a crew moves on unless it found something" {
 test "a place that gave up one parcel is searched again for its companions" {
   var hunt = Hunt.new(small())
   _ = request_all(edit hunt)
-  hunt.settle(first_search(hunt), :searched([parcel("A")], 0))
+  hunt.settle(first_search(hunt), finding(["A"]))
   expect request_all(edit hunt) == ["cage-1"]
 }
 
 test "a place that could explain nothing isn't searched" {
   var hunt = Hunt.new(small())
   _ = request_all(edit hunt)
-  hunt.settle(first_search(hunt), :searched(["A", "B", "C", "D"].map(name => parcel(name)), 0))
+  hunt.settle(first_search(hunt), finding(["A", "B", "C", "D"]))
   expect request_all(edit hunt).is_empty()
 }
 
@@ -164,8 +164,10 @@ test "only allowed searches start, and no crew is idle while it could start one"
         :is_unknown => hunt.withdraw(id)
         :is_rejected(is_refusal) => hunt.reject(id, if is_refusal { 403 } else { 422 })
         :runs_late => hunt.mark_overdue(id)
-        :finds(rows) =>
-          hunt.settle(id, :searched(rows.map(row => ParcelId.at(hunt.lost.parcels, row)), 0))
+        :finds(rows) => {
+          found = rows.map(row => ParcelId.at(hunt.lost.parcels, row))
+          hunt.settle(id, :searched(hunt.lost.parcel_names(found), found))
+        }
         :is_declined => hunt.settle(id, :declined)
         :is_canceled(is_confirmed) =>
           hunt.settle(id, if is_confirmed { :canceled } else { :unconfirmed })
@@ -210,7 +212,7 @@ fn score_covered(take hunt: Hunt, deadline: Int) -> F64 {
   score = scores.score_places(hunt.lost, hunt.evidence)
   var covered = 0.0, minutes_left = deadline
   while next_place(hunt, 1m * minutes_left, poll: 0s) is some(chosen) {
-    hunt.settle(hunt.request(chosen) else panic("it fits"), :searched([], 0))
+    hunt.settle(hunt.request(chosen) else panic("it fits"), finding([]))
     covered += score[chosen]
     minutes_left -= hunt.lost.places[chosen].search_minutes
   }

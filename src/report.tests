@@ -1,6 +1,5 @@
-import ./hunt { Outcome }
 import ./manifest
-import ./samples { Sketch, has_originals_first, parcel, place, small, small_json }
+import ./samples { Sketch, finding, has_originals_first, parcel, place, small, small_json }
 
 test "the report has the finds, the searches, the leads and the minutes" {
   var hunt = Hunt.new(small())
@@ -8,9 +7,9 @@ test "the report has the finds, the searches, the leads and the minutes" {
     hunt.request(place(name)) else panic("it fits")
   }) else panic("there are four")
 
-  hunt.settle(cage, :searched([parcel("B"), parcel("A")], 0))
+  hunt.settle(cage, finding(["B", "A"]))
   hunt.settle(truck, :canceled)
-  hunt.settle(bag, :searched([], 0))
+  hunt.settle(bag, finding([]))
 
   expect render(hunt, 2) == """
     Found 2 of 4 parcels.
@@ -50,7 +49,7 @@ test "the report has the finds, the searches, the leads and the minutes" {
 
 test "a lead shows how its latest search ended" {
   var hunt = Hunt.new(small())
-  for outcome in [Outcome.searched([parcel("A")], 0), :canceled] {
+  for outcome in [finding(["A"]), :canceled] {
     hunt.settle(hunt.request(place("cage-1")) else panic("it fits"), outcome)
   }
 

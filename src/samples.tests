@@ -1,5 +1,6 @@
 // Manifests that several modules' tests share.
 import json
+import ./hunt { Outcome }
 import ./manifest { Manifest, Parcel, ParcelId, Place, PlaceId }
 
 // A, B and C shared a cage. A and B also shared a bag, and C rode on a truck with D.
@@ -37,6 +38,9 @@ pub fn parcel(name: Str) -> ParcelId {
   row = lost.parcels.find_where(each => each.name == name) else panic("no such parcel")
   ParcelId.at(lost.parcels, row)
 }
+
+// A finished search that names these of the small manifest's parcels.
+pub fn finding(names: List<Text>) -> Outcome { :searched(names, names.map(name => parcel(name))) }
 
 // ## Manifests that a test describes
 
