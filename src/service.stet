@@ -43,7 +43,7 @@ pub type Reach = nowhere | service | depot
 type Stage =
   | requesting
   | only_asking  // it mustn't be requested now, but an earlier request may have arrived
-  | accepted
+  | acknowledged
 
 // Requests a search, and waits until its depot has finished or dropped it. Returns none if the
 // service rejects a call or the task is canceled, in which case the search may still be running.
@@ -54,7 +54,7 @@ pub fn Service.search(
   id: Str,
   order: Order,
   edit reach: Reach,
-  may_request: Bool = true,
+  may_request: Bool,
   on_receipt: fn(Receipt),
 ) -> Answer? {
   // It only requests this order and asks about it.
@@ -77,39 +77,24 @@ pub fn Service.search(
     if reach is :nowhere and (stage is :only_asking or tasks.is_canceled()) { return none }
 
     // Every try has the same id, so the depot sees one search however many of them arrive.
-    call = if stage is :requesting {
-      web.Request { method: "PUT", body: :json(body), max_body: max_answer_bytes }
-    } else {
-      web.Request { max_body: max_answer_bytes }
-    }
-
-    result = @api.send("/searches/{id}", call)
-
-    // This never goes back, since a rejection says nothing of the tries before it.
-    if reach is :nowhere and result is not :not_sent(_) | :invalid(_) { reach = :service }
-    if may_have_reached_depot(result) { reach = :depot }
-
-    // This comes first, since a rejection counts even if it arrives as the task is canceled.
-    if stage is :requesting and is_rejection(result) and result.status() is some(status) {
-      on_receipt(:rejected(status))
-      if reach is :depot {
+    result = @api.send("/searches/{id}", stage.call(body))
+    answer = answer_in(result)
+    reach = reach.after(result)
+    if stage.receipt(result, answer, tasks.is_canceled()) is some(receipt) {
+      on_receipt(receipt)
+      if receipt is :rejected(_) and reach is :depot {
         order.log("an earlier try may have reached the depot, so it stays charged")
       }
     }
 
-    if answer_in(result) is some(answer) {
-      if answer is not :searching { return answer }
-      if stage is not :accepted { on_receipt(:acknowledged) }
-      stage = :accepted
-    } else if tasks.is_canceled() {
-      return none
-    } else if is_rejection(result) {
-      if stage is :only_asking and result.status() is some(404) { on_receipt(:unknown) }
-      order.log("giving up: {trouble(result)}")
-      return none
-    } else if not has_warned {
-      order.log("still trying: {trouble(result)}")
-      has_warned = true
+    match take answer {
+      some(:searching) => stage = :acknowledged
+      some(end) => return end
+      none if tasks.is_canceled() => return none
+      none => {
+        order.log_trouble(result, edit has_warned)
+        if is_rejection(result) { return none }
+      }
     }
 
     if tasks.sleep(@poll) is not :woke { return none }
@@ -117,6 +102,54 @@ pub fn Service.search(
       order.log("too late to request it again")
       stage = :only_asking
     }
+  }
+}
+
+fn Stage.call(self, body: Str) -> web.Request {
+  if self is :requesting {
+    web.Request { method: "PUT", body: :json(body), max_body: max_answer_bytes }
+  } else {
+    web.Request { max_body: max_answer_bytes }
+  }
+}
+
+// Returns what a call at this stage has shown about the request. A rejection counts even if it
+// arrives as the task is canceled.
+fn Stage.receipt(self, result: web.SendResult, answer: Answer?, is_canceled: Bool) -> Receipt? {
+  match (self, try result.status()) {
+    (:requesting | :only_asking, _) if answer is some(:searching) => :acknowledged
+    (:requesting, status) if is_rejection(result) => :rejected(status)
+    (:only_asking, 404) if not is_canceled => :unknown
+    else => none
+  }
+}
+
+// This never goes back, since a rejection says nothing of the tries before it.
+fn Reach.after(self, result: web.SendResult) -> Reach {
+  match result {
+    :not_sent(_) | :invalid(_) => self
+
+    // The HTTP client made the call twice, and we don't see what became of the first. It does that
+    // only to a GET whose reused connection closed. A PUT that's dropped comes back with no status,
+    // and would only get here if it were marked `:repeatable`, or the client were given a `retry`.
+    :response(response) if response.maybe_duplicate => :depot
+
+    // The service doesn't pass on a request that it answers with a 4xx. After a 5xx, it may have.
+    else => if self is not :depot and result.status() is some(400..=499) {
+      :service
+    } else {
+      :depot
+    }
+  }
+}
+
+// Trouble that may pass is logged only the first time.
+fn Order.log_trouble(self, result: web.SendResult, edit has_warned: Bool) {
+  if is_rejection(result) {
+    @log("giving up: {trouble(result)}")
+  } else if not has_warned {
+    @log("still trying: {trouble(result)}")
+    has_warned = true
   }
 }
 
@@ -247,15 +280,6 @@ fn answer_in(result: web.SendResult) -> Answer? {
 fn is_rejection(result: web.SendResult) -> Bool {
   if result is :invalid(_) { return true }
   result.status() is some(status) and 400 <= status < 500 and status != 408 and status != 429
-}
-
-// The service doesn't pass on a request that it answers with a 4xx. After a 5xx, it may have.
-fn may_have_reached_depot(result: web.SendResult) -> Bool {
-  match result {
-    :not_sent(_) | :invalid(_) => false
-    :response(response) if response.maybe_duplicate => true
-    else => result.status() is not some(400..=499)
-  }
 }
 
 fn trouble(result: web.SendResult) -> Text {

@@ -22,7 +22,8 @@ fn search_with(replies: [web.SendResult]) -> (Answer?, List<Text>, List<Receipt>
   var http = web.FakeHttp { replies: copy replies }, receipts = List<Receipt>()
   var reach = Reach.nowhere
   answer = with Http = edit http {
-    service().search("s1", order(), edit reach, receipt => receipts.push(receipt))
+    service()
+      .search("s1", order(), edit reach, may_request: true, receipt => receipts.push(receipt))
   }
 
   expect http.sent[0].body.utf8()
@@ -40,7 +41,7 @@ fn cancel_with(replies: [web.SendResult]) -> Answer? {
   with Http = web.FakeHttp { replies: copy replies } { cancel() }
 }
 
-test "a search is requested until it's accepted, and then polled until it's done" {
+test "a search is requested until it's acknowledged, and then polled until it's done" {
   (answer, methods, receipts, _) = search_with([
     :timed_out,
     web.reply(each(408, 429)),
@@ -117,6 +118,11 @@ test "a rejected request may have reached its depot just if an earlier try may h
   replies: List<web.SendResult> = [earlier]
   (_, _, receipts, reach) = search_with(replies + between + [web.reply(403)])
   expect receipts == [:rejected(403)] and (reach is :depot) == may_have_arrived
+}
+
+test "a rejection says nothing of an earlier try that the HTTP client made by itself" {
+  (maybe_duplicate, reach) = each((false, Reach.service), (true, Reach.depot))
+  expect Reach.nowhere.after(:response(web.Response { status: 403, maybe_duplicate })) == reach
 }
 
 test "a request that was never sent isn't asked about once it no longer fits" {
