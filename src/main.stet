@@ -22,13 +22,13 @@ data Options {
   manifest: cli.File,    // the lost parcels, the places that held them, and the depots' offers
   service: cli.Setting,  // the address of the carrier's search service
   deadline: Deadline,    // how long the hunt may last, such as 90m
-  poll: Pause = 5s,      // how often to ask about each search
+  poll: Interval = 5s,   // how often to ask about each search
   leads: Size = 10,      // the most leads to list
   journal: cli.File?,    // record the searches here, and carry on from those that it has
 }
 
 type Deadline = Duration where it >= 0s, "can't be negative"
-type Pause = Duration where it > 0s, "must be more than 0s"
+type Interval = Duration where it > 0s, "must be more than 0s"
 
 Options is cli.Cli {
   manifest as "MANIFEST", service as "--service URL", journal as "--journal FILE"

@@ -11,7 +11,7 @@ import ./pause
 const cancel_time_limit = 1m
 const last_cancel_time_limit = 4s
 
-const cancel_pause = 1s
+const time_between_cancels = 1s
 
 // This has room for tens of thousands of finds in one place. Decoding an answer can't be
 // interrupted, so larger ones could hold up the report.
@@ -164,63 +164,54 @@ pub fn Service.cancel(self, id: Str, order: Order, edit reach: Reach) -> Answer?
   claim if result is some(answer) { confirms_stop(answer) }
   claim if reach is not :depot { (old reach) is not :depot and was_kept_from_depot() }
 
-  var is_accepted = false
-  answer = @cancel_within(cancel_time_limit, id, order, edit reach, edit is_accepted)
-  if answer is not none or not tasks.is_canceled() { return answer }
-  tasks.uncanceled(forever, () => {
-    @cancel_within(last_cancel_time_limit, id, order, edit reach, edit is_accepted)
-  })
+  var cancellation = Cancellation { api: @api, id, order, reach }
+  var answer = cancellation.try_for(cancel_time_limit)
+  if answer is none and tasks.is_canceled() {
+    answer = tasks.uncanceled(forever, () => cancellation.try_for(last_cancel_time_limit))
+  }
+
+  reach = cancellation.reach
+  answer
+}
+
+type Cancellation {
+  api: read web.Client,
+  id: Str,
+  order: read Order,
+  reach: Reach,
+  is_only_asking: Bool = false,  // its DELETE got a 204, which doesn't say how the search ended
 }
 
 // No call gets through while the program is paused, so the time starts again after a pause.
-fn Service.cancel_within(
-  self,
-  time_limit: Duration,
-  id: Str,
-  order: Order,
-  edit reach: Reach,
-  edit is_accepted: Bool,
-) -> Answer? {
+fn Cancellation.try_for(edit self, time_limit: Duration) -> Answer? {
   loop {
-    invariant if reach is not :depot { (old reach) is not :depot and was_kept_from_depot() }
+    invariant if @reach is not :depot { (old @reach) is not :depot and was_kept_from_depot() }
 
-    (answer, was_paused) = tasks.race(
-      () => @keep_canceling(id, order, edit reach, edit is_accepted),
-      () => pause.comes_within(time_limit),
-    )
-
+    (answer, was_paused) = tasks.race(() => @keep_trying(), () => pause.comes_within(time_limit))
     if answer is not none or not was_paused { return answer }
   }
 }
 
 // Goes on until the service confirms or rejects the cancellation, or the task is canceled.
-// `is_accepted` says whether a DELETE has got a 204.
-fn Service.keep_canceling(
-  self,
-  id: Str,
-  order: Order,
-  edit reach: Reach,
-  edit is_accepted: Bool,
-) -> Answer? {
+fn Cancellation.keep_trying(edit self) -> Answer? {
   loop {
-    invariant if reach is not :depot { (old reach) is not :depot and was_kept_from_depot() }
+    invariant if @reach is not :depot { (old @reach) is not :depot and was_kept_from_depot() }
 
-    // A 204 doesn't say whether the search has stopped, or had finished, so that has to be asked.
-    method = if is_accepted { "GET" } else { "DELETE" }
-    result = @api.send("/searches/{id}", web.Request { method, max_body: max_answer_bytes })
+    method = if @is_only_asking { "GET" } else { "DELETE" }
+    result = @api.send("/searches/{@id}", web.Request { method, max_body: max_answer_bytes })
     if answer_in(result) is some(answer) {
       if answer is not :searching { return answer }
-      if reach is not :depot {
-        order.log("the service says it's searching, so it stays charged")
+      if @reach is not :depot {
+        @order.log("the service says it's searching, so it stays charged")
       }
 
-      reach = :depot
+      @reach = :depot
     }
 
     if result.status() is some(404) { return Answer.canceled }
-    if result.status() is some(204) and not is_accepted {
-      is_accepted = true
-    } else if is_rejection(result) or tasks.sleep(cancel_pause) is not :woke {
+    if result.status() is some(204) and not @is_only_asking {
+      @is_only_asking = true
+    } else if is_rejection(result) or tasks.sleep(time_between_cancels) is not :woke {
       return none
     }
   }
