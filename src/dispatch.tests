@@ -1,4 +1,4 @@
-import ./samples { small }
+import ./samples { finding, small }
 
 fn DeskState.start(edit self) -> Job {
   some(:start(job)) = @next_step(1h) else panic("a crew is free")
@@ -13,6 +13,15 @@ test "a search isn't sent if its depot refused us while its line was being saved
 
   desk.note_receipt(york.id, :rejected(403))
   expect desk.may_request(leeds.id) and not desk.may_request(also_york.id)
+}
+
+test "a search that the service doesn't know is withdrawn, so that a find can't call it off" {
+  var desk = DeskState { hunt: Hunt.new(small()), poll: 5s, run_id: "r", outbox: none }
+  (cage, bag) = (desk.start(), desk.start())
+  (is_unknown, words) = each((true, "no answer"), (false, "no longer needed"))
+  if is_unknown { desk.note_receipt(bag.id, :unknown) }
+  _ = desk.settle(cage.id, cage.public_id, finding(["A", "B"]), :depot)
+  expect desk.settle(bag.id, bag.public_id, :canceled, :depot) == words
 }
 
 test "each search's minutes come back when its own end line is saved" {

@@ -43,6 +43,16 @@ table when_unneeded(status: Status) -> Status {
   else                   => status
 }
 
+// What becomes of a search that ends as declined, canceled or unconfirmed.
+fn when_unfinished(status: Status, ending: Status) -> Status {
+  match status {
+    :stopping => :called_off
+    :withdrawing(some(http_status)) if ending is not :declined => :rejected(http_status)
+    :requested | :running | :overdue | :withdrawing(_) => ending
+    else => status
+  }
+}
+
 pub data Search {
   place: PlaceId,
   depot: DepotId,
@@ -139,14 +149,14 @@ pub fn Hunt.new(take lost: Manifest) -> Hunt {
   Hunt { lost, evidence: Evidence {}, searches: [], refusing: Set() }
 }
 
-// Leaves out the last searches, which were never sent because their lines couldn't be written.
-pub fn without_unsaved(take hunt: Hunt, sent: Size) -> Hunt {
-  require sent <= hunt.searches.size
-  require hunt.searches[sent..].all(search => search.status is :requested | :stopping)
-  claim result.searches == (old hunt).searches[..sent]
+// Keeps the first searches, whose request lines are on disk. The others never began.
+pub fn without_unsaved(take hunt: Hunt, saved: Size) -> Hunt {
+  require saved <= hunt.searches.size
+  require hunt.searches[saved..].all(search => search.status is :requested | :stopping)
+  claim result.searches == (old hunt).searches[..saved]
   claim identical(result.evidence, (old hunt).evidence)
 
-  Hunt { ..hunt, searches: copy hunt.searches[..sent] }
+  Hunt { ..hunt, searches: copy hunt.searches[..saved] }
 }
 
 pub spec fn minutes_requested(searches: [Search], depot: DepotId) -> Int {
@@ -224,7 +234,8 @@ pub fn Hunt.acknowledge(edit self, id: SearchId) {
   if @searches[id].status is :requested { @searches[id].status = :running }
 }
 
-// Gives up on a request that the service doesn't know of. The search still has to be settled.
+// Gives up on a request that the service doesn't know of. The search still has to be settled, but
+// no find can call it off now, so it reads `no answer` and not `no longer needed`.
 pub fn Hunt.withdraw(edit self, id: SearchId) {
   claim @searches.size == old @searches.size
   claim every row, was in old @searches {
@@ -315,6 +326,7 @@ pub fn Hunt.mark_overdue(edit self, id: SearchId) {
   if @searches[id].status is :running { @searches[id].status = :overdue }
 }
 
+// This checks `when_unfinished`, so neither may be written in terms of the other.
 spec fn ended(was: Status, how: Status) -> Status {
   match was {
     :withdrawing(some(http_status)) if how is :canceled | :unconfirmed => :rejected(http_status)
@@ -373,8 +385,6 @@ pub fn Hunt.settle(edit self, id: SearchId, outcome: Outcome) {
     }
   }
 
-  if @searches[id].status is :stopping { @searches[id].status = :called_off }
-  is_pending = @searches[id].status.is_open() or @searches[id].status is :withdrawing(_)
   match outcome {
     :searched(names, found) => {
       also_reported = @evidence.found_elsewhere(@searches[id].place, found)
@@ -383,11 +393,9 @@ pub fn Hunt.settle(edit self, id: SearchId, outcome: Outcome) {
       @searches[id].status = :searched(Findings { new_finds, also_reported, was_empty })
       @call_off_unneeded()
     }
-    :declined => if is_pending { @searches[id].status = :declined }
-    :canceled | :unconfirmed if @searches[id].status is :withdrawing(some(http_status)) =>
-      @searches[id].status = :rejected(http_status)
-    :canceled => if is_pending { @searches[id].status = :canceled }
-    :unconfirmed => if is_pending { @searches[id].status = :unconfirmed }
+    :declined => @searches[id].status = when_unfinished(@searches[id].status, :declined)
+    :canceled => @searches[id].status = when_unfinished(@searches[id].status, :canceled)
+    :unconfirmed => @searches[id].status = when_unfinished(@searches[id].status, :unconfirmed)
     :unsent => @searches[id].status = :unsent
   }
 }
