@@ -1,5 +1,5 @@
 // Rebuilds a hunt from what its journal says of the earlier runs.
-import ./hunt { Hunt, SearchId, Status }
+import ./hunt { Hunt, Outcome, SearchId, Status }
 import ./journal { End, Entry, PublicId }
 import ./manifest { Manifest, PlaceId }
 
@@ -28,21 +28,27 @@ pub fn replay(take entries: List<Entry>, lost: Manifest) -> History {
     }
   }
 
-  // Minutes that came back don't count even until their end line, since the offer may be lower now.
-  given_back = given_back_searches(entries)
+  failed = failed_requests(entries)
   var hunt = Hunt.new(lost), open = List<PublicId?>()
   for done, entry in take entries {
     // The searches so far are the request lines so far.
     invariant hunt.searches.map(search => search.place) == places_requested((old entries)[..done])
 
     // Each is already charged as it will be in the end.
-    invariant every row, search in hunt.searches { search.is_charged == not given_back.has(row) }
+    invariant every row, search in hunt.searches {
+      search.is_charged == not failed.given_back.has(row)
+    }
 
     match take entry {
       :request(public_id, place) => {
-        if given_back.get(hunt.searches.size) is some(status) {
-          hunt.recall_given_back(place, status)
-        } else if hunt.request(place) is none {
+        row = hunt.searches.size
+        fits = if failed.statuses.get(row) is some(status) {
+          hunt.recall(place, status, is_charged: not failed.given_back.has(row))
+        } else {
+          hunt.request(place) is not none
+        }
+
+        if not fits {
           fail Overspent { depot: lost.depots[lost.places[place].depot].name }
         }
 
@@ -76,36 +82,50 @@ spec fn came_back(row: Int, entries: [Entry]) -> Bool {
   }
 }
 
-// Returns the status of each search whose minutes came back, by its row.
-fn given_back_searches(entries: [Entry]) -> Map<Size, Status> {
-  claim every row: Size { result.has(row) == came_back(row, entries) }
+// The rejected and unsent searches, by row. Each is recalled whole at its request line. Minutes
+// that came back mustn't count even until their end line, since the offer may be lower now.
+data FailedRequests { statuses: Map<Size, Status> = Map(), given_back: Set<Size> = Set() }
 
-  var statuses = Map<Size, Status>()
+fn failed_requests(entries: [Entry]) -> FailedRequests {
+  claim every row: Size { result.given_back.has(row) == came_back(row, entries) }
+  claim every row in result.given_back { result.statuses.has(row) }
+
+  var failed = FailedRequests {}
   for done, entry in entries {
     // It has the searches whose minutes came back by the lines so far.
-    invariant every row: Size { statuses.has(row) == came_back(row, entries[..done]) }
+    invariant every row: Size {
+      failed.given_back.has(row) == came_back(row, entries[..done])
+    }
 
-    if entry is :end(row, :rejected(http_status, false)) { statuses[row] = :rejected(http_status) }
-    if entry is :end(row, :unsent) { statuses[row] = :unsent }
+    :end(row, end) = entry else continue
+    if end is :rejected(http_status, _) { failed.statuses[row] = :rejected(http_status) }
+    if end is :unsent { failed.statuses[row] = :unsent }
+    if end is :rejected(_, false) | :unsent { failed.given_back.add(row) }
   }
 
-  statuses
+  failed
 }
 
 fn replay_end(edit hunt: Hunt, id: SearchId, take end: End) {
   // Only a `done` line changes what the scores are worked out from.
   claim if (old end) is not :done(_) { identical(hunt.evidence, (old hunt).evidence) }
 
+  outcome = outcome_of(end, hunt.lost) else return
+
   // By today's manifest, it may have been unneeded from the start.
-  if end is :declined | :canceled { hunt.call_off_unneeded() }
+  if outcome is :declined | :canceled { hunt.call_off_unneeded() }
+  hunt.settle(id, outcome)
+}
+
+// Returns none for a failed request, which has nothing left to settle.
+fn outcome_of(take end: End, lost: Manifest) -> Outcome? {
   match take end {
     :done(names) => {
-      (found, _) = hunt.lost.identify(names)
-      hunt.settle(id, :searched(names, found))
+      (found, _) = lost.identify(names)
+      :searched(names, found)
     }
-    :declined => hunt.settle(id, :declined)
-    :canceled => hunt.settle(id, :canceled)
-    :rejected(http_status, _) => hunt.recall_rejection(id, http_status)
-    :unsent => {}  // It was recalled as unsent at its request line.
+    :declined => :declined
+    :canceled => :canceled
+    :rejected(_, _) | :unsent => none
   }
 }

@@ -285,24 +285,22 @@ pub fn Hunt.give_back(edit self, id: SearchId) {
   @searches[id].is_charged = false
 }
 
-// Records that an earlier run's request was rejected, which doesn't stop its depot in this one.
-pub fn Hunt.recall_rejection(edit self, id: SearchId, http_status: u16) {
-  require @searches[id].status is not :searched(_)
-
-  @searches[id].status = :rejected(http_status)
-}
-
-// Adds an earlier run's search whose minutes came back, which needs no room in today's offer.
-pub fn Hunt.recall_given_back(edit self, place: PlaceId, take status: Status) {
+// Adds an earlier run's rejected or unsent search, which doesn't stop its depot in this one.
+// Returns false if it's charged, and the depot has too few minutes left.
+pub fn Hunt.recall(edit self, place: PlaceId, take status: Status, is_charged: Bool) -> Bool {
   require @refusing.is_empty() and status.may_give_back()
 
-  @searches.push(Search {
-    place,
-    depot: @lost.places[place].depot,
-    minutes: @lost.places[place].search_minutes,
-    status,
-    is_charged: false,
-  })
+  spec wanted = (old @lost).places[place]
+  claim result
+    == (not is_charged
+      or minutes_requested(old @searches, wanted.depot) + wanted.search_minutes
+        <= @lost.depots[wanted.depot].offered_minutes)
+
+  depot = @lost.places[place].depot
+  minutes = @lost.places[place].search_minutes
+  if is_charged and minutes > @minutes_left(depot) { return false }
+  @searches.push(Search { place, depot, minutes, status, is_charged })
+  true
 }
 
 // Begins a new run, after the searches that have been recorded so far.

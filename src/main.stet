@@ -58,7 +58,7 @@ claim never uses Hunt.settle except [dispatch.DeskState.settle, history.replay]
 
 // Minutes come back in only these ways, each of which has its own claim.
 claim never uses Hunt.give_back except [dispatch.DeskState.settle, dispatch.DeskState.note_saved]
-claim never uses Hunt.recall_given_back except [history.replay]
+claim never uses Hunt.recall except [history.replay]
 
 // The journal's lines come from only these two, whose claims say which lines they may write.
 claim never uses outbox.Outbox.post except [dispatch.DeskState.next_step, dispatch.DeskState.settle]
