@@ -1,6 +1,5 @@
 // The journal has a line for each search's request, and one for its end. README.md has the format.
 import json { Json }
-import ./cut_off
 import ./manifest { Manifest, PlaceId }
 
 // A search's id at the service.
@@ -71,23 +70,6 @@ fn decode(text: [u8]) -> Line? {
   }
 }
 
-// Returns the size of the file without its last line, if that was cut off.
-pub fn whole_size(contents: [u8]) -> Size {
-  start = contents.find_last('\n').map(newline => newline + 1) else 0
-
-  // A power cut can leave a zero for the newline that was being added to a whole line, whose
-  // minutes mustn't be lost.
-  end = contents.find_last_where(byte => byte != 0).map(at => at + 1) else 0
-  last = contents[start..end]
-  if not last.trim().is_empty() and cut_off.could_become_object(last) { start } else { end }
-}
-
-// Returns the number of the last line, if it was cut off.
-pub fn cut_off_line(contents: [u8]) -> Int? {
-  is_cut_off = contents[whole_size(contents)..].any(byte => byte != 0)
-  if is_cut_off { contents.count(byte => byte == '\n') + 1 } else { none }
-}
-
 // A line that agrees with the manifest and the lines before it. `row` counts the request lines.
 pub type Entry = request(id: PublicId, place: PlaceId) | end(row: Size, End)
 
@@ -116,12 +98,12 @@ pub BadLine is Shown {
   }
 }
 
-pub fn parse(contents: [u8], lost: Manifest) -> List<Entry> {
+pub fn parse(lines: [u8], lost: Manifest) -> List<Entry> {
   var places = Map<Str, PlaceId>()
   for id: PlaceId, place in lost.places { places[place.name] = id }
 
   var entries = List<Entry>(), rows = Map<Text, Size>(), ended = Set<Size>(), number = 0
-  for text in contents[..whole_size(contents)].split('\n') {
+  for text in lines.split('\n') {
     number += 1
     if text.trim().is_empty() { continue }
     match decode(text) else fail BadLine { number, flaw: :wrong_form } {

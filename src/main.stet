@@ -11,7 +11,7 @@ import ./dispatch
 import ./history { History }
 import ./hunt { Hunt }
 import ./journal
-import ./journal_file { JournalFile }
+import ./journal_file { Contents, JournalFile }
 import ./manifest { Manifest }
 import ./outbox
 import ./report
@@ -63,8 +63,11 @@ claim never uses Hunt.recall except [history.replay]
 // The journal's lines come from only these two, whose claims say which lines they may write.
 claim never uses outbox.Outbox.post except [dispatch.DeskState.next_step, dispatch.DeskState.settle]
 
+fn tell(message: Str) { Log.line("parcel-hunt: {system.unquoted_line(message)}") }
+
 fn complain(exit_code: u8, message: Str) -> u8 {
-  io.report(exit_code, "parcel-hunt: {system.unquoted_line(message)}")
+  tell(message)
+  exit_code
 }
 
 fn site_named_by(setting: cli.Setting) -> web.Site? {
@@ -104,23 +107,15 @@ fn main() -> u8 {
 fn load_journal(named: cli.File, lost: Manifest, deadline: Duration) -> (History, JournalFile?) {
   claim if deadline == 0s { journal_file.open never called }
 
-  if deadline == 0s {
-    contents = io.read(named.path()) catch io.Error { reason: :missing, .. } { [] }
-    return (read_history(named, contents, lost), none)
+  (file, contents): (JournalFile?, Contents) = if deadline == 0s {
+    (none, journal_file.read(named.path()))
+  } else {
+    journal_file.open(named.path())
   }
 
-  (file, contents) = journal_file.open(named.path())
-  (read_history(named, contents, lost), file)
-}
-
-fn read_history(named: cli.File, contents: [u8], lost: Manifest) -> History {
-  past = history.replay(journal.parse(contents, lost), lost)
-  if journal.cut_off_line(contents) is some(number) {
-    notice = "{named.text()}: line {number}: it was cut off, so it's left out"
-    Log.line("parcel-hunt: {system.unquoted_line(notice)}")
-  }
-
-  past
+  past = history.replay(journal.parse(contents.lines, lost), lost)
+  if contents.notice is some(notice) { tell("{named.text()}: {notice}") }
+  (past, file)
 }
 
 fn hunt_and_report(
