@@ -135,11 +135,8 @@ fn Reach.after(self, result: web.SendResult) -> Reach {
     :response(response) if response.maybe_duplicate => :depot
 
     // The service doesn't pass on a request that it answers with a 4xx. After a 5xx, it may have.
-    else => if self is not :depot and result.status() is some(400..=499) {
-      :service
-    } else {
-      :depot
-    }
+    _ if self is not :depot and result.status() is some(400..=499) => :service
+    else => :depot
   }
 }
 
