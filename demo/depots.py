@@ -1,8 +1,8 @@
 """A stand-in for the carrier's search service, in which a minute passes in a tenth of a second.
 
-    python3 demo/depots.py PROGRAM [OPTION...]
+    python3 demo/depots.py PROGRAM [MANIFEST] [OPTION...]
 
-runs PROGRAM on lost.json against it. hidden.json says where the parcels really are.
+runs PROGRAM against it, on MANIFEST or else lost.json. hidden.json says where the parcels are.
 """
 import contextlib
 import http.server
@@ -82,4 +82,7 @@ def hunt_command(program, manifest, depots, deadline="2h", poll="100ms"):
 
 if __name__ == "__main__":
     depots = Depots(json.loads((HERE / "hidden.json").read_text()))
-    sys.exit(subprocess.call(hunt_command(sys.argv[1], HERE / "lost.json", depots) + sys.argv[2:]))
+    program, *options = sys.argv[1:]
+    has_manifest = options and not options[0].startswith("-")
+    manifest = options.pop(0) if has_manifest else HERE / "lost.json"
+    sys.exit(subprocess.call(hunt_command(program, manifest, depots) + options))
