@@ -27,6 +27,8 @@
     last run's report, unless that run couldn't write a line.
 13. A journal that's cut off at any byte can still be carried on.
 
+README.md's limits say where the program falls short of rules 6, 9 and 10.
+
 ## Other rules
 
 ### Choosing searches
@@ -35,7 +37,7 @@
   the manifest and the journal have been read.
 - A place is searched again only if its last search found a missing parcel. One that was declined,
   rejected, not sent or never answered isn't requested again in the run that requested it, and stays
-  among the leads. A later run may request it, but not until that search has an end line.
+  among the leads. A later run may request it at a new charge, once that search has an end line.
 - Between equal places, the earlier in the manifest comes first. Scores are compared to about ten
   digits.
 - A search is acknowledged when the service first answers `searching` about it, and is overdue once
@@ -54,18 +56,16 @@
   called off or reaches the hunt's end. So does one whose depot refuses us while its request line is
   being saved.
 - A try counts as sent if it got any status, even 408 or 429, or if a signal or a call-off cut it
-  short, even while it was connecting.
+  short.
 - Where rule 2 allows it, minutes come back when the search ends, after any cancellation. With a
-  journal, that's once its end line is on disk, so if a kill or a failed write loses that line, the
-  search stays charged. Any other rejected search stays charged, even if its DELETE gets a 404, and
-  a progress line says why.
+  journal, that's once its end line is on disk. Any other rejected search stays charged, even if its
+  DELETE gets a 404, and a progress line says why.
 - Without a journal, an offer covers one run, and nothing is saved between runs.
 
 ### Answers
 
 - Searching a truck or a cage says nothing about the bags that were in it.
-- A parcel that turns up in a place that never held it is found all the same. If two places report
-  it, the first stands.
+- A parcel that turns up in a place that never held it is found all the same.
 - A parcel that isn't in the manifest is only logged: by name for the first 100 in an answer, and
   after that as a count. It isn't logged again from the journal.
 - If a search's only find is a parcel named `nothing`, it reads `found "nothing"`, to keep rule 6.
@@ -82,16 +82,14 @@
   given up.
 - A search that finishes just before it's canceled counts, even if it found nothing.
 - SIGINT, SIGTERM and SIGHUP end the hunt as the deadline does, and then the program ends by that
-  signal. It waits for a blocked report or disk. A second Ctrl-C ends it at once, with no report.
-- If standard error is a paused terminal, or a full pipe that nobody reads, the hunt stops until
-  it's read. No progress line is dropped, unless a signal comes while it's blocked.
+  signal.
 
 ### The files
 
 - A manifest with an unknown field, a repeated name or a name that refers to nothing is refused.
 - A journal's `code` is an HTTP status, from 100 to 599. An unknown, repeated or null field is
   refused.
-- A journal's cut-off line is removed, or its last newline added, only when a line is next written.
+- A journal's missing last newline is added only when a line is next written.
 - Zero bytes at the end of a journal are dropped, and the line before them counts if it's whole. A
   power cut can leave them in place of its newline, and dropping the line would break rule 1.
 - A search whose request line couldn't be written isn't sent, charged or listed. After a line
