@@ -52,9 +52,9 @@ README.md's limits say where the program falls short of rules 6, 9 and 10.
 - A rejected request is canceled, and reads `rejected` unless the cancellation shows that it was
   finished or declined. The depot's other open searches go on, even after a status in rule 8. A
   rejected poll only cancels its own search, which doesn't read `rejected`.
-- A search with no try sent ends as `not sent`, and frees its crew, as soon as it no longer fits, is
-  called off or reaches the hunt's end. So does one whose depot refuses us while its request line is
-  being saved.
+- A new search with no try sent ends as `not sent`, and frees its crew, as soon as it no longer
+  fits, is called off or reaches the hunt's end. So does one whose depot refuses us while its
+  request line is being saved.
 - A try counts as sent if it got any status, even 408 or 429, or if a signal or a call-off cut it
   short.
 - Where rule 2 allows it, minutes come back when the search ends, after any cancellation. With a
